@@ -1,0 +1,36 @@
+// What the curator has decided that vague words mean.
+import ./dating { Margin }
+import ./years { Year }
+
+// Whether the 18th century is 1700 to 1799, or 1701 to 1800.
+pub table Start | offset: Int {
+  round         | 0
+  strict        | 1
+}
+
+// Whether the years of a margin get less likely toward its far end.
+pub type Shape = tapered | even
+
+// What "1800s" means.
+pub type Hundreds = unread | century | decade
+
+// A stretch of a century or a decade, in percent of its length.
+pub data Portion { from: Int, to: Int } where 0 <= from < to <= 100
+
+// How many years an open-ended date covers.
+pub type Reach = Margin where it >= 1
+
+pub data Conventions {
+  latest_year: Year,
+  about: Margin = 10,
+  about_bc: Margin = 25,
+  doubtful: Margin = 5,
+  before: Reach = 50,
+  after: Reach = 50,
+  margins: Shape = :tapered,
+  early: Portion = Portion { from: 0, to: 33 },
+  mid: Portion = Portion { from: 33, to: 67 },
+  late: Portion = Portion { from: 67, to: 100 },
+  centuries: Start = :round,
+  hundreds: Hundreds = :unread,
+}
