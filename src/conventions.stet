@@ -14,6 +14,12 @@ pub type Shape = tapered | even
 // What "1800s" means.
 pub type Hundreds = unread | century | decade
 
+// What "1805-12" means.
+pub type YearMonth = unread | range | month
+
+// Whether "1820/30" is one year or the other, or all the years from one to the other.
+pub type Slash = alternative | range
+
 // A stretch of a century or a decade, in percent of its length.
 pub data Portion { from: Int, to: Int } where 0 <= from < to <= 100
 
@@ -33,4 +39,6 @@ pub data Conventions {
   late: Portion = Portion { from: 67, to: 100 },
   centuries: Start = :round,
   hundreds: Hundreds = :unread,
+  year_month: YearMonth = :unread,
+  slash: Slash = :alternative,
 }

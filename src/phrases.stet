@@ -1,6 +1,7 @@
 // Reads a date phrase. Every word has to be understood, or the phrase isn't read at all.
 import ./conventions { Conventions }
 import ./dating { Dating, Margin }
+import ./pairs
 import ./terms { Problem, Span, Term }
 import ./tokens { Tokens }
 import ./years { Year }
@@ -24,14 +25,40 @@ pub fn date(phrase: Str, rules: Conventions) -> Dating {
   claim if succeeds { result.last <= rules.latest_year }
 
   var words = Tokens(phrase)
-  leading = read_leading_opening(edit words)
-  term = terms.read(edit words)
-  opening = leading else read_trailing_opening(edit words)
-  if not words.is_done() { fail Problem.unknown_form }
+  if read_leading_opening(edit words) is some(side) {
+    term = terms.read(edit words)
+    require_end(words)
+    return open_ended(term, side, rules)
+  }
 
-  if opening is some(side) { return open_ended(term, side, rules) }
-  span = term.span(rules)
-  widened(span, margin(term, rules), margin(term, rules), rules)
+  is_between = words.accept(["between"])
+  is_range = is_between or words.accept(["from"])
+  left = terms.read(edit words)
+  if not is_range and read_trailing_opening(edit words) is some(side) {
+    require_end(words)
+    return open_ended(left, side, rules)
+  }
+
+  if not is_range and words.is_done() {
+    return widened(left.span(rules), margin(left, rules), margin(left, rules), rules)
+  }
+
+  link = pairs.read_link(edit words, is_between) else fail Problem.unknown_form
+  right = terms.read(edit words)
+  require_end(words)
+  joined(left, link, right, rules)
+}
+
+fn require_end(words: Tokens) {
+  if not words.is_done() { fail Problem.unknown_form }
+}
+
+// A leading "about" covers both ends of a range, and so does doubt, wherever it's written.
+fn joined(left: Term, link: pairs.Link, right: Term, rules: Conventions) -> Dating {
+  is_doubtful = left.is_doubtful or right.is_doubtful
+  start = Term { ..left, is_doubtful, era: left.era else right.era }
+  end = Term { ..right, is_doubtful, is_about: left.is_about or right.is_about }
+  widened(pairs.span(left, link, right, rules), margin(start, rules), margin(end, rules), rules)
 }
 
 fn read_leading_opening(edit words: Tokens) -> Opening? {

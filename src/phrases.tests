@@ -30,6 +30,62 @@ test "margins step over the missing year zero" {
   expect said("after 1 BC") == "AD 1–50, likeliest AD 1"
 }
 
+test "ranges" {
+  expect said(each("1820-1825", "1820–25", "1820-5", "from 1820 to 1825", "between 1820 and 1825"))
+    == "1820–1825"
+  expect said("1820s-30s") == "1820–1839"
+  expect said("17th-18th centuries") == "1600–1799"
+  expect said("late 17th - early 18th century") == "1667–1732"
+  expect said(each("mid to late 18th century", "mid-late 18th century", "mid-to-late 18th c."))
+    == "1733–1799"
+  expect said("c. 1820-30") == "1810–1840, likeliest 1820–1830"
+  expect said("1820 - c. 1830") == "1820–1840, likeliest 1820–1830"
+  expect said("1820-30?") == "1815–1835, likeliest 1820–1830"
+}
+
+test "ranges with eras" {
+  expect said("500-450 BC") == "500–450 BC"
+  expect said("100-50 BC") == "100–50 BC"
+  expect said("5th-4th century BC") == "499–300 BC"
+  expect said("c. 500-450 BC") == "525–425 BC, likeliest 500–450 BC"
+  expect said(each("AD 50-75", "50-75 CE")) == "AD 50–75"
+  expect said("206 BC-AD 20") == "206 BC–AD 20"
+  expect date("1 BC-AD 1", usual).year_count() == 2
+  expect date("1st century BC - 1st century AD", usual).year_count() == 198
+}
+
+test "alternatives are read if they meet" {
+  expect said(each("1820 or 1821", "1820/21", "1820/1")) == "1820–1821"
+  expect said("late 17th or early 18th century") == "1667–1732"
+  expect read(each("1820 or 1850", "1820/50"), usual) == :unread(:separate_dates)
+  expect said("1820/50", Conventions { ..usual, slash: :range }) == "1820–1850"
+}
+
+test "1805-12 is read only if the conventions say how" {
+  expect read("1805-12", usual) == :unread(:month_or_range)
+  expect said("1805-12", Conventions { ..usual, year_month: :range }) == "1805–1812"
+  expect said("1805-12", Conventions { ..usual, year_month: :month }) == "1805"
+  expect said("1805–12") == "1805–1812"
+  expect said("c. 1805-12") == "1795–1822, likeliest 1805–1812"
+}
+
+test "ranges that would take a guess" {
+  expect read(each("1830-1820", "1898–02", "450-500 BC", "150-50"), usual) == :unread(:backward)
+  expect read(each("50 BC-30", "20-30"), usual) == :unread(:needs_era)
+  expect read("1820-18300", usual) == :unread(:too_late)
+  expect read("0-100 AD", usual) == :unread(:year_zero)
+  phrase = each(
+    "1820-",
+    "182-?",
+    "from 1820",
+    "1820 and 1830",
+    "1820-1830-1840",
+    "before 1820-30",
+    "first-second quarter of the 18th century",
+  )
+  expect read(phrase, usual) == :unread(:unknown_form)
+}
+
 test "dates stop at the ends of time" {
   expect said("21st century") == "2000–2027"
   expect said("after 2000") == "2001–2027, likeliest 2001"
@@ -62,3 +118,14 @@ test "a year among other words isn't picked out" {
 }
 
 test "no text makes the reader panic" (phrase: Text, rules: Conventions) { _ = said(phrase, rules) }
+
+const vocabulary: List<Text> = [
+  "c.", "?", "before", "after", "between", "and", "or", "-", "/", "early", "late", "first", "half",
+  "century", "millennium", "BC", "AD", "0", "1", "12", "20s", "500", "1820", "1800s", "21st",
+  "9999999", "9223372036854775807",
+]
+
+test "no run of known words makes the reader panic" (picks: [u8; 6], size: u8, rules: Conventions) {
+  words = picks[..1 + Int(size) % 6].map(pick => vocabulary[Int(pick) % vocabulary.size])
+  _ = said(words.join(" "), rules)
+}

@@ -9,6 +9,9 @@ pub table Problem   | message: Str {
   year_zero         | "there is no year zero"
   needs_era         | "needs AD or BC, or more digits"
   decade_or_century | "could be a decade or a century"
+  month_or_range    | "could be a month or a range of years"
+  backward          | "doesn't run from earlier to later"
+  separate_dates    | "gives two separate dates"
   too_late          | "later than the latest year"
   too_early         | "too long ago"
 }

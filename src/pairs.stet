@@ -1,0 +1,92 @@
+// Two terms that are joined, as in "1820-25" or "late 17th or early 18th century".
+import ./conventions { Conventions }
+import ./terms { Problem, Span, Term }
+import ./tokens { Tokens }
+import ./years
+
+pub type Link = hyphen | range | slash | alternative
+
+pub fn read_link(edit words: Tokens, is_after_between: Bool) -> Link? {
+  if is_after_between and words.accept(["and"]) { return :range }
+  if words.accept(["- to -", "to", "–"]) { return :range }
+  if words.accept(["-"]) { return :hyphen }
+  if words.accept(["/"]) { return :slash }
+  if words.accept(["or"]) { :alternative } else { none }
+}
+
+// Returns the years that the two terms cover together.
+pub fn span(left: Term, link: Link, right: Term, rules: Conventions) -> Span {
+  if link == :hyphen and looks_like_month(left, right) {
+    match rules.year_month {
+      :unread => fail Problem.month_or_range
+      :month => return left.span(rules)
+      :range => {}
+    }
+  }
+
+  (full_left, full_right) = completed(left, right)
+  start = full_left.span(rules)
+  end = full_right.span(rules)
+  if max(start.first, end.first) > rules.latest_year { fail Problem.too_late }
+  if start.first > end.last { fail Problem.backward }
+
+  is_choice = link == :alternative or (link == :slash and rules.slash == :alternative)
+  if not is_choice { return Span { first: start.first, last: end.last } }
+
+  // Nothing says that the years between two alternatives are possible.
+  if end.first > start.last + 1 { fail Problem.separate_dates }
+  Span { first: min(start.first, end.first), last: max(start.last, end.last) }
+}
+
+// "1805-12" is a range to a cataloger, and December 1805 to a database.
+fn looks_like_month(left: Term, right: Term) -> Bool {
+  left is Term { is_about: false, part: none, count: some(:year(_, 4)), era: none, .. }
+    and right is Term { is_about: false, part: none, count: some(:year(1..=12, 2)), era: none, .. }
+}
+
+// Fills in what each term leaves to the other.
+fn completed(left: Term, right: Term) -> (Term, Term) {
+  // The second date of "50 BC-30" may be in either era.
+  if left.era == :bc and right.era is none { fail Problem.needs_era }
+
+  era = left.era else right.era
+  (
+    Term { ..left, count: completed_left_count(left, right), era },
+    Term {
+      ..right,
+      count: if era == :bc { right.count } else { completed_right_count(left, right) },
+      era: right.era else era,
+    },
+  )
+}
+
+// The first term of "17th-18th century" or of "mid to late 1820s" ends as the second does.
+fn completed_left_count(left: Term, right: Term) -> terms.Count? {
+  if left.count is none and left.part is not none and right.part is not none { return right.count }
+
+  // In "first-second quarter of the 18th century", "first" isn't a century.
+  may_be_fraction = right.part is some(:fraction(_)) and left.part is not some(:fraction(_))
+  if left.count is some(:ordinal(number, none)) and right.count is some(:ordinal(_, unit)) {
+    if not may_be_fraction { return :ordinal(number, unit) }
+  }
+
+  left.count
+}
+
+// The second term of "1820-25" or of "1820s-30s" starts with the digits of the first.
+fn completed_right_count(left: Term, right: Term) -> terms.Count? {
+  some(:year(start, start_digits) | :decade(start, start_digits)) =
+    left.count else return right.count
+  some(:year(ending, digits) | :decade(ending, digits)) = right.count else return right.count
+  if digits > 2 or start_digits < 3 or start > years.max_number or right.era == :bc {
+    return right.count
+  }
+
+  number = start - start % 10.pow(digits) + ending
+  if number <= start { fail Problem.backward }
+  if right.count is some(:year(_, _)) {
+    :year(number, start_digits)
+  } else {
+    :decade(number, start_digits)
+  }
+}
