@@ -30,6 +30,13 @@ test "margins step over the missing year zero" {
   expect said("after 1 BC") == "AD 1–50, likeliest AD 1"
 }
 
+test "a full date stands for its year" {
+  expect said(each("1820-05-03", "3 May 1820", "May 3rd, 1820", "Sept. 1820")) == "1820"
+  expect said("15 March 44 BC") == "44 BC"
+  expect said("December 1820 - 2 January 1821") == "1820–1821"
+  expect read(each("1820-13-01", "32 May 1820", "3 May", "3 May 20"), usual) is :unread(_)
+}
+
 test "ranges" {
   expect said(each("1820-1825", "1820–25", "1820-5", "from 1820 to 1825", "between 1820 and 1825"))
     == "1820–1825"

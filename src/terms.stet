@@ -1,5 +1,6 @@
 // A term is one date in a phrase, such as "about 1820" or "the late 5th century BC".
 import ./conventions { Conventions, Portion }
+import ./full_dates
 import ./tokens { Tokens }
 import ./years { Year }
 
@@ -79,6 +80,7 @@ fn read_fraction(edit tokens: Tokens) -> Portion? {
 }
 
 fn read_count(edit tokens: Tokens) -> Count? {
+  if full_dates.read(edit tokens) is some((number, digits)) { return :year(number, digits) }
   if tokens.peek_ordinal() is some(number) {
     tokens.skip()
     return :ordinal(number, read_unit(edit tokens))
