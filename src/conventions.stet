@@ -1,5 +1,6 @@
 // What the curator has decided that vague words mean.
-import ./dating { Margin }
+import unicode
+import ./dating { Dating, Margin }
 import ./years { Year }
 
 // Whether the 18th century is 1700 to 1799, or 1701 to 1800.
@@ -26,6 +27,9 @@ pub data Portion { from: Int, to: Int } where 0 <= from < to <= 100
 // How many years an open-ended date covers.
 pub type Reach = Margin where it >= 1
 
+// What one of the curator's own phrases stands for. It has no dating if it means undated.
+pub data Definition { wording: Text, dating: Dating? }
+
 pub data Conventions {
   latest_year: Year,
   about: Margin = 10,
@@ -41,4 +45,10 @@ pub data Conventions {
   hundreds: Hundreds = :unread,
   year_month: YearMonth = :unread,
   slash: Slash = :alternative,
+  named: Map<Text, Definition> = Map(),  // by `phrase_key`
+}
+
+// The curator's phrases match whatever their case and spacing.
+pub fn phrase_key(phrase: Str) -> Text {
+  unicode.words(unicode.nfc(unicode.lower(phrase))).join(" ")
 }

@@ -5,25 +5,32 @@ import system
 import time
 import unicode
 import ./conventions { Conventions }
+import ./conventions_file
 import ./phrases
 import ./years
 
 // Draws a timeline histogram of objects that are only roughly dated.
-data Arguments { command: Command }
+data Arguments {
+  conventions: cli.File?,  // the curator's conventions, in place of the usual ones
+  command: Command,
+}
 
 type Command =
   | read(phrases: Phrases)  // show which years each phrase stands for
+  | conventions             // print the conventions, as a file to edit
 
 type Phrases = List<Text> where it.size > 0
 
-Arguments is cli.Cli { command as "COMMAND" }
+Arguments is cli.Cli { conventions as "-c --conventions", command as "COMMAND" }
 
-type Failure = write_failed(Text)
+type Failure = bad_contents(Text) | read_failed(Text) | write_failed(Text)
 
 fn main() -> u8 {
   arguments = cli.read<Arguments>("datehist") catch e { return cli.report(e) }
   run(arguments) catch failure {
     return match failure {
+      :bad_contents(message) => report_error(1, message)
+      :read_failed(message) => report_error(2, message)
       :write_failed(message) => report_error(3, message)
     }
   }
@@ -32,9 +39,19 @@ fn main() -> u8 {
 }
 
 fn run(arguments: Arguments) {
-  rules = Conventions { latest_year: this_year() }
+  rules = load_conventions(arguments.conventions)
   match arguments.command {
-    :read(given) => write(none, readings_text(given, rules))
+    :read(given) => print(readings_text(given, rules))
+    :conventions => print(conventions_file.write(rules))
+  }
+}
+
+fn load_conventions(file: cli.File?) -> Conventions {
+  defaults = Conventions { latest_year: this_year() }
+  named = file else return defaults
+  text = io.read_text(named.path()) catch e { fail Failure.read_failed(e.unquoted()) }
+  conventions_file.read(text, defaults) catch e {
+    fail Failure.bad_contents("{named.text()}, line {e.line}: {e.message}")
   }
 }
 
@@ -48,8 +65,8 @@ fn readings_text(given: [Text], rules: Conventions) -> Text {
   unicode.format_table(rows, [:left, :left])
 }
 
-fn write(out: Path?, text: Str) {
-  io.save_or_print(out, add => add(text)) catch e { fail Failure.write_failed(e.unquoted()) }
+fn print(text: Str) {
+  io.with_stdout(add => add(text)) catch e { fail Failure.write_failed(e.unquoted()) }
 }
 
 fn report_error(exit_code: u8, message: Str) -> u8 {

@@ -9,6 +9,10 @@ import ./years { Year }
 pub type Reading = dated(Dating) | undated | unread(Problem)
 
 pub fn read(phrase: Str, rules: Conventions) -> Reading {
+  if rules.named.get(conventions.phrase_key(phrase)) is some(definition) {
+    return if definition.dating is some(found) { :dated(found) } else { :undated }
+  }
+
   if says_no_date(phrase) { return :undated }
   :dated(date(phrase, rules)) catch problem { :unread(problem) }
 }

@@ -45,6 +45,20 @@ pub fn text(year: Year) -> Text {
   }
 }
 
+// Reads what `text` writes, and also "79" and "-44".
+pub fn from_text(written: Str) -> Year? {
+  plain = written.lower_ascii().replace(",", "")
+  if plain.strip_suffix("bc") is some(digits_bc) {
+    return from_number(-(try digits_bc.trim().parse_digits(10)))
+  }
+
+  if plain.strip_prefix("ad") is some(digits_ad) {
+    return from_number(try digits_ad.trim().parse_digits(10))
+  }
+
+  from_number(try plain.to_int())
+}
+
 // Writes a run of years as in "450–425 BC", "27 BC–AD 14" or "1820–1829".
 pub fn span_text(first: Year, last: Year) -> Text {
   if first == last { return text(first) }
@@ -65,3 +79,8 @@ expect span_text(-449, -424) == "450–425 BC"
 expect span_text(-26, 14) == "27 BC–AD 14"
 expect span_text(950, 1050) == "AD 950–1050"
 expect span_text(1820, 1820) == "1820"
+
+expect ["44BC", "-44", "79", "0", "AD -5", "-5 BC"].map(written => from_text(written))
+  == [-43, -43, 79, none, none, none]
+
+test "a year reads back as it was written" (year: Year) { expect from_text(text(year)) == year }

@@ -1,0 +1,49 @@
+const usual = Conventions { latest_year: 2027 }
+
+fn said(phrase: Str, file: Str) -> Text { phrases.read(phrase, read(file, usual)).describe() }
+
+fn mistake_in(file: Str) -> Text {
+  _ = read(file, usual) catch e { return "{e.line}: {e.message}" }
+  "none"
+}
+
+test "a file changes only what it names" {
+  expect read("", usual) == usual
+  expect read("\u{feff}# Ours\r\n\r\n  about=5\r\nlate = 75 - 100\r\n", usual)
+    == Conventions { ..usual, about: 5, late: Portion { from: 75, to: 100 } }
+  expect said("late 17th century", "late = 75-100\ncenturies = strict") == "1676–1700"
+}
+
+test "the curator's own phrases" {
+  file = """
+    "Victorian" = 1837-1901
+    "Our  Founding" = about 1870
+    "not recorded" = undated
+    "1800s" = 19th century
+    about = 2
+    """
+  expect said(" VICTORIAN", file) == "1837–1901"
+  expect said("our founding", file) == "1868–1872, likeliest 1870"
+  expect said("Not recorded", file) == "undated"
+  expect said("1800s", file) == "1800–1899"
+  expect said("Victorian revival", file) == "not understood: not a known way to write a date"
+  expect read(write(read(file, usual)), usual) == read(file, usual)
+}
+
+test "a mistake is reported with its line" {
+  expect mistake_in("\nabout 5") == "2: expected NAME = VALUE"
+  expect mistake_in("abuot = 5") == "1: there is no convention called abuot"
+  expect mistake_in("about = 5\nAbout = 6") == "2: about is given twice"
+  expect mistake_in("about = -1") == "1: expected 0 to 100000 years"
+  expect mistake_in("before = 0") == "1: expected 1 to 100000 years"
+  expect mistake_in("mid = 60-40") == "1: expected two rising percentages, such as 0-33"
+  expect mistake_in("slash = yes") == "1: expected alternative or range"
+  expect mistake_in("latest_year = 0") == "1: expected a year"
+  expect mistake_in(`"Ming" =`) == "1: expected a date or undated"
+  expect mistake_in(`"Ming" = 1644-1368`) == "1: 1644-1368: doesn't run from earlier to later"
+}
+
+test "what is written reads back the same" (generated: Conventions) {
+  rules = Conventions { ..generated, named: Map() }
+  expect read(write(rules), usual) == rules
+}
