@@ -1,0 +1,54 @@
+import ./collection { Group, Unread }
+import ./dating { Dating }
+
+const usual = Conventions { latest_year: 2027 }
+const usual_columns = Columns { date: "date", digitized: none }
+
+fn mistake_in(text: Str, columns: Columns = usual_columns) -> Text {
+  _ = read(text, columns, usual) catch e { return "{e.line}: {e.message}" }
+  "none"
+}
+
+test "each record is dated, undated or listed" {
+  text = """
+    title,Date,Digitized
+    Jug,1820s,yes
+    "Bowl,
+    chipped",Ming,yes
+    Cup,1820-1829,
+    Fan,,no
+    Urn,AD 0,no
+    Pot, Ming ,no
+    Pin,1750,TRUE
+    """
+  found = read(text, usual_columns, usual).collection
+  expect found.records == 7 and found.undated == 1
+  expect found.groups() == [
+    Group { dating: Dating { first: 1750, last: 1750 }, objects: 1, digitized: 1 },
+    Group { dating: Dating { first: 1820, last: 1829 }, objects: 2, digitized: 1 },
+  ]
+  expect found.unread() == [
+    Unread { phrase: "Ming", problem: :unknown_form, lines: [3, 8] },
+    Unread { phrase: "AD 0", problem: :year_zero, lines: [7] },
+  ]
+}
+
+test "columns can be named, and separated by semicolons or tabs" {
+  text = "\u{feff}made;online\r\nMay 3, 1820;y\r\n".replace(";", each(";", "\t"))
+  catalog = read(text, Columns { date: "made", digitized: "online" }, usual)
+  expect catalog.has_digitized and catalog.collection.groups()[0].digitized == 1
+}
+
+test "the digitized column is optional" {
+  expect not read("date\n1820; 1830\n", usual_columns, usual).has_digitized
+}
+
+test "a mistake is reported with its line" {
+  expect mistake_in(each("", "made\n1820")) == `1: no column is called "date"`
+  expect mistake_in("date\n1820", Columns { date: "date", digitized: "online" })
+    == `1: no column is called "online"`
+  expect mistake_in("date,digitized\n1820,soon")
+    == `2: expected yes or no for digitized, but found "soon"`
+  expect mistake_in("date\n\"1820") == "2: a quote isn't closed"
+  expect mistake_in("date,title\n1820").starts_with("2: ")
+}
