@@ -1,0 +1,98 @@
+// Cuts the timeline into bins.
+import ./conventions { Start }
+import ./years { Year }
+
+pub type Width = Int where 1 <= it <= years.max_number
+
+// Every trial keeps a count for every bin, so this bounds the memory that's needed.
+pub const max_bins = 5000
+
+// The most bins that are used when nobody has chosen a width.
+const comfortable_bins = 70
+
+// Slot `i` has the years from `edges[i]` up to, but not including, `edges[i + 1]`. The first and
+// last slots hold all that's earlier and later than the bins, so every year is in some slot.
+pub type Axis { pub readonly edges: List<Int>, pub readonly width: Width }
+  where edges.size >= 4
+    and edges[0] == years.earliest
+    and edges[edges.size - 1] == years.latest + 1
+    and edges.is_sorted()
+
+pub data TooManyBins { needed: Int }
+
+// Returns whole bins that cover the years from `first` to `last`.
+pub fn Axis.new(first: Year, last: Year, chosen: Width?, start: Start) -> Axis {
+  require first <= last
+
+  grid = Grid { width: chosen else comfortable_width(first, last, start), start }
+  needed = grid.bins_between(first, last)
+  if needed > max_bins { fail TooManyBins { needed } }
+
+  var edges: List<Int> = [years.earliest]
+  for bin in grid.bin_of(first)..=grid.bin_of(last) + 1 { edges.push(grid.start_of(bin)) }
+  edges.push(years.latest + 1)
+  Axis { edges, width: grid.width }
+}
+
+fn comfortable_width(first: Year, last: Year, start: Start) -> Width {
+  round_width(width => Grid { width, start }.bins_between(first, last) <= comfortable_bins)
+}
+
+// Returns the first of 1, 2, 5, 10, 20, 50 and so on that is wide enough.
+pub fn round_width(is_enough: fn(Width) -> Bool) -> Width {
+  for power in 0..=6 {
+    for factor in [1, 2, 5] {
+      if is_enough(factor * 10.pow(power)) { return factor * 10.pow(power) }
+    }
+  }
+
+  years.max_number
+}
+
+// Bins are counted outward from the change of era, with bin 0 starting at AD 1 and bin -1 ending at
+// 1 BC, so that they line up with decades and centuries on both sides. Round bins would each start
+// at year zero there, so those two are a year short.
+data Grid { width: Width, start: Start }
+
+// One-year bins can't be a year short.
+fn Grid.offset(self) -> Int {
+  if @width == 1 { 1 } else { @start.offset }
+}
+
+fn Grid.bin_of(self, year: Year) -> Int {
+  outward = (years.number(year).abs() - @offset()) / @width
+  if year >= 1 { outward } else { -1 - outward }
+}
+
+fn Grid.bins_between(self, first: Year, last: Year) -> Int { @bin_of(last) - @bin_of(first) + 1 }
+
+// The outermost bins stop where the timeline does.
+fn Grid.start_of(self, bin: Int) -> Int {
+  start = if bin > 0 {
+    bin * @width + @offset()
+  } else if bin < 0 {
+    bin * @width + 2 - @offset()
+  } else {
+    1
+  }
+
+  start.clamp(years.earliest, years.latest + 1)
+}
+
+pub fn Axis.slot_count(self) -> Int { @edges.size - 1 }
+
+// The slots from 1 to this are the bins.
+pub fn Axis.last_bin(self) -> Int { @edges.size - 3 }
+
+pub fn Axis.slot_of(self, year: Year) -> Int {
+  claim 0 <= result < @slot_count() and @edges[result] <= year < @edges[result + 1]
+
+  @edges.partition_point(edge => edge <= year) - 1
+}
+
+// Names the years of the bins from `first` to `last`, as in "1820–1839".
+pub fn Axis.label(self, first: Int, last: Int) -> Text {
+  require 1 <= first <= last <= @last_bin()
+
+  years.span_text(@edges[first], @edges[last + 1] - 1)
+}
