@@ -3,7 +3,7 @@ import unicode
 import ./dating { Dating, Margin }
 import ./years { Year }
 
-// Whether the 18th century is 1700 to 1799, or 1701 to 1800.
+// Whether the 18th century is 1700 to 1799, or 1701 to 1800. Bins have the same choice.
 pub table Start | offset: Int {
   round         | 0
   strict        | 1
@@ -42,6 +42,7 @@ pub data Conventions {
   mid: Portion = Portion { from: 33, to: 67 },
   late: Portion = Portion { from: 67, to: 100 },
   centuries: Start = :round,
+  bins: Start = :round,
   hundreds: Hundreds = :unread,
   year_month: YearMonth = :unread,
   slash: Slash = :alternative,

@@ -21,6 +21,7 @@ table Key     | help: Str {
   mid         | "The middle part."
   late        | "The late part."
   centuries   | "The 18th century is 1700-1799 (round) or 1701-1800 (strict)."
+  bins        | "A ten-year bin is 1820-1829 (round) or 1821-1830 (strict)."
   hundreds    | "What \"1800s\" means: century, decade or unread."
   year_month  | "What \"1805-12\" means: range, month or unread."
   slash       | "What \"1820/30\" means: alternative or range."
@@ -92,6 +93,7 @@ fn set(edit rules: Conventions, key: Key, value: Str) {
     :mid => rules.mid = portion(value)
     :late => rules.late = portion(value)
     :centuries => rules.centuries = Start.from_name(value) else fail expected("round or strict")
+    :bins => rules.bins = Start.from_name(value) else fail expected("round or strict")
     :hundreds =>
       rules.hundreds = Hundreds.from_name(value) else fail expected("century, decade or unread")
     :year_month =>
@@ -148,6 +150,7 @@ fn value_text(rules: Conventions, key: Key) -> Text {
     :mid => "{rules.mid.from}-{rules.mid.to}"
     :late => "{rules.late.from}-{rules.late.to}"
     :centuries => rules.centuries.name
+    :bins => rules.bins.name
     :hundreds => rules.hundreds.name
     :year_month => rules.year_month.name
     :slash => rules.slash.name

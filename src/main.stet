@@ -4,9 +4,14 @@ import io
 import system
 import time
 import unicode
+import ./axis
+import ./catalog
+import ./collection { Collection }
 import ./conventions { Conventions }
 import ./conventions_file
 import ./phrases
+import ./report
+import ./study { Study }
 import ./years
 
 // Draws a timeline histogram of objects that are only roughly dated.
@@ -16,21 +21,44 @@ data Arguments {
 }
 
 type Command =
-  | read(phrases: Phrases)  // show which years each phrase stands for
-  | conventions             // print the conventions, as a file to edit
+  | table(catalog: cli.FileOrDash, Options)  // print a catalog's bins as CSV
+  | read(phrases: Phrases)                   // show which years each phrase stands for
+  | conventions                              // print the conventions, as a file to edit
+
+data Options {
+  out: cli.File?,              // save to this file, instead of printing
+  date_column: Text = "date",  // the column that has the date phrases
+  digitized_column: Text?,     // the column that says yes or no, if it isn't called digitized
+  from: WrittenYear?,          // the first year to show, such as 1500 or 500BC
+  to: WrittenYear?,            // the last year to show
+  bin: axis.Width?,            // the years in each bin
+}
+
+type WrittenYear = Text
+  where years.from_text(it) is not none,
+    "has to be a year, such as 1500 or 500BC. There is no year 0"
 
 type Phrases = List<Text> where it.size > 0
 
 Arguments is cli.Cli { conventions as "-c --conventions", command as "COMMAND" }
 
-type Failure = bad_contents(Text) | read_failed(Text) | write_failed(Text)
+Options is cli.Cli {
+  out as "-o --out",
+  date_column as "--date-column NAME",
+  digitized_column as "--digitized-column NAME",
+  from as "--from YEAR",
+  to as "--to YEAR",
+  bin as "--bin YEARS"
+}
+
+type Failure = bad_contents(Text) | bad_option(Text) | read_failed(Text) | write_failed(Text)
 
 fn main() -> u8 {
   arguments = cli.read<Arguments>("datehist") catch e { return cli.report(e) }
   run(arguments) catch failure {
     return match failure {
       :bad_contents(message) => report_error(1, message)
-      :read_failed(message) => report_error(2, message)
+      :bad_option(message) | :read_failed(message) => report_error(2, message)
       :write_failed(message) => report_error(3, message)
     }
   }
@@ -41,8 +69,66 @@ fn main() -> u8 {
 fn run(arguments: Arguments) {
   rules = load_conventions(arguments.conventions)
   match arguments.command {
-    :read(given) => print(readings_text(given, rules))
-    :conventions => print(conventions_file.write(rules))
+    :table(file, options) => {
+      refuse_overwriting(options.out, [file.file(), arguments.conventions])
+      (_, found) = analyze(file, options, rules)
+      save(options.out, report.table(found))
+    }
+    :read(given) => save(none, readings_text(given, rules))
+    :conventions => save(none, conventions_file.write(rules))
+  }
+}
+
+fn refuse_overwriting(out: cli.File?, inputs: [cli.File?]) {
+  target = out else return
+  for input in inputs {
+    source = input else continue
+    is_same = io.is_same_file(source.path(), target.path()) catch e {
+      fail Failure.read_failed(e.unquoted())
+    }
+
+    if is_same {
+      fail Failure.bad_option("--out would overwrite {source.text()}")
+    }
+  }
+}
+
+// Studies the catalog, and prints a summary on standard error.
+fn analyze(file: cli.FileOrDash, options: Options, rules: Conventions) -> (Collection, Study) {
+  settings = options.settings()
+  records = load_catalog(file, options, rules)
+  for line in report.reading_summary(records.collection) { io.print_error(line) }
+  found = Study(records, settings, rules) catch e {
+    fail match e {
+      study.NothingDated(_) => Failure.bad_contents("no record has a date that was understood")
+      axis.TooManyBins(bins) => Failure.bad_option(
+        "that takes {bins.needed} bins, and the most is {axis.max_bins}: widen --bin, or set --from and --to"
+      )
+    }
+  }
+
+  (records.collection, found)
+}
+
+fn Options.settings(self) -> study.Settings {
+  from = if @from is some(written) { years.from_text(written) } else { none }
+  to = if @to is some(written) { years.from_text(written) } else { none }
+  if from is some(first) and to is some(last) and first > last {
+    fail Failure.bad_option("--from is later than --to")
+  }
+
+  study.Settings { from, to, width: @bin }
+}
+
+fn load_catalog(file: cli.FileOrDash, options: Options, rules: Conventions) -> catalog.Catalog {
+  bytes = io.reader_or_stdin(file.path()).read_all() catch e {
+    fail Failure.read_failed(e.unquoted())
+  }
+
+  text = bytes.utf8() else fail Failure.bad_contents("{file.text()}: the catalog isn't UTF-8")
+  columns = catalog.Columns { date: options.date_column, digitized: options.digitized_column }
+  catalog.read(text, columns, rules) catch e {
+    fail Failure.bad_contents("{file.text()}, line {e.line}: {e.message}")
   }
 }
 
@@ -65,8 +151,10 @@ fn readings_text(given: [Text], rules: Conventions) -> Text {
   unicode.format_table(rows, [:left, :left])
 }
 
-fn print(text: Str) {
-  io.with_stdout(add => add(text)) catch e { fail Failure.write_failed(e.unquoted()) }
+fn save(out: cli.File?, text: Str) {
+  io.save_or_print(out?.path(), add => add(text)) catch e {
+    fail Failure.write_failed(e.unquoted())
+  }
 }
 
 fn report_error(exit_code: u8, message: Str) -> u8 {

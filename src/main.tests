@@ -1,7 +1,24 @@
 // These tests run the real main on a simulated machine.
-import server/scenarios { CommandResult, run_command, write_file }
+import server/scenarios { CommandResult, read_file, run_command, write_file }
 
-fn with_tool(scene: fn()) { scenarios.run(main, autostart: false, scene) }
+const pottery = """
+  title,date,digitized
+  Jug,1820s,yes
+  Cup,1815-1844,no
+  Pot,Ming,yes
+  Fan,n.d.,no
+  Urn,Ming,no
+  """
+
+const pottery_summary = """
+  5 records: 2 dated, 1 undated, 2 not understood
+  not understood: "Ming": not a known way to write a date (lines 4, 6)
+
+  """
+
+fn with_tool(scene: fn()) {
+  scenarios.run(main, autostart: false, files: [("pottery.csv", pottery)], scene)
+}
 
 test "read shows what each phrase stands for" with scenarios {
   with_tool(() => {
@@ -32,5 +49,66 @@ test "the curator prints the conventions, edits them and passes them back" with 
 
     expect run_command("read -c theirs c.1820")
       == CommandResult { exit_code: 2, stderr: "datehist: theirs: no such file or folder\n" }
+  })
+}
+
+test "table prints the bins, and lists what wasn't understood" with scenarios {
+  with_tool(() => {
+    expect run_command("table pottery.csv --bin 10 --to 1835") == CommandResult {
+      stdout: """
+        years,first,last,weight,certain,digitized_weight,digitized_certain
+        1810–1819,1810,1819,0.166666666,0,0,0
+        1820–1829,1820,1829,1.333333334,1,1,1
+        1830–1839,1830,1839,0.333333333,0,0,0
+        later,1840,,0.166666667,0,0,0
+
+        """,
+      stderr: pottery_summary,
+    }
+  })
+}
+
+test "the table has no year zero" with scenarios {
+  with_tool(() => {
+    expect run_command("table - --from 1BC", input: "date\n2 BC - AD 2\n").stdout == """
+      years,first,last,weight,certain
+      earlier,,-2,0.25,0
+      1 BC,-1,-1,0.25,0
+      AD 1,1,1,0.25,0
+      AD 2,2,2,0.25,0
+
+      """
+  })
+}
+
+test "--out saves, but never over an input" with scenarios {
+  with_tool(() => {
+    expect run_command("table pottery.csv -o bins.csv").stdout == ""
+    expect read_file("bins.csv") == run_command("table pottery.csv").stdout
+    expect run_command("table pottery.csv -o ./pottery.csv")
+      == CommandResult { exit_code: 2, stderr: "datehist: --out would overwrite pottery.csv\n" }
+    expect read_file("pottery.csv") == pottery
+  })
+}
+
+test "each kind of failure has its exit code" with scenarios {
+  with_tool(() => {
+    write_file("latin1.csv", concat(["date\n", [0xe9]]))
+    expect run_command("table latin1.csv").exit_code == 1
+    expect run_command("table pottery.csv --date-column made").exit_code == 1
+    expect run_command("table missing.csv").exit_code == 2
+    expect run_command("table pottery.csv --from 0").exit_code == 2
+    expect run_command("table pottery.csv --from 1900 --to 1800").exit_code == 2
+    expect run_command("table pottery.csv --from 9000BC --bin 1").exit_code == 2
+    expect run_command("table pottery.csv -o nowhere/bins.csv").exit_code == 3
+    expect run_command("table -", input: "date\nMing") == CommandResult {
+      exit_code: 1,
+      stderr: """
+        1 record: 0 dated, 0 undated, 1 not understood
+        not understood: "Ming": not a known way to write a date (line 2)
+        datehist: no record has a date that was understood
+
+        """,
+    }
   })
 }

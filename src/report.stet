@@ -1,0 +1,65 @@
+// The results as text: a table of the bins, and a summary for the person who ran the command.
+import csv
+import printf
+import ./axis { Axis }
+import ./collection { Collection, Unread }
+import ./study { Series, Study }
+import ./years
+
+type Objects = Decimal(9)
+
+const series_columns: List<Text> = ["weight", "certain"]
+
+// Returns CSV with a row for each bin, and one for any weight that's earlier or later than those.
+pub fn table(found: Study) -> Text {
+  var out = csv.Writer.for_programs(',', line_ending: :lf)
+  var header: List<Text> = ["years", "first", "last"]
+  header.extend(series_columns)
+  if found.digitized is not none { header += series_columns.map(name => "digitized_{name}") }
+  out.write_row(header)
+
+  for slot in 0..found.axis.slot_count() {
+    is_bin = 1 <= slot <= found.axis.last_bin()
+    if not is_bin and found.whole.bars[slot].weight == 0 { continue }
+    var row = year_cells(found.axis, slot) + series_cells(found.whole, slot)
+    if found.digitized is some(digitized) { row += series_cells(digitized, slot) }
+    out.write_row(row)
+  }
+
+  out.take_text()
+}
+
+fn year_cells(axis: Axis, slot: Int) -> List<Text> {
+  first = "{years.number(axis.edges[slot])}"
+  last = "{years.number(axis.edges[slot + 1] - 1)}"
+  if slot == 0 { return ["earlier", "", last] }
+  if slot > axis.last_bin() { return ["later", first, ""] }
+  [axis.label(slot, slot), first, last]
+}
+
+fn series_cells(series: Series, slot: Int) -> List<Text> {
+  bar = series.bars[slot]
+  [exact(bar.weight), "{bar.certain}"]
+}
+
+// Every digit is kept, so that a column adds up to the number of objects.
+fn exact(weight: Int) -> Text { Objects.units(weight).text().without_trailing_zeros() }
+
+pub fn counts(records: Collection) -> Text {
+  dated = records.groups().sum(group => group.objects)
+  unread = records.unread().sum(entry => entry.lines.size)
+  "{records.records.with_noun("record", "records")}: {dated.with_commas()} dated, "
+    + "{records.undated.with_commas()} undated, {unread.with_commas()} not understood"
+}
+
+// Counts the records, and lists every phrase that wasn't understood with each line that it's on.
+pub fn reading_summary(records: Collection) -> List<Text> {
+  [counts(records)] + records.unread().map(entry => unread_line(entry))
+}
+
+fn unread_line(entry: Unread) -> Text {
+  place = if entry.lines.size == 1 { "line" } else { "lines" }
+  lines = entry.lines.map(line => "{line}").join(", ")
+  phrase = printf.replace_control_chars(entry.phrase)
+  "not understood: \"{phrase}\": {entry.problem.message} ({place} {lines})"
+}

@@ -1,0 +1,51 @@
+// Everything that is worked out about a catalog, ready to be printed or drawn.
+import ./axis { Axis, Width }
+import ./catalog { Catalog }
+import ./collection { Group, Scope }
+import ./conventions { Conventions }
+import ./dating { one }
+import ./histogram { Histogram }
+import ./years { Year }
+
+// What is left out here is chosen to suit the records.
+pub data Settings { from: Year? = none, to: Year? = none, width: Width? = none }
+
+// One slot of the axis. The weight is in billionths of an object, and the rest count objects.
+pub data Bar { weight: Int, certain: Int }
+
+pub data Series { objects: Int, bars: List<Bar> }
+
+pub data Study { axis: Axis, whole: Series, digitized: Series? }
+
+pub data NothingDated {}
+
+pub fn Study.new(catalog: Catalog, settings: Settings, rules: Conventions) -> Study {
+  groups = catalog.collection.groups()
+  axis = axis_for(groups, settings, rules)
+  Study {
+    axis,
+    whole: series(groups, :whole, axis),
+    digitized: if catalog.has_digitized { series(groups, :digitized, axis) } else { none },
+  }
+}
+
+fn axis_for(groups: [Group], settings: Settings, rules: Conventions) -> Axis {
+  earliest = groups.map(group => group.dating.first).min() else fail NothingDated {}
+  latest = groups.map(group => group.dating.last).max() else fail NothingDated {}
+  first = settings.from else min(earliest, settings.to else earliest)
+  last = settings.to else max(latest, first)
+  Axis(first, last, settings.width, rules.bins)
+}
+
+fn series(groups: [Group], scope: Scope, axis: Axis) -> Series {
+  claim result.objects == groups.sum(group => group.count(scope))
+  claim result.bars.sum(bar => bar.weight) == one * result.objects
+
+  spread = Histogram(groups, scope, axis)
+  Series {
+    objects: groups.sum(group => group.count(scope)),
+    bars: List.filled_by(axis.slot_count(), slot => {
+      Bar { weight: spread.weights[slot], certain: spread.certain[slot] }
+    }),
+  }
+}
