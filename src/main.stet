@@ -12,6 +12,7 @@ import ./conventions_file
 import ./phrases
 import ./report
 import ./study { Study }
+import ./trials
 import ./years
 
 // Draws a timeline histogram of objects that are only roughly dated.
@@ -26,12 +27,14 @@ type Command =
   | conventions                              // print the conventions, as a file to edit
 
 data Options {
-  out: cli.File?,              // save to this file, instead of printing
-  date_column: Text = "date",  // the column that has the date phrases
-  digitized_column: Text?,     // the column that says yes or no, if it isn't called digitized
-  from: WrittenYear?,          // the first year to show, such as 1500 or 500BC
-  to: WrittenYear?,            // the last year to show
-  bin: axis.Width?,            // the years in each bin
+  out: cli.File?,                    // save to this file, instead of printing
+  date_column: Text = "date",        // the column that has the date phrases
+  digitized_column: Text?,           // the column that says yes or no, if it isn't called digitized
+  from: WrittenYear?,                // the first year to show, such as 1500 or 500BC
+  to: WrittenYear?,                  // the last year to show
+  bin: axis.Width?,                  // the years in each bin
+  trials: trials.TrialCount = 1000,  // how many trial datings to run
+  seed: Int = 1,                     // the same seed gives the same trials
 }
 
 type WrittenYear = Text
@@ -117,7 +120,7 @@ fn Options.settings(self) -> study.Settings {
     fail Failure.bad_option("--from is later than --to")
   }
 
-  study.Settings { from, to, width: @bin }
+  study.Settings { from, to, width: @bin, trials: @trials, seed: @seed }
 }
 
 fn load_catalog(file: cli.FileOrDash, options: Options, rules: Conventions) -> catalog.Catalog {

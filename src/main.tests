@@ -56,11 +56,11 @@ test "table prints the bins, and lists what wasn't understood" with scenarios {
   with_tool(() => {
     expect run_command("table pottery.csv --bin 10 --to 1835") == CommandResult {
       stdout: """
-        years,first,last,weight,certain,digitized_weight,digitized_certain
-        1810–1819,1810,1819,0.166666666,0,0,0
-        1820–1829,1820,1829,1.333333334,1,1,1
-        1830–1839,1830,1839,0.333333333,0,0,0
-        later,1840,,0.166666667,0,0,0
+        years,first,last,weight,certain,low,high,digitized_weight,digitized_certain,digitized_low,digitized_high
+        1810–1819,1810,1819,0.166666666,0,0,1,0,0,0,0
+        1820–1829,1820,1829,1.333333334,1,1,2,1,1,1,1
+        1830–1839,1830,1839,0.333333333,0,0,1,0,0,0,0
+        later,1840,,0.166666667,0,0,1,0,0,0,0
 
         """,
       stderr: pottery_summary,
@@ -71,11 +71,11 @@ test "table prints the bins, and lists what wasn't understood" with scenarios {
 test "the table has no year zero" with scenarios {
   with_tool(() => {
     expect run_command("table - --from 1BC", input: "date\n2 BC - AD 2\n").stdout == """
-      years,first,last,weight,certain
-      earlier,,-2,0.25,0
-      1 BC,-1,-1,0.25,0
-      AD 1,1,1,0.25,0
-      AD 2,2,2,0.25,0
+      years,first,last,weight,certain,low,high
+      earlier,,-2,0.25,0,0,1
+      1 BC,-1,-1,0.25,0,0,1
+      AD 1,1,1,0.25,0,0,1
+      AD 2,2,2,0.25,0,0,1
 
       """
   })
@@ -110,5 +110,17 @@ test "each kind of failure has its exit code" with scenarios {
 
         """,
     }
+  })
+}
+
+test "the order of the records doesn't change the trials, and the seed does" with scenarios {
+  rows: List<Text> = List.filled_by(60, at => "about {1800 + at % 7},{at % 2}")
+  forward = "date,digitized\n{rows.join("\n")}"
+  backward = "date,digitized\n{rows.reversed().join("\n")}"
+  with_tool(() => {
+    first = run_command("table - --trials 5", input: forward)
+    expect first.exit_code == 0
+    expect run_command("table - --trials 5", input: backward) == first
+    expect run_command("table - --trials 5 --seed 2", input: forward).stdout != first.stdout
   })
 }

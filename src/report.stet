@@ -8,7 +8,7 @@ import ./years
 
 type Objects = Decimal(9)
 
-const series_columns: List<Text> = ["weight", "certain"]
+const series_columns: List<Text> = ["weight", "certain", "low", "high"]
 
 // Returns CSV with a row for each bin, and one for any weight that's earlier or later than those.
 pub fn table(found: Study) -> Text {
@@ -39,7 +39,7 @@ fn year_cells(axis: Axis, slot: Int) -> List<Text> {
 
 fn series_cells(series: Series, slot: Int) -> List<Text> {
   bar = series.bars[slot]
-  [exact(bar.weight), "{bar.certain}"]
+  [exact(bar.weight), "{bar.certain}", "{bar.band.low}", "{bar.band.high}"]
 }
 
 // Every digit is kept, so that a column adds up to the number of objects.

@@ -5,13 +5,14 @@ import ./collection { Group, Scope }
 import ./conventions { Conventions }
 import ./dating { one }
 import ./histogram { Histogram }
+import ./trials { Band, Trial, TrialCount }
 import ./years { Year }
 
-// What is left out here is chosen to suit the records.
-pub data Settings { from: Year? = none, to: Year? = none, width: Width? = none }
+// Years and a width that are left out are chosen to suit the records.
+pub data Settings { from: Year?, to: Year?, width: Width?, trials: TrialCount, seed: Int }
 
 // One slot of the axis. The weight is in billionths of an object, and the rest count objects.
-pub data Bar { weight: Int, certain: Int }
+pub data Bar { weight: Int, certain: Int, band: Band }
 
 pub data Series { objects: Int, bars: List<Bar> }
 
@@ -22,10 +23,11 @@ pub data NothingDated {}
 pub fn Study.new(catalog: Catalog, settings: Settings, rules: Conventions) -> Study {
   groups = catalog.collection.groups()
   axis = axis_for(groups, settings, rules)
+  results = trials.run(groups, axis, settings.trials, settings.seed)
   Study {
     axis,
-    whole: series(groups, :whole, axis),
-    digitized: if catalog.has_digitized { series(groups, :digitized, axis) } else { none },
+    whole: series(groups, :whole, axis, results),
+    digitized: if catalog.has_digitized { series(groups, :digitized, axis, results) } else { none },
   }
 }
 
@@ -37,7 +39,7 @@ fn axis_for(groups: [Group], settings: Settings, rules: Conventions) -> Axis {
   Axis(first, last, settings.width, rules.bins)
 }
 
-fn series(groups: [Group], scope: Scope, axis: Axis) -> Series {
+fn series(groups: [Group], scope: Scope, axis: Axis, results: [Trial]) -> Series {
   claim result.objects == groups.sum(group => group.count(scope))
   claim result.bars.sum(bar => bar.weight) == one * result.objects
 
@@ -45,7 +47,11 @@ fn series(groups: [Group], scope: Scope, axis: Axis) -> Series {
   Series {
     objects: groups.sum(group => group.count(scope)),
     bars: List.filled_by(axis.slot_count(), slot => {
-      Bar { weight: spread.weights[slot], certain: spread.certain[slot] }
+      Bar {
+        weight: spread.weights[slot],
+        certain: spread.certain[slot],
+        band: trials.band(results, scope, slot),
+      }
     }),
   }
 }
