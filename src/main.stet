@@ -9,6 +9,7 @@ import ./catalog
 import ./collection { Collection }
 import ./conventions { Conventions }
 import ./conventions_file
+import ./peaks
 import ./phrases
 import ./report
 import ./study { Study }
@@ -27,14 +28,15 @@ type Command =
   | conventions                              // print the conventions, as a file to edit
 
 data Options {
-  out: cli.File?,                    // save to this file, instead of printing
-  date_column: Text = "date",        // the column that has the date phrases
-  digitized_column: Text?,           // the column that says yes or no, if it isn't called digitized
-  from: WrittenYear?,                // the first year to show, such as 1500 or 500BC
-  to: WrittenYear?,                  // the last year to show
-  bin: axis.Width?,                  // the years in each bin
+  out: cli.File?,  // save to this file, instead of printing
+  date_column: Text = "date",  // the column that has the date phrases
+  digitized_column: Text?,  // the column that says yes or no, if it isn't called digitized
+  from: WrittenYear?,  // the first year to show, such as 1500 or 500BC
+  to: WrittenYear?,  // the last year to show
+  bin: axis.Width?,  // the years in each bin
   trials: trials.TrialCount = 1000,  // how many trial datings to run
-  seed: Int = 1,                     // the same seed gives the same trials
+  seed: Int = 1,  // the same seed gives the same trials
+  prominence: peaks.Prominence = 10,  // a peak's least rise, in percent of the tallest bin
 }
 
 type WrittenYear = Text
@@ -110,6 +112,7 @@ fn analyze(file: cli.FileOrDash, options: Options, rules: Conventions) -> (Colle
     }
   }
 
+  for line in report.peak_summary(found) { io.print_error(line) }
   (records.collection, found)
 }
 
@@ -120,7 +123,7 @@ fn Options.settings(self) -> study.Settings {
     fail Failure.bad_option("--from is later than --to")
   }
 
-  study.Settings { from, to, width: @bin, trials: @trials, seed: @seed }
+  study.Settings { from, to, width: @bin, trials: @trials, seed: @seed, prominence: @prominence }
 }
 
 fn load_catalog(file: cli.FileOrDash, options: Options, rules: Conventions) -> catalog.Catalog {

@@ -13,6 +13,8 @@ const pottery = """
 const pottery_summary = """
   5 records: 2 dated, 1 undated, 2 not understood
   not understood: "Ming": not a known way to write a date (lines 4, 6)
+  whole collection: 0 of 1 peak persists
+  digitized: 1 of 1 peak persists: 1820–1829 (100% of trials)
 
   """
 
@@ -56,11 +58,11 @@ test "table prints the bins, and lists what wasn't understood" with scenarios {
   with_tool(() => {
     expect run_command("table pottery.csv --bin 10 --to 1835") == CommandResult {
       stdout: """
-        years,first,last,weight,certain,low,high,digitized_weight,digitized_certain,digitized_low,digitized_high
-        1810–1819,1810,1819,0.166666666,0,0,1,0,0,0,0
-        1820–1829,1820,1829,1.333333334,1,1,2,1,1,1,1
-        1830–1839,1830,1839,0.333333333,0,0,1,0,0,0,0
-        later,1840,,0.166666667,0,0,1,0,0,0,0
+        years,first,last,weight,certain,low,high,peak_percent,digitized_weight,digitized_certain,digitized_low,digitized_high,digitized_peak_percent
+        1810–1819,1810,1819,0.166666666,0,0,1,,0,0,0,0,
+        1820–1829,1820,1829,1.333333334,1,1,2,,1,1,1,1,100
+        1830–1839,1830,1839,0.333333333,0,0,1,,0,0,0,0,
+        later,1840,,0.166666667,0,0,1,,0,0,0,0,
 
         """,
       stderr: pottery_summary,
@@ -71,11 +73,11 @@ test "table prints the bins, and lists what wasn't understood" with scenarios {
 test "the table has no year zero" with scenarios {
   with_tool(() => {
     expect run_command("table - --from 1BC", input: "date\n2 BC - AD 2\n").stdout == """
-      years,first,last,weight,certain,low,high
-      earlier,,-2,0.25,0,0,1
-      1 BC,-1,-1,0.25,0,0,1
-      AD 1,1,1,0.25,0,0,1
-      AD 2,2,2,0.25,0,0,1
+      years,first,last,weight,certain,low,high,peak_percent
+      earlier,,-2,0.25,0,0,1,
+      1 BC,-1,-1,0.25,0,0,1,
+      AD 1,1,1,0.25,0,0,1,
+      AD 2,2,2,0.25,0,0,1,
 
       """
   })

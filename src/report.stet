@@ -8,7 +8,7 @@ import ./years
 
 type Objects = Decimal(9)
 
-const series_columns: List<Text> = ["weight", "certain", "low", "high"]
+const series_columns: List<Text> = ["weight", "certain", "low", "high", "peak_percent"]
 
 // Returns CSV with a row for each bin, and one for any weight that's earlier or later than those.
 pub fn table(found: Study) -> Text {
@@ -39,7 +39,9 @@ fn year_cells(axis: Axis, slot: Int) -> List<Text> {
 
 fn series_cells(series: Series, slot: Int) -> List<Text> {
   bar = series.bars[slot]
-  [exact(bar.weight), "{bar.certain}", "{bar.band.low}", "{bar.band.high}"]
+  peak = series.peaks.first_where(found => found.hill.first <= slot <= found.hill.last)
+  percent = if peak is some(found) { "{found.percent()}" } else { "" }
+  [exact(bar.weight), "{bar.certain}", "{bar.band.low}", "{bar.band.high}", percent]
 }
 
 // Every digit is kept, so that a column adds up to the number of objects.
@@ -62,4 +64,28 @@ fn unread_line(entry: Unread) -> Text {
   lines = entry.lines.map(line => "{line}").join(", ")
   phrase = printf.replace_control_chars(entry.phrase)
   "not understood: \"{phrase}\": {entry.problem.message} ({place} {lines})"
+}
+
+pub fn peak_summary(found: Study) -> List<Text> {
+  var lines: List<Text> = ["whole collection: {peaks_line(found.whole, found.axis)}"]
+  if found.digitized is some(digitized) {
+    lines.push("digitized: {peaks_line(digitized, found.axis)}")
+  }
+
+  lines
+}
+
+fn peaks_line(series: Series, axis: Axis) -> Text {
+  if series.peaks.is_empty() { return peak_count(series) }
+  each_peak = series.peaks.map(peak => {
+    "{axis.label(peak.hill.first, peak.hill.last)} ({peak.percent()}% of trials)"
+  })
+
+  "{peak_count(series)}: {each_peak.join(", ")}"
+}
+
+pub fn peak_count(series: Series) -> Text {
+  if series.candidates == 0 { return "no peaks" }
+  verb = if series.peaks.size == 1 or series.candidates == 1 { "persists" } else { "persist" }
+  "{series.peaks.size} of {series.candidates.with_noun("peak", "peaks")} {verb}"
 }

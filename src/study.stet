@@ -5,16 +5,25 @@ import ./collection { Group, Scope }
 import ./conventions { Conventions }
 import ./dating { one }
 import ./histogram { Histogram }
+import ./peaks { Peak, Prominence }
 import ./trials { Band, Trial, TrialCount }
 import ./years { Year }
 
 // Years and a width that are left out are chosen to suit the records.
-pub data Settings { from: Year?, to: Year?, width: Width?, trials: TrialCount, seed: Int }
+pub data Settings {
+  from: Year?,
+  to: Year?,
+  width: Width?,
+  trials: TrialCount,
+  seed: Int,
+  prominence: Prominence,
+}
 
 // One slot of the axis. The weight is in billionths of an object, and the rest count objects.
 pub data Bar { weight: Int, certain: Int, band: Band }
 
-pub data Series { objects: Int, bars: List<Bar> }
+// `candidates` counts the histogram's peaks, of which `peaks` are those that persist.
+pub data Series { objects: Int, bars: List<Bar>, peaks: List<Peak>, candidates: Int }
 
 pub data Study { axis: Axis, whole: Series, digitized: Series? }
 
@@ -26,8 +35,12 @@ pub fn Study.new(catalog: Catalog, settings: Settings, rules: Conventions) -> St
   results = trials.run(groups, axis, settings.trials, settings.seed)
   Study {
     axis,
-    whole: series(groups, :whole, axis, results),
-    digitized: if catalog.has_digitized { series(groups, :digitized, axis, results) } else { none },
+    whole: series(groups, :whole, axis, results, settings.prominence),
+    digitized: if catalog.has_digitized {
+      series(groups, :digitized, axis, results, settings.prominence)
+    } else {
+      none
+    },
   }
 }
 
@@ -39,11 +52,19 @@ fn axis_for(groups: [Group], settings: Settings, rules: Conventions) -> Axis {
   Axis(first, last, settings.width, rules.bins)
 }
 
-fn series(groups: [Group], scope: Scope, axis: Axis, results: [Trial]) -> Series {
+fn series(
+  groups: [Group],
+  scope: Scope,
+  axis: Axis,
+  results: [Trial],
+  prominence: Prominence,
+) -> Series {
   claim result.objects == groups.sum(group => group.count(scope))
   claim result.bars.sum(bar => bar.weight) == one * result.objects
 
   spread = Histogram(groups, scope, axis)
+  rise = peaks.required_rise(spread.weights, prominence)
+  candidates = peaks.hills(spread.weights, rise)
   Series {
     objects: groups.sum(group => group.count(scope)),
     bars: List.filled_by(axis.slot_count(), slot => {
@@ -53,5 +74,7 @@ fn series(groups: [Group], scope: Scope, axis: Axis, results: [Trial]) -> Series
         band: trials.band(results, scope, slot),
       }
     }),
+    peaks: peaks.persistent(candidates, rise, results, scope),
+    candidates: candidates.size,
   }
 }

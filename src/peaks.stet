@@ -1,0 +1,139 @@
+// Finds the histogram's peaks, and keeps those that persist in most of the trials.
+import ./collection { Scope }
+import ./dating { one }
+import ./trials { Trial }
+
+// How far a peak has to stand above its valleys, in percent of the tallest bin.
+pub type Prominence = Int where 1 <= it <= 100
+
+// These are slots. The summit is a run of bins, since a flat top has no one highest bin.
+pub data Hill { left_valley: Size, first: Size, last: Size, right_valley: Size }
+  where left_valley < first <= last < right_valley
+
+pub type Peak { pub readonly hill: Hill, pub readonly held: Size, pub readonly trials: Size }
+  // Nothing can be labeled as a peak unless it held in more than half of the trials.
+  claim 2 * @held > @trials
+
+// Rounded down, so that 100% means every trial.
+pub fn Peak.percent(self) -> Int { 100 * @held / @trials }
+
+// In a trial, a peak holds if some bin of its summit beats every other bin of its hill, and stands
+// at least `rise` above both valleys.
+spec fn is_held(hill: Hill, counts: [Int], rise: Int) -> Bool {
+  hill.right_valley < counts.size and any top in hill.first..=hill.last {
+    (every slot in hill.left_valley..hill.first { counts[slot] < counts[top] })
+      and (every slot in hill.last + 1..=hill.right_valley { counts[slot] < counts[top] })
+      and (counts[top] - counts[hill.left_valley]) * one >= rise
+      and (counts[top] - counts[hill.right_valley]) * one >= rise
+  }
+}
+
+// Returns how far, in billionths of an object, a peak has to stand above its valleys.
+pub fn required_rise(weights: [Int], prominence: Prominence) -> Int {
+  tallest = weights[1..weights.size - 1].max() else panic("an axis has a bin")
+  max(tallest.ceil_div(100) * prominence, 1)
+}
+
+// Returns the hills whose peak holds in most of the trials.
+pub fn persistent(candidates: [Hill], rise: Int, results: [Trial], scope: Scope) -> List<Peak> {
+  claim every peak in result {
+    peak.trials == results.size
+      and peak.held == results.count(trial => is_held(peak.hill, trial.counts(scope), rise))
+  }
+
+  claim every hill in candidates {
+    if 2 * results.count(trial => is_held(hill, trial.counts(scope), rise)) > results.size {
+      result.any(peak => peak.hill == hill)
+    }
+  }
+
+  var found = List<Peak>()
+  for hill in candidates {
+    held = trials_held(hill, rise, results, scope)
+    if 2 * held > results.size { found.push(Peak { hill, held, trials: results.size }) }
+  }
+
+  found
+}
+
+fn trials_held(hill: Hill, rise: Int, results: [Trial], scope: Scope) -> Size {
+  claim result == results.count(trial => is_held(hill, trial.counts(scope), rise))
+
+  var held: Size = 0
+  for trial in results {
+    if holds(hill, trial.counts(scope), rise) { held += 1 }
+  }
+
+  held
+}
+
+fn holds(hill: Hill, counts: [Int], rise: Int) -> Bool {
+  require hill.right_valley < counts.size
+  claim result == is_held(hill, counts, rise)
+
+  top = counts[highest(counts, hill.first, hill.last)]
+  top > counts[highest(counts, hill.left_valley, hill.first - 1)]
+    and top > counts[highest(counts, hill.last + 1, hill.right_valley)]
+    and (top - max(counts[hill.left_valley], counts[hill.right_valley])) * one >= rise
+}
+
+fn highest(counts: [Int], first: Int, last: Int) -> Int {
+  require 0 <= first <= last < counts.size
+  claim first <= result <= last and every slot in first..=last { counts[slot] <= counts[result] }
+
+  var best = first
+  for slot in first..last + 1 {
+    if counts[slot] > counts[best] { best = slot }
+  }
+
+  best
+}
+
+// Returns the places where the weights fall by `rise` on both sides before they climb any higher.
+// The two outer slots hold all that's outside the bins, which is at least what the next bin would
+// hold. So a slope that's cut off by the edge of the picture isn't taken for a peak.
+pub fn hills(weights: [Int], rise: Int) -> List<Hill> {
+  var summits = List<(Int, Int)>()
+  for top in 1..weights.size - 1 {
+    if summit_around(weights, top, rise) is some(summit) { summits.push(summit) }
+  }
+
+  List.filled_by(summits.size, at => {
+    (first, last) = summits[at]
+    start = if at == 0 { 0 } else { summits[at - 1].1 + 1 }
+    end = if at == summits.size - 1 { weights.size } else { summits[at + 1].0 }
+    Hill {
+      left_valley: nearest_lowest(weights, first - 1, start),
+      first,
+      last,
+      right_valley: nearest_lowest(weights, last + 1, end - 1),
+    }
+  })
+}
+
+// Returns the run of bins that are within `rise` of this one, if it's the first highest of them.
+fn summit_around(weights: [Int], top: Int, rise: Int) -> (Int, Int)? {
+  height = weights[top]
+  var first = top, last = top
+  while weights[first - 1] > height - rise {
+    first -= 1
+    if first == 0 or weights[first] >= height { return none }
+  }
+
+  while weights[last + 1] > height - rise {
+    last += 1
+    if last == weights.size - 1 or weights[last] > height { return none }
+  }
+
+  (first, last)
+}
+
+fn nearest_lowest(weights: [Int], near: Int, far: Int) -> Int {
+  var lowest = near, slot = near
+  while slot != far {
+    slot += (far - near).sign()
+    if weights[slot] < weights[lowest] { lowest = slot }
+  }
+
+  lowest
+}
