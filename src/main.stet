@@ -11,6 +11,7 @@ import ./conventions { Conventions }
 import ./conventions_file
 import ./peaks
 import ./phrases
+import ./picture
 import ./report
 import ./study { Study }
 import ./trials
@@ -23,12 +24,14 @@ data Arguments {
 }
 
 type Command =
+  | draw(catalog: cli.FileOrDash, Options)   // draw a catalog's histogram as SVG
   | table(catalog: cli.FileOrDash, Options)  // print a catalog's bins as CSV
   | read(phrases: Phrases)                   // show which years each phrase stands for
   | conventions                              // print the conventions, as a file to edit
 
 data Options {
   out: cli.File?,  // save to this file, instead of printing
+  title: Text = "Objects by date",  // the picture's title
   date_column: Text = "date",  // the column that has the date phrases
   digitized_column: Text?,  // the column that says yes or no, if it isn't called digitized
   from: WrittenYear?,  // the first year to show, such as 1500 or 500BC
@@ -74,6 +77,11 @@ fn main() -> u8 {
 fn run(arguments: Arguments) {
   rules = load_conventions(arguments.conventions)
   match arguments.command {
+    :draw(file, options) => {
+      refuse_overwriting(options.out, [file.file(), arguments.conventions])
+      (records, found) = analyze(file, options, rules)
+      save(options.out, picture.draw(options.title, records, found, options.settings()))
+    }
     :table(file, options) => {
       refuse_overwriting(options.out, [file.file(), arguments.conventions])
       (_, found) = analyze(file, options, rules)

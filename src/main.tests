@@ -126,3 +126,14 @@ test "the order of the records doesn't change the trials, and the seed does" wit
     expect run_command("table - --trials 5 --seed 2", input: forward).stdout != first.stdout
   })
 }
+
+test "draw makes an SVG whose text is escaped" with scenarios {
+  with_tool(() => {
+    drawn = run_command("draw pottery.csv --bin 10 --to 1835 --title 'Pots & <pans>'")
+    expect drawn.exit_code == 0 and drawn.stderr == pottery_summary
+    expect drawn.stdout.starts_with("<svg ") and drawn.stdout.ends_with("</svg>\n")
+    expect drawn.stdout.contains(">Pots &amp; &lt;pans&gt;<")
+    expect drawn.stdout.contains("1820–1829: 1.3 expected, 1 certain, 1 to 2 in the trials")
+    expect drawn.stdout.contains("2 dated objects · 0.2 later than shown")
+  })
+}

@@ -1,0 +1,78 @@
+// Lays out the SVG.
+import markup
+import printf
+import unicode
+import ./collection { Collection }
+import ./panel
+import ./plot { left, px }
+import ./report
+import ./study { Series, Settings, Study }
+import ./trials
+
+const style: Html = embed "style.html"
+const width = 1100
+
+// The picture grows downward, and `bottom` is how far it has got.
+type Page { parts: List<Html> = [], bottom: F64 = 0.0 }
+
+pub fn draw(title: Str, records: Collection, found: Study, settings: Settings) -> Text {
+  var page = Page {}
+  page.add_header(title, records, found, settings)
+  page.add_whole(found)
+  height = px(page.bottom + 28.0)
+  svg: Html = """
+    <svg xmlns="http://www.w3.org/2000/svg" width="{width}" height="{height}" viewBox="0 0 {width} {height}" role="img">
+    <title>{printable(title)}</title>
+    {style}
+    <rect class="paper" width="100%" height="100%"/>
+    {page.parts}
+    </svg>
+
+    """
+  svg.xml()
+}
+
+// XML has no way to write most control characters.
+fn printable(text: Str) -> Text { printf.replace_control_chars(text) }
+
+// Moves down by `drop`, and writes a line there.
+fn Page.add_line(edit self, drop: F64, content: Html) {
+  @bottom += drop
+  @parts.push("<text x=\"{px(left)}\" y=\"{px(@bottom)}\">{content}</text>\n")
+}
+
+fn Page.add_heading(edit self, heading: Str, note: Str) {
+  @add_line(
+    44.0,
+    "<tspan class=\"heading\">{heading}</tspan> <tspan class=\"note\" dx=\"8\">{note}</tspan>",
+  )
+}
+
+fn Page.add_header(edit self, title: Str, records: Collection, found: Study, settings: Settings) {
+  @add_line(52.0, "<tspan class=\"title\">{unicode.truncate(printable(title), 70)}</tspan>")
+  method = "Objects in each {found.axis.width.with_commas()}-year bin, "
+    + "with {settings.trials.with_noun("trial dating", "trial datings")} from seed {settings.seed}"
+  @add_line(24.0, "<tspan class=\"note\">{report.counts(records)}. {method}.</tspan>")
+
+  @bottom += 30.0
+  @parts.push("""
+    <g transform="translate({px(left)} {px(@bottom)})">
+    <rect class="core" y="-11" width="18" height="13"/><text x="25">certainly in the bin</text>
+    <rect class="spread" x="160" y="-11" width="18" height="13"/><text x="185">share of those that might be</text>
+    <rect class="band" x="378" y="-11" width="18" height="13"/><text x="403">middle {trials.band_percent}% of the trials</text>
+    </g>
+
+    """)
+}
+
+fn Page.add_whole(edit self, found: Study) {
+  @add_heading("Whole collection", series_note(found.whole))
+  top = @bottom + 12.0
+  area = panel.fitted(found.axis, top, top + 300.0, bin => panel.reach(found.whole, bin))
+  @parts.push("<g id=\"whole\">{panel.draw(found.whole, area)}</g>\n")
+  @bottom = area.bottom + 20.0
+}
+
+fn series_note(series: Series) -> Text {
+  series.objects.with_noun("dated object", "dated objects") + panel.outside_note(series)
+}

@@ -1,0 +1,20 @@
+<style>
+text { font-family: Helvetica, Arial, sans-serif; font-size: 13px; fill: #25282d }
+.title { font-family: Georgia, serif; font-size: 26px }
+.heading { font-size: 15px; font-weight: bold }
+.note, .tick { fill: #646a73; font-weight: normal }
+.note { font-size: 13px }
+.tick { font-size: 12px }
+.paper { fill: #fdfcf9 }
+.grid { stroke: #e8e5de }
+.axis { stroke: #646a73 }
+.tip { fill: none; pointer-events: all }
+.core { fill: #1d3d66 }
+.spread { fill: #b5cbe6 }
+.band { fill: url(#hatch) }
+</style>
+<defs>
+<pattern id="hatch" width="4" height="4" patternUnits="userSpaceOnUse" patternTransform="rotate(45)">
+<rect width="1.3" height="4" fill="#c8691c"/>
+</pattern>
+</defs>
