@@ -137,3 +137,15 @@ test "draw makes an SVG whose text is escaped" with scenarios {
     expect drawn.stdout.contains("2 dated objects · 0.2 later than shown")
   })
 }
+
+test "a peak is labeled only if it persists" with scenarios {
+  vague = "date\n" + "1600-1899\n".repeat(300)
+  with_tool(() => {
+    faint = run_command("draw - --bin 10 --trials 200", input: vague + "1755\n".repeat(3)).stdout
+    expect faint.contains("0 of 1 peak persists") and not faint.contains(`class="peak"`)
+
+    firm = run_command("draw - --bin 10 --trials 200", input: vague + "1755\n".repeat(40)).stdout
+    expect firm.count(`class="peak"`) == 1
+    expect firm.contains(">1750–1759</text>") and firm.contains(">100% of trials</text>")
+  })
+}

@@ -3,6 +3,7 @@ import markup
 import printf
 import unicode
 import ./collection { Collection }
+import ./labels
 import ./panel
 import ./plot { left, px }
 import ./report
@@ -69,10 +70,12 @@ fn Page.add_whole(edit self, found: Study) {
   @add_heading("Whole collection", series_note(found.whole))
   top = @bottom + 12.0
   area = panel.fitted(found.axis, top, top + 300.0, bin => panel.reach(found.whole, bin))
-  @parts.push("<g id=\"whole\">{panel.draw(found.whole, area)}</g>\n")
+  marks = labels.draw(found.whole.peaks, area, bin => panel.reach(found.whole, bin))
+  @parts.push("<g id=\"whole\">{panel.draw(found.whole, area)}{marks}</g>\n")
   @bottom = area.bottom + 20.0
 }
 
 fn series_note(series: Series) -> Text {
-  series.objects.with_noun("dated object", "dated objects") + panel.outside_note(series)
+  counted = series.objects.with_noun("dated object", "dated objects")
+  "{counted}{panel.outside_note(series)} · {report.peak_count(series)}"
 }

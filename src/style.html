@@ -12,6 +12,10 @@ text { font-family: Helvetica, Arial, sans-serif; font-size: 13px; fill: #25282d
 .core { fill: #1d3d66 }
 .spread { fill: #b5cbe6 }
 .band { fill: url(#hatch) }
+.peak path { fill: none; stroke: #25282d; stroke-width: 1.2 }
+.peak text { text-anchor: middle; paint-order: stroke; stroke: #fdfcf9; stroke-width: 3px }
+.peak-years { font-size: 12.5px; font-weight: bold }
+.peak-trials { font-size: 11.5px; fill: #646a73 }
 </style>
 <defs>
 <pattern id="hatch" width="4" height="4" patternUnits="userSpaceOnUse" patternTransform="rotate(45)">

@@ -1,0 +1,83 @@
+// Marks the peaks that persist, and finds room for their labels.
+import markup
+import unicode
+import ./peaks { Peak }
+import ./plot { Plot, px }
+
+const label_height = 28.0
+const letter_width = 7.2
+const narrowest_label = 78.0
+
+data Room { left: F64, right: F64, bottom: F64 }
+
+fn Room.overlaps(self, other: Room) -> Bool {
+  @left < other.right and other.left < @right and (@bottom - other.bottom).abs() < label_height
+}
+
+// `reach` gives the highest amount that's drawn in a bin. Each peak gets a bracket, and the surest
+// get the first choice of room for a label. One that finds none has its words as a tooltip.
+pub fn draw(found: [Peak], area: Plot, reach: fn(Int) -> F64) -> Html {
+  var parts = List<Html>(), taken = List<Room>()
+  for peak in found.sorted_by(each_peak => -each_peak.held) {
+    years = area.axis.label(peak.hill.first, peak.hill.last)
+    persistence = "{peak.percent()}% of trials"
+    start = area.edge(peak.hill.first)
+    end = area.edge(peak.hill.last + 1)
+    bracket = skyline(area, start, end, reach) - 7.0
+    var outline = "M{px(start)} {px(bracket + 4.0)}v-4H{px(end)}v4"
+    var words: Html = ""
+
+    half_width = max(F64(unicode.display_width(years)) * letter_width, narrowest_label) / 2.0
+    middle = ((start + end) / 2.0).clamp(plot.left + half_width, plot.right - half_width)
+    lowest = Room {
+      left: middle - half_width,
+      right: middle + half_width,
+      bottom: min(bracket, skyline(area, middle - half_width, middle + half_width, reach) - 7.0),
+    }
+
+    if free_room(lowest, taken, area.top) is some(room) {
+      taken.push(room)
+      outline.add("M{px((start + end) / 2.0)} {px(bracket)}V{px(room.bottom)}")
+      words = """
+        <text class="peak-years" x="{px(middle)}" y="{px(room.bottom - 17.0)}">{years}</text><text class="peak-trials" x="{px(middle)}" y="{px(room.bottom - 4.0)}">{persistence}</text>
+        """
+    }
+
+    parts.push("""
+      <g class="peak"><title>Peak at {years}, in {persistence}</title><path d="{outline}"/>{words}</g>
+
+      """)
+  }
+
+  Html.join(parts)
+}
+
+// Returns the top of all that's drawn between two points.
+fn skyline(area: Plot, from: F64, to: F64, reach: fn(Int) -> F64) -> F64 {
+  var top = area.bottom
+  for bin in 1..=area.axis.last_bin() {
+    if area.edge(bin) < to and from < area.edge(bin + 1) { top = min(top, area.y(reach(bin))) }
+  }
+
+  top
+}
+
+// Raises a label until it's clear of the others, if it can stay below `top`.
+fn free_room(lowest: Room, taken: [Room], top: F64) -> Room? {
+  var room = lowest
+  while room.bottom - label_height >= top {
+    if not taken.any(other => other.overlaps(room)) { return room }
+    room.bottom -= 2.0
+  }
+
+  none
+}
+
+test "a label climbs over another, but not out of the plot" {
+  other = Room { left: 0.0, right: 80.0, bottom: 100.0 }
+  beside = Room { left: 80.0, right: 160.0, bottom: 100.0 }
+  across = Room { left: 40.0, right: 120.0, bottom: 100.0 }
+  expect free_room(beside, [other], 0.0) == beside
+  expect free_room(across, [other], 0.0) == Room { ..across, bottom: 72.0 }
+  expect free_room(across, [other], 50.0) is none
+}
