@@ -149,3 +149,14 @@ test "a peak is labeled only if it persists" with scenarios {
     expect firm.contains(">1750–1759</text>") and firm.contains(">100% of trials</text>")
   })
 }
+
+test "the digitized objects are compared, if the catalog says which they are" with scenarios {
+  with_tool(() => {
+    expect run_command("draw pottery.csv").stdout.contains("whole collection, 50.0%")
+    expect not run_command("draw -", input: "date\n1820").stdout.contains("Digitized")
+
+    nothing_digitized = run_command("draw -", input: "date,digitized\n1820,no").stdout
+    expect nothing_digitized.contains("0 dated objects · no peaks")
+    expect not nothing_digitized.contains("NaN")
+  })
+}

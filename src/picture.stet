@@ -2,7 +2,9 @@
 import markup
 import printf
 import unicode
+import ./axis { Axis }
 import ./collection { Collection }
+import ./comparison { Comparison }
 import ./labels
 import ./panel
 import ./plot { left, px }
@@ -20,6 +22,12 @@ pub fn draw(title: Str, records: Collection, found: Study, settings: Settings) -
   var page = Page {}
   page.add_header(title, records, found, settings)
   page.add_whole(found)
+  if found.digitized is some(digitized) {
+    compared = Comparison { whole: found.whole, digitized }
+    page.add_digitized(compared, found.axis)
+    page.add_percentages(compared, found.axis)
+  }
+
   height = px(page.bottom + 28.0)
   svg: Html = """
     <svg xmlns="http://www.w3.org/2000/svg" width="{width}" height="{height}" viewBox="0 0 {width} {height}" role="img">
@@ -73,6 +81,38 @@ fn Page.add_whole(edit self, found: Study) {
   marks = labels.draw(found.whole.peaks, area, bin => panel.reach(found.whole, bin))
   @parts.push("<g id=\"whole\">{panel.draw(found.whole, area)}{marks}</g>\n")
   @bottom = area.bottom + 20.0
+}
+
+fn Page.add_digitized(edit self, compared: Comparison, axis: Axis) {
+  @add_heading("Digitized objects", series_note(compared.digitized))
+  @add_line_key("whole collection, scaled to the same total")
+  top = @bottom + 12.0
+  area = panel.fitted(axis, top, top + 220.0, bin => reach_of_both(compared, bin))
+  bars = panel.draw(compared.digitized, area)
+  marks = labels.draw(compared.digitized.peaks, area, bin => reach_of_both(compared, bin))
+  @parts.push("<g id=\"digitized\">{bars}{compared.draw_fair_share(area)}{marks}</g>\n")
+  @bottom = area.bottom + 20.0
+}
+
+fn reach_of_both(compared: Comparison, bin: Int) -> F64 {
+  max(panel.reach(compared.digitized, bin), compared.fair_share(bin))
+}
+
+fn Page.add_percentages(edit self, compared: Comparison, axis: Axis) {
+  @add_heading("Share digitized", "faint where a bin has less than one object")
+  @add_line_key("whole collection, {compared.overall_percent().to_fixed(1)}%")
+  top = @bottom + 18.0
+  @parts.push(compared.draw_percentages(axis, top, top + 90.0))
+  @bottom = top + 110.0
+}
+
+// Explains a panel's line, at the right of its heading.
+fn Page.add_line_key(edit self, meaning: Str) {
+  @parts.push("""
+    <text class="note" x="{px(plot.right - 30.0)}" y="{px(@bottom)}" text-anchor="end">{meaning}</text>
+    <path class="fair" d="M{px(plot.right)} {px(@bottom - 4.0)}h-22"/>
+
+    """)
 }
 
 fn series_note(series: Series) -> Text {
