@@ -80,7 +80,7 @@ fn run(arguments: Arguments) {
     :draw(file, options) => {
       refuse_overwriting(options.out, [file.file(), arguments.conventions])
       (records, found) = analyze(file, options, rules)
-      save(options.out, picture.draw(options.title, records, found, options.settings()))
+      save(options.out, picture.draw(options.title, records, found, options.settings(), rules))
     }
     :table(file, options) => {
       refuse_overwriting(options.out, [file.file(), arguments.conventions])

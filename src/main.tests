@@ -160,3 +160,15 @@ test "the digitized objects are compared, if the catalog says which they are" wi
     expect not nothing_digitized.contains("NaN")
   })
 }
+
+test "the picture lists the commonest unread phrases, and the summary lists them all"
+    with scenarios {
+  odd: List<Text> = List.filled_by(14, at => "reign {at + 10}")
+  with_tool(() => {
+    drawn = run_command("draw -", input: "date\n1820\n{odd.join("\n")}\nreign 23")
+    expect drawn.stdout.contains("“reign 23”") and drawn.stdout.contains("2 records · not a known")
+    expect drawn.stdout.contains("and 2 more phrases")
+    expect drawn.stdout.contains("1810–1830, likeliest 1820")
+    for phrase in odd { expect drawn.stderr.contains("\"{phrase}\"") }
+  })
+}

@@ -3,10 +3,12 @@ import markup
 import printf
 import unicode
 import ./axis { Axis }
-import ./collection { Collection }
+import ./collection { Collection, Unread }
 import ./comparison { Comparison }
+import ./conventions { Conventions }
 import ./labels
 import ./panel
+import ./phrases
 import ./plot { left, px }
 import ./report
 import ./study { Series, Settings, Study }
@@ -15,10 +17,21 @@ import ./trials
 const style: Html = embed "style.html"
 const width = 1100
 
+// The summary on standard error has the rest.
+const most_unread_listed = 12
+
+const sample_phrases: List<Text> = ["about 1820", "late seventeenth century", "before 1900"]
+
 // The picture grows downward, and `bottom` is how far it has got.
 type Page { parts: List<Html> = [], bottom: F64 = 0.0 }
 
-pub fn draw(title: Str, records: Collection, found: Study, settings: Settings) -> Text {
+pub fn draw(
+  title: Str,
+  records: Collection,
+  found: Study,
+  settings: Settings,
+  rules: Conventions,
+) -> Text {
   var page = Page {}
   page.add_header(title, records, found, settings)
   page.add_whole(found)
@@ -28,6 +41,8 @@ pub fn draw(title: Str, records: Collection, found: Study, settings: Settings) -
     page.add_percentages(compared, found.axis)
   }
 
+  page.add_conventions(rules)
+  page.add_unread(records.unread())
   height = px(page.bottom + 28.0)
   svg: Html = """
     <svg xmlns="http://www.w3.org/2000/svg" width="{width}" height="{height}" viewBox="0 0 {width} {height}" role="img">
@@ -118,4 +133,32 @@ fn Page.add_line_key(edit self, meaning: Str) {
 fn series_note(series: Series) -> Text {
   counted = series.objects.with_noun("dated object", "dated objects")
   "{counted}{panel.outside_note(series)} · {report.peak_count(series)}"
+}
+
+// Shows the conventions by example, so that the picture can be understood by itself.
+fn Page.add_conventions(edit self, rules: Conventions) {
+  @add_heading("How dates were read", "")
+  for phrase in sample_phrases { @add_entry(phrase, phrases.read(phrase, rules).describe()) }
+}
+
+fn Page.add_unread(edit self, unread: [Unread]) {
+  if unread.is_empty() { return }
+
+  @add_heading("Not understood", "and so left out of the histogram")
+  for entry in unread.first_items(most_unread_listed) {
+    @add_entry(
+      entry.phrase,
+      "{entry.lines.size.with_noun("record", "records")} · {entry.problem.message}",
+    )
+  }
+
+  if unread.size > most_unread_listed {
+    more = (unread.size - most_unread_listed).with_noun("more phrase", "more phrases")
+    @add_line(20.0, "<tspan class=\"note\">and {more}, in the command’s summary</tspan>")
+  }
+}
+
+fn Page.add_entry(edit self, phrase: Str, remark: Str) {
+  shown = unicode.truncate(printable(phrase), 40)
+  @add_line(20.0, "“{shown}” <tspan class=\"note\" x=\"{px(left + 330.0)}\">{remark}</tspan>")
 }
