@@ -40,6 +40,7 @@ data Options {
   trials: trials.TrialCount = 1000,  // how many trial datings to run
   seed: Int = 1,  // the same seed gives the same trials
   prominence: peaks.Prominence = 10,  // a peak's least rise, in percent of the tallest bin
+  persistence: peaks.Persistence = 75,  // the percentage of trials that a peak has to hold in
 }
 
 type WrittenYear = Text
@@ -131,7 +132,15 @@ fn Options.settings(self) -> study.Settings {
     fail Failure.bad_option("--from is later than --to")
   }
 
-  study.Settings { from, to, width: @bin, trials: @trials, seed: @seed, prominence: @prominence }
+  study.Settings {
+    from,
+    to,
+    width: @bin,
+    trials: @trials,
+    seed: @seed,
+    prominence: @prominence,
+    persistence: @persistence,
+  }
 }
 
 fn load_catalog(file: cli.FileOrDash, options: Options, rules: Conventions) -> catalog.Catalog {

@@ -99,6 +99,7 @@ test "each kind of failure has its exit code" with scenarios {
     expect run_command("table latin1.csv").exit_code == 1
     expect run_command("table pottery.csv --date-column made").exit_code == 1
     expect run_command("table missing.csv").exit_code == 2
+    expect run_command("table pottery.csv --persistence 50").exit_code == 2
     expect run_command("table pottery.csv --from 0").exit_code == 2
     expect run_command("table pottery.csv --from 1900 --to 1800").exit_code == 2
     expect run_command("table pottery.csv --from 9000BC --bin 1").exit_code == 2
@@ -141,8 +142,12 @@ test "draw makes an SVG whose text is escaped" with scenarios {
 test "a peak is labeled only if it persists" with scenarios {
   vague = "date\n" + "1600-1899\n".repeat(300)
   with_tool(() => {
-    faint = run_command("draw - --bin 10 --trials 200", input: vague + "1755\n".repeat(3)).stdout
-    expect faint.contains("0 of 1 peak persists") and not faint.contains(`class="peak"`)
+    faint = run_command(
+      "draw - --bin 10 --trials 200",
+      input: vague + "1655\n".repeat(3) + "1855\n".repeat(12),
+    ).stdout
+    expect faint.contains("1 of 2 peaks persists") and faint.count(`class="peak"`) == 1
+    expect faint.contains(">1850–1859</text>") and not faint.contains(">1650–1659</text>")
 
     firm = run_command("draw - --bin 10 --trials 200", input: vague + "1755\n".repeat(40)).stdout
     expect firm.count(`class="peak"`) == 1

@@ -6,9 +6,13 @@ import ./trials { Trial }
 // How far a peak has to stand above its valleys, in percent of the tallest bin.
 pub type Prominence = Int where 1 <= it <= 100
 
-// These are slots. The summit is a run of bins, since a flat top has no one highest bin.
-pub data Hill { left_valley: Size, first: Size, last: Size, right_valley: Size }
-  where left_valley < first <= last < right_valley
+// The percentage of the trials in which a peak has to hold. It's always most of them.
+pub type Persistence = Int where 51 <= it <= 100
+
+// These are slots. The summit is the bins from `first` to `last`, which are nearly as high as
+// `top`.
+pub data Hill { left_valley: Size, first: Size, top: Size, last: Size, right_valley: Size }
+  where left_valley < first <= top <= last < right_valley
 
 pub type Peak { pub readonly hill: Hill, pub readonly held: Size, pub readonly trials: Size }
   // Nothing can be labeled as a peak unless it held in more than half of the trials.
@@ -17,32 +21,73 @@ pub type Peak { pub readonly hill: Hill, pub readonly held: Size, pub readonly t
 // Rounded down, so that 100% means every trial.
 pub fn Peak.percent(self) -> Int { 100 * @held / @trials }
 
-// In a trial, a peak holds if some bin of its summit beats every other bin of its hill, and stands
-// at least `rise` above both valleys.
+// In a trial, a peak holds if its top stands at least `rise` above both valleys, and some bin of
+// its summit beats every bin of its slopes. The rise is measured at a bin that was chosen
+// beforehand, since the highest of many bins would often clear it by luck.
 spec fn is_held(hill: Hill, counts: [Int], rise: Int) -> Bool {
-  hill.right_valley < counts.size and any top in hill.first..=hill.last {
-    (every slot in hill.left_valley..hill.first { counts[slot] < counts[top] })
-      and (every slot in hill.last + 1..=hill.right_valley { counts[slot] < counts[top] })
-      and (counts[top] - counts[hill.left_valley]) * one >= rise
-      and (counts[top] - counts[hill.right_valley]) * one >= rise
-  }
+  hill.right_valley < counts.size
+    and (counts[hill.top] - counts[hill.left_valley]) * one >= rise
+    and (counts[hill.top] - counts[hill.right_valley]) * one >= rise
+    and any best in hill.first..=hill.last {
+      (every slot in hill.left_valley..hill.first { counts[slot] < counts[best] })
+        and (every slot in hill.last + 1..=hill.right_valley { counts[slot] < counts[best] })
+    }
+}
+
+spec fn is_counted_truly(peak: Peak, rise: Int, results: [Trial], scope: Scope) -> Bool {
+  peak.trials == results.size
+    and peak.held == results.count(trial => is_held(peak.hill, trial.counts(scope), rise))
 }
 
 // Returns how far, in billionths of an object, a peak has to stand above its valleys.
 pub fn required_rise(weights: [Int], prominence: Prominence) -> Int {
-  tallest = weights[1..weights.size - 1].max() else panic("an axis has a bin")
-  max(tallest.ceil_div(100) * prominence, 1)
+  max(tallest_bin(weights).ceil_div(100) * prominence, 1)
 }
 
-// Returns the hills whose peak holds in most of the trials.
-pub fn persistent(candidates: [Hill], rise: Int, results: [Trial], scope: Scope) -> List<Peak> {
-  claim every peak in result {
-    peak.trials == results.size
-      and peak.held == results.count(trial => is_held(peak.hill, trial.counts(scope), rise))
+fn tallest_bin(weights: [Int]) -> Int {
+  weights[1..weights.size - 1].max() else panic("an axis has a bin")
+}
+
+// Returns the peaks that persist, from the earliest to the latest. The trials may agree on a hill
+// without agreeing on its highest bin, so where no peak persists, ever broader summits are tried.
+pub fn find(
+  weights: [Int],
+  rise: Int,
+  needed: Persistence,
+  results: [Trial],
+  scope: Scope,
+) -> List<Peak> {
+  require rise >= 1, not results.is_empty()
+  claim every peak in result { is_counted_truly(peak, rise, results, scope) }
+  claim every peak in result { 100 * peak.held >= needed * peak.trials }
+
+  var found = List<Peak>(), depth = rise
+  while depth <= tallest_bin(weights) {
+    candidates =
+      hills(weights, depth).filter(hill => not found.any(peak => hill.overlaps(peak.hill)))
+    found += persistent(candidates, rise, needed, results, scope)
+    depth *= 2
   }
 
+  found.sorted_by(peak => peak.hill.first)
+}
+
+fn Hill.overlaps(self, other: Hill) -> Bool { @first <= other.last and other.first <= @last }
+
+// Returns the hills whose peak holds in enough of the trials.
+fn persistent(
+  candidates: [Hill],
+  rise: Int,
+  needed: Persistence,
+  results: [Trial],
+  scope: Scope,
+) -> List<Peak> {
+  require not results.is_empty()
+  claim every peak in result { is_counted_truly(peak, rise, results, scope) }
+  claim every peak in result { 100 * peak.held >= needed * peak.trials }
   claim every hill in candidates {
-    if 2 * results.count(trial => is_held(hill, trial.counts(scope), rise)) > results.size {
+    if 100 * results.count(trial => is_held(hill, trial.counts(scope), rise))
+        >= needed * results.size {
       result.any(peak => peak.hill == hill)
     }
   }
@@ -50,7 +95,7 @@ pub fn persistent(candidates: [Hill], rise: Int, results: [Trial], scope: Scope)
   var found = List<Peak>()
   for hill in candidates {
     held = trials_held(hill, rise, results, scope)
-    if 2 * held > results.size { found.push(Peak { hill, held, trials: results.size }) }
+    if 100 * held >= needed * results.size { found.push(Peak { hill, held, trials: results.size }) }
   }
 
   found
@@ -71,10 +116,10 @@ fn holds(hill: Hill, counts: [Int], rise: Int) -> Bool {
   require hill.right_valley < counts.size
   claim result == is_held(hill, counts, rise)
 
-  top = counts[highest(counts, hill.first, hill.last)]
-  top > counts[highest(counts, hill.left_valley, hill.first - 1)]
-    and top > counts[highest(counts, hill.last + 1, hill.right_valley)]
-    and (top - max(counts[hill.left_valley], counts[hill.right_valley])) * one >= rise
+  best = counts[highest(counts, hill.first, hill.last)]
+  best > counts[highest(counts, hill.left_valley, hill.first - 1)]
+    and best > counts[highest(counts, hill.last + 1, hill.right_valley)]
+    and (counts[hill.top] - max(counts[hill.left_valley], counts[hill.right_valley])) * one >= rise
 }
 
 fn highest(counts: [Int], first: Int, last: Int) -> Int {
@@ -89,13 +134,13 @@ fn highest(counts: [Int], first: Int, last: Int) -> Int {
   best
 }
 
-// Returns the places where the weights fall by `rise` on both sides before they climb any higher.
+// Returns the places where the weights fall by `depth` on both sides before they climb any higher.
 // The two outer slots hold all that's outside the bins, which is at least what the next bin would
 // hold. So a slope that's cut off by the edge of the picture isn't taken for a peak.
-pub fn hills(weights: [Int], rise: Int) -> List<Hill> {
+pub fn hills(weights: [Int], depth: Int) -> List<Hill> {
   var summits = List<(Int, Int)>()
   for top in 1..weights.size - 1 {
-    if summit_around(weights, top, rise) is some(summit) { summits.push(summit) }
+    if summit_around(weights, top, depth) is some(summit) { summits.push(summit) }
   }
 
   List.filled_by(summits.size, at => {
@@ -105,22 +150,23 @@ pub fn hills(weights: [Int], rise: Int) -> List<Hill> {
     Hill {
       left_valley: nearest_lowest(weights, first - 1, start),
       first,
+      top: highest(weights, first, last),
       last,
       right_valley: nearest_lowest(weights, last + 1, end - 1),
     }
   })
 }
 
-// Returns the run of bins that are within `rise` of this one, if it's the first highest of them.
-fn summit_around(weights: [Int], top: Int, rise: Int) -> (Int, Int)? {
+// Returns the run of bins that are within `depth` of this one, if it's the first highest of them.
+fn summit_around(weights: [Int], top: Int, depth: Int) -> (Int, Int)? {
   height = weights[top]
   var first = top, last = top
-  while weights[first - 1] > height - rise {
+  while weights[first - 1] > height - depth {
     first -= 1
     if first == 0 or weights[first] >= height { return none }
   }
 
-  while weights[last + 1] > height - rise {
+  while weights[last + 1] > height - depth {
     last += 1
     if last == weights.size - 1 or weights[last] > height { return none }
   }

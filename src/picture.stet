@@ -84,6 +84,7 @@ fn Page.add_header(edit self, title: Str, records: Collection, found: Study, set
     <rect class="core" y="-11" width="18" height="13"/><text x="25">certainly in the bin</text>
     <rect class="spread" x="160" y="-11" width="18" height="13"/><text x="185">share of those that might be</text>
     <rect class="band" x="378" y="-11" width="18" height="13"/><text x="403">middle {trials.band_percent}% of the trials</text>
+    <path class="bracket" d="M572 -2v-4h18v4"/><text x="597">peak that persists in at least {settings.persistence}% of them</text>
     </g>
 
     """)

@@ -5,7 +5,7 @@ import ./collection { Group, Scope }
 import ./conventions { Conventions }
 import ./dating { one }
 import ./histogram { Histogram }
-import ./peaks { Peak, Prominence }
+import ./peaks { Peak, Persistence, Prominence }
 import ./trials { Band, Trial, TrialCount }
 import ./years { Year }
 
@@ -17,6 +17,7 @@ pub data Settings {
   trials: TrialCount,
   seed: Int,
   prominence: Prominence,
+  persistence: Persistence,
 }
 
 // One slot of the axis. The weight is in billionths of an object, and the rest count objects.
@@ -35,9 +36,9 @@ pub fn Study.new(catalog: Catalog, settings: Settings, rules: Conventions) -> St
   results = trials.run(groups, axis, settings.trials, settings.seed)
   Study {
     axis,
-    whole: series(groups, :whole, axis, results, settings.prominence),
+    whole: series(groups, :whole, axis, results, settings),
     digitized: if catalog.has_digitized {
-      series(groups, :digitized, axis, results, settings.prominence)
+      series(groups, :digitized, axis, results, settings)
     } else {
       none
     },
@@ -57,14 +58,13 @@ fn series(
   scope: Scope,
   axis: Axis,
   results: [Trial],
-  prominence: Prominence,
+  settings: Settings,
 ) -> Series {
   claim result.objects == groups.sum(group => group.count(scope))
   claim result.bars.sum(bar => bar.weight) == one * result.objects
 
   spread = Histogram(groups, scope, axis)
-  rise = peaks.required_rise(spread.weights, prominence)
-  candidates = peaks.hills(spread.weights, rise)
+  rise = peaks.required_rise(spread.weights, settings.prominence)
   Series {
     objects: groups.sum(group => group.count(scope)),
     bars: List.filled_by(axis.slot_count(), slot => {
@@ -74,7 +74,7 @@ fn series(
         band: trials.band(results, scope, slot),
       }
     }),
-    peaks: peaks.persistent(candidates, rise, results, scope),
-    candidates: candidates.size,
+    peaks: peaks.find(spread.weights, rise, settings.persistence, results, scope),
+    candidates: peaks.hills(spread.weights, rise).size,
   }
 }

@@ -8,7 +8,7 @@ fn studied(batches: [(Str, Int)], from: Year? = none) -> Study {
   records = catalog.read(text, Columns { date: "date", digitized: none }, usual)
   Study(
     records,
-    Settings { from, to: none, width: 10, trials: 400, seed: 1, prominence: 10 },
+    Settings { from, to: none, width: 10, trials: 400, seed: 1, prominence: 10, persistence: 75 },
     usual,
   )
 }
@@ -18,8 +18,16 @@ fn Study.labels(self) -> List<Text> {
 }
 
 test "a few firm dates among many vague ones make a peak that doesn't persist" {
-  found = studied([("1600-1899", 300), ("1755", 3)])
-  expect found.whole.candidates == 1 and found.labels().is_empty()
+  found = studied([("1600-1899", 300), ("1655", 3), ("1855", 30)])
+  expect found.whole.candidates == 1 and found.labels() == ["1850–1859"]
+
+  finer = studied([("1600-1899", 300), ("1655", 3), ("1855", 12)])
+  expect finer.whole.candidates == 2 and finer.labels() == ["1850–1859"]
+}
+
+test "a hill is labeled as a whole if the trials don't agree on its top" {
+  expect studied([("1600-1899", 300), ("1755", 3)]).labels() == ["1600–1899"]
+  expect studied([("1750-1799", 100), ("1755", 3), ("1785", 3)]).labels() == ["1750–1799"]
 }
 
 test "many firm dates make one that does" {
