@@ -17,7 +17,7 @@ fn Room.overlaps(self, other: Room) -> Bool {
 // `reach` gives the highest amount that's drawn in a bin. Each peak gets a bracket, and the surest
 // get the first choice of room for a label. One that finds none has its words as a tooltip.
 pub fn draw(found: [Peak], area: Plot, reach: fn(Int) -> F64) -> Html {
-  var parts = List<Html>(), taken = List<Room>()
+  var brackets = List<Html>(), words = List<Html>(), taken = List<Room>()
   for peak in found.sorted_by(each_peak => -each_peak.held) {
     years = area.axis.label(peak.hill.first, peak.hill.last)
     persistence = "{peak.percent()}% of trials"
@@ -25,7 +25,6 @@ pub fn draw(found: [Peak], area: Plot, reach: fn(Int) -> F64) -> Html {
     end = area.edge(peak.hill.last + 1)
     bracket = skyline(area, start, end, reach) - 7.0
     var outline = "M{px(start)} {px(bracket + 4.0)}v-4H{px(end)}v4"
-    var words: Html = ""
 
     half_width = max(F64(unicode.display_width(years)) * letter_width, narrowest_label) / 2.0
     middle = ((start + end) / 2.0).clamp(plot.left + half_width, plot.right - half_width)
@@ -38,18 +37,20 @@ pub fn draw(found: [Peak], area: Plot, reach: fn(Int) -> F64) -> Html {
     if free_room(lowest, taken, area.top) is some(room) {
       taken.push(room)
       outline.add("M{px((start + end) / 2.0)} {px(bracket)}V{px(room.bottom)}")
-      words = """
+      words.push("""
         <text class="peak-years" x="{px(middle)}" y="{px(room.bottom - 17.0)}">{years}</text><text class="peak-trials" x="{px(middle)}" y="{px(room.bottom - 4.0)}">{persistence}</text>
-        """
+
+        """)
     }
 
-    parts.push("""
-      <g class="peak"><title>Peak at {years}, in {persistence}</title><path d="{outline}"/>{words}</g>
+    brackets.push("""
+      <g class="peak"><title>Peak at {years}, in {persistence}</title><path d="{outline}"/></g>
 
       """)
   }
 
-  Html.join(parts)
+  // The words go on top, so that no line strikes through them.
+  "{brackets}{words}"
 }
 
 // Returns the top of all that's drawn between two points.

@@ -161,5 +161,5 @@ fn Page.add_unread(edit self, unread: [Unread]) {
 
 fn Page.add_entry(edit self, phrase: Str, remark: Str) {
   shown = unicode.truncate(printable(phrase), 40)
-  @add_line(20.0, "“{shown}” <tspan class=\"note\" x=\"{px(left + 330.0)}\">{remark}</tspan>")
+  @add_line(20.0, "“{shown}” <tspan class=\"note\" x=\"{px(left + 400.0)}\">{remark}</tspan>")
 }

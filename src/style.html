@@ -18,7 +18,7 @@ text { font-family: Helvetica, Arial, sans-serif; font-size: 13px; fill: #25282d
 .faint { fill-opacity: 0.25 }
 .fair { fill: none; stroke: #2456a6; stroke-width: 1.8; stroke-linejoin: round }
 .peak path, .bracket { fill: none; stroke: #25282d; stroke-width: 1.2 }
-.peak text { text-anchor: middle; paint-order: stroke; stroke: #fdfcf9; stroke-width: 3px }
+.peak-years, .peak-trials { text-anchor: middle; paint-order: stroke; stroke: #fdfcf9; stroke-width: 3px }
 .peak-years { font-size: 12.5px; font-weight: bold }
 .peak-trials { font-size: 11.5px; fill: #646a73 }
 </style>
