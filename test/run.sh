@@ -8,3 +8,16 @@ expect_text() {
 
 "$PROGRAM" read 'late seventeenth century' > out
 expect_text out '1667–1699'
+
+"$PROGRAM" conventions > ours.txt
+echo '"Victorian" = 1837-1901' >> ours.txt
+printf 'date,digitized\nVictorian,yes\nc. 1820,no\n<Ming & \001Qing>,no\n' > catalog.csv
+"$PROGRAM" table catalog.csv --conventions ours.txt --bin 100 > out 2> err
+expect_text out '1800–1899,1800,1899,1.969230769,1,'
+expect_text err '3 records: 2 dated, 0 undated, 1 not understood'
+
+# The picture is well-formed whatever the catalog holds, and is the same on each run.
+"$PROGRAM" draw catalog.csv --conventions ours.txt --out first.svg 2> err
+"$PROGRAM" draw - --conventions ours.txt < catalog.csv > second.svg 2> err
+cmp first.svg second.svg
+python3 -c 'import xml.dom.minidom; xml.dom.minidom.parse("first.svg")'

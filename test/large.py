@@ -1,0 +1,52 @@
+#!/usr/bin/env python3
+"""Runs a million records, and the most bins and trials, through the built program."""
+import csv
+import os
+import random
+import subprocess
+from decimal import Decimal
+from xml.dom import minidom
+
+
+def run(*arguments):
+    done = subprocess.run([os.environ["PROGRAM"], *arguments], capture_output=True, text=True)
+    assert done.returncode == 0, done.stderr[-500:]
+    return done
+
+
+chance = random.Random(1)
+dated = digitized = 0
+with open("large.csv", "w", encoding="utf-8") as catalog:
+    catalog.write("date,digitized\n")
+    for record in range(1_000_000):
+        year = chance.randint(100, 1900)
+        phrase = chance.choice([
+            f"{year}",
+            f"c. {year - 99} BC",
+            f"{year} to {year + chance.randint(1, 99)}",
+            f"before {year}",
+            f"late {year // 100}th century",
+            f"reign {year}",
+        ])
+        is_digitized = chance.random() < 0.3
+        catalog.write(f"{phrase},{int(is_digitized)}\n")
+        if not phrase.startswith("reign"):
+            dated += 1
+            digitized += is_digitized
+
+# The printed weights add up exactly, even though some years aren't shown.
+done = run("table", "large.csv", "--from", "1000BC", "--to", "1500", "--trials", "200")
+rows = list(csv.DictReader(done.stdout.splitlines()))
+assert sum(Decimal(row["weight"]) for row in rows) == dated
+assert sum(Decimal(row["digitized_weight"]) for row in rows) == digitized
+for row in rows:
+    assert "0" not in (row["first"], row["last"]), row
+    assert int(row["certain"]) <= int(row["low"]) <= Decimal(row["weight"]) <= int(row["high"]), row
+    assert Decimal(row["digitized_weight"]) <= Decimal(row["weight"]), row
+assert done.stderr.count('not understood: "reign') == 1801
+
+minidom.parseString(run("draw", "large.csv", "--trials", "200").stdout)
+
+with open("small.csv", "w", encoding="utf-8") as catalog:
+    catalog.write("date,digitized\n3000 BC - AD 2000,yes\n")
+minidom.parseString(run("draw", "small.csv", "--bin", "1", "--trials", "10000").stdout)
