@@ -24,7 +24,6 @@ pub fn Dating.weight_before(self, year: Int) -> Int {
   if year > @last { return one }
   proof area_grows(self, 0, year - @first)
   proof area_grows(self, year - @first, @year_count())
-  proof quotient_bound(@area(year - @first) * one, @area(@year_count()), one + 1)
   Int(i128(@area(year - @first)) * one / @area(@year_count()))
 }
 

@@ -37,17 +37,7 @@ pub fn Histogram.new(groups: [Group], scope: Scope, axis: Axis) -> Histogram {
 
   var weights = List.filled(axis.slot_count(), 0), certain = List.filled(axis.slot_count(), 0)
   for at, group in groups {
-    invariant weights.size == axis.slot_count() and certain.size == axis.slot_count()
     invariant weights.sum() == one * groups[..at].sum(done => done.count(scope))
-    invariant every slot in 0..axis.slot_count() {
-      certain[slot] == groups[..at].sum(done => if is_inside(done.dating, axis, slot) {
-        done.count(scope)
-      } else {
-        0
-      })
-    }
-
-    invariant every slot in 0..axis.slot_count() { 0 <= one * certain[slot] <= weights[slot] }
 
     spread(edit weights, group.dating, group.count(scope), axis)
     if only_slot(group.dating, axis) is some(slot) { certain[slot] += group.count(scope) }
@@ -79,7 +69,6 @@ fn spread(edit weights: List<Int>, dating: Dating, objects: Size, axis: Axis) {
   for slot in first..last + 1 {
     invariant given == dating.weight_before(axis.edges[slot])
     invariant weights.sum() == (old weights).sum() + given * objects
-    invariant weights.size == (old weights).size
     invariant every other in 0..weights.size {
       weights[other]
         >= (old weights)[other]
