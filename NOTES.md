@@ -3,8 +3,9 @@
 ## Open questions
 - Is an object dated "before 1900" or "about 1820" ever *certainly* in a bin? Here it is, if all the
   years that the conventions give it are in that bin.
-- The spec doesn't say what it takes for a peak to persist. Here a trial has to have its high point
-  in the same place, standing clear of the valleys on both sides. "Most" is more than half.
+- How many trials are "most"? At a bare majority, ripples pass by a coin toss, so the default is
+  75%. `--persistence 51` gives the loosest reading. README.md says what it takes to persist.
+- The spec gives no conventions, so the defaults are ours. A curator should look them over.
 
 ## Rules that must always hold
 1. Every dated object counts as exactly one, however vague its date and whichever years are shown.
@@ -16,3 +17,34 @@
    conventions and seed give the same picture.
 6. A peak is labeled only if it persists in more than half of the trials.
 7. The digitized objects are part of the collection, so no bin has more of them than of all objects.
+
+## Other rules
+Phrases
+- Every word has to be understood, so "1750, restored 1920" is listed. Case and brackets are ignored.
+- Dates stop at `latest_year`, and one that starts later is listed. It's the current year unless the
+  conventions give it, so give it if a picture has to come out the same next year.
+- A year below 100 needs AD or BC, and so does a doubtful one below 1000, as in "182?".
+- "Before 1900" and "after 1900" leave out 1900. "By", "not before" and "or later" include it.
+- The end of a range may be shortened, as in "1820-25", but not in BC: "480-70 BC" ends in 70 BC.
+- A leading "about" widens both ends of a range, and so does a question mark at either end.
+- Alternatives are read only if they're in order and leave no gap, so "1820 or 1850" is listed.
+- A curator's phrase has to be the whole date, and wins over the usual reading. One definition can't
+  use another.
+
+Bins
+- With no `--bin`, the width is the first of 1, 2, 5, 10, 20 and so on that takes at most 70 bins.
+- No bin crosses the change of era. Round bins and centuries next to it are a year short, as in AD 1–9.
+- `--from` and `--to` are rounded outward to whole bins. Weight outside them is reported as earlier
+  or later, and a slope that they cut off isn't a peak.
+- Years go up to 9,999,999, margins to 100,000 years, bins to 5,000 and trials to 10,000. The last
+  two together take about 800 MB.
+
+Files and output
+- A catalog may be separated by commas, semicolons, tabs or bars. A blank line isn't a record.
+- Digitized is yes, y, true or 1, and not digitized is no, n, false, 0 or blank. Anything else stops
+  the run, and so does a catalog with no dated record.
+- In the table, BC years are negative, and `peak_percent` is filled in on a labeled peak's bins.
+- Trials date each object independently. Their result doesn't depend on the order of the records.
+- The picture lists the 12 commonest phrases that weren't understood, and counts the rest.
+- A peak whose label has no room keeps its bracket, with the label as a tooltip.
+- `--out` never overwrites the catalog or the conventions file that the command names.
