@@ -1,4 +1,5 @@
 // These tests run the real main on a simulated machine.
+import csv
 import server/scenarios { CommandResult, read_file, run_command, write_file }
 
 const pottery = """
@@ -84,12 +85,18 @@ test "the table has no year zero" with scenarios {
 }
 
 test "--out saves, but never over an input" with scenarios {
+  command = each("table", "draw")
   with_tool(() => {
-    expect run_command("table pottery.csv -o bins.csv").stdout == ""
-    expect read_file("bins.csv") == run_command("table pottery.csv").stdout
-    expect run_command("table pottery.csv -o ./pottery.csv")
+    expect run_command("{command} pottery.csv -o saved").stdout == ""
+    expect read_file("saved") == run_command("{command} pottery.csv").stdout
+    expect run_command("{command} pottery.csv -o ./pottery.csv")
       == CommandResult { exit_code: 2, stderr: "datehist: --out would overwrite pottery.csv\n" }
     expect read_file("pottery.csv") == pottery
+
+    write_file("ours", "about = 3")
+    expect run_command("{command} - -c ours -o ./ours", input: pottery)
+      == CommandResult { exit_code: 2, stderr: "datehist: --out would overwrite ours\n" }
+    expect read_file("ours") == "about = 3"
   })
 }
 
@@ -175,5 +182,74 @@ test "the picture lists the commonest unread phrases, and the summary lists them
     expect drawn.stdout.contains("and 2 more phrases")
     expect drawn.stdout.contains("1810–1830, likeliest 1820")
     for phrase in odd { expect drawn.stderr.contains("\"{phrase}\"") }
+  })
+}
+
+test "--persistence is the least share of the trials that gets a label" with scenarios {
+  // The peak holds when the vague object falls in the 1820s, which has 10 of its 12 years. With
+  // the usual seed, that's in 88 trials of the 100.
+  catalog = "date,digitized\n1825,yes\n1820-1831,yes"
+  command = "{each("table", "draw")} - --bin 10 --trials 100"
+  with_tool(() => {
+    for persistence in [51, 75, 88, 89, 95, 100] {
+      done = run_command("{command} --persistence {persistence}", input: catalog)
+      is_labeled = persistence <= 88
+      said = if is_labeled {
+        "1 of 1 peak persists: 1820–1829 (88% of trials)"
+      } else {
+        "0 of 1 peak persists"
+      }
+
+      expect done.stderr.ends_with("whole collection: {said}\ndigitized: {said}\n")
+      expect done.stdout.count(",88") + done.stdout.count("Peak at 1820–1829, in 88% of trials")
+        == if is_labeled { 2 } else { 0 }
+    }
+  })
+}
+
+test "--prominence is the least rise that makes a peak" with scenarios {
+  catalog = "date\n" + "1805\n".repeat(10) + "1825\n".repeat(3)
+  with_tool(() => {
+    expect run_command("table - --bin 10 --prominence 30", input: catalog).stderr
+      .ends_with("2 of 2 peaks persist: 1800–1809 (100% of trials), 1820–1829 (100% of trials)\n")
+    expect run_command("table - --bin 10 --prominence 31", input: catalog).stderr
+      .ends_with("1 of 1 peak persists: 1800–1809 (100% of trials)\n")
+  })
+}
+
+test "bins and centuries each follow their own convention" with scenarios {
+  (bins, centuries, rows) = each(
+    ("round", "round", "1700–1799: 1"),
+    ("round", "strict", "1700–1799: 0.99, 1800–1899: 0.01"),
+    ("strict", "round", "1601–1700: 0.01, 1701–1800: 0.99"),
+    ("strict", "strict", "1701–1800: 1"),
+  )
+  with_tool(() => {
+    write_file("ours", "bins = {bins}\ncenturies = {centuries}")
+    printed = run_command("table - -c ours --bin 100", input: "date\n18th century").stdout
+    cells = csv.rows(printed, ',')[1..]
+    expect cells.map(row => "{row[0]}: {row[3]}").join(", ") == rows
+  })
+}
+
+test "the column options choose the columns" with scenarios {
+  catalog = "date,digitized,made,online\n1750,no,1820,yes"
+  with_tool(() => {
+    expect run_command("table -", input: catalog).stdout
+      .ends_with("\n1750,1750,1750,1,1,1,1,100,0,0,0,0,\n")
+    expect run_command(
+      "table - --date-column made --digitized-column online",
+      input: catalog,
+    ).stdout.ends_with("\n1820,1820,1820,1,1,1,1,100,1,1,1,1,100\n")
+  })
+}
+
+test "dates stop at the current year, unless the conventions give another" with scenarios {
+  with_tool(() => {
+    now = time.date(Clock.now()).year
+    expect run_command("read 'after 2020'").stdout == "after 2020  2021–{now}, likeliest 2021\n"
+    write_file("ours", "latest_year = 2022")
+    expect run_command("read -c ours 'after 2020'").stdout
+      == "after 2020  2021–2022, likeliest 2021\n"
   })
 }
