@@ -1,8 +1,10 @@
 // Small collections for generated tests. They lie around the change of era, so that they overlap.
 import ./axis { Axis }
-import ./collection { Group }
-import ./conventions { Start }
+import ./catalog { Catalog }
+import ./collection { Collection, Group }
+import ./conventions { Conventions, Start }
 import ./dating { Dating }
+import ./study { Settings, Study }
 
 pub type Near = Int where -40 <= it <= 40
 pub type Few = Int where 0 <= it <= 12
@@ -25,3 +27,45 @@ pub fn Batch.group(self) -> Group {
 pub data View { a: Near, b: Near, width: Few, start: Start }
 
 pub fn View.axis(self) -> Axis { Axis(min(@a, @b), max(@a, @b), @width + 1, @start) }
+
+pub fn View.settings(self) -> Settings {
+  Settings {
+    from: min(@a, @b),
+    to: max(@a, @b),
+    width: @width + 1,
+    trials: 40,
+    seed: 1,
+    prominence: 10,
+    persistence: 60,
+  }
+}
+
+pub fn View.rules(self) -> Conventions { Conventions { latest_year: 2027, bins: @start } }
+
+pub type Batches = List<Batch> where it.any(batch => batch.digitized + batch.others > 0)
+
+pub fn collection_of(batches: Batches) -> Collection {
+  var found = Collection()
+  for batch in batches {
+    group = batch.group()
+    for at in 0..group.objects { found.add(2, "", :dated(group.dating), at < group.digitized) }
+  }
+
+  found
+}
+
+pub fn study_of(batches: Batches, view: View) -> Study {
+  catalog = Catalog { collection: collection_of(batches), has_digitized: true }
+  Study(catalog, view.settings(), view.rules())
+}
+
+// The digitized objects peak in AD 20-29, and the others in 29-20 BC. Some of each aren't shown.
+pub const lopsided: Batches = [
+  Batch { first: -28, rise: 0, level: 9, fall: 0, digitized: 0, others: 12 },
+  Batch { first: -30, rise: 6, level: 0, fall: 6, digitized: 0, others: 12 },
+  Batch { first: 19, rise: 5, level: 0, fall: 5, digitized: 4, others: 0 },
+  Batch { first: -40, rise: 0, level: 5, fall: 0, digitized: 0, others: 1 },
+  Batch { first: 38, rise: 0, level: 3, fall: 0, digitized: 1, others: 0 },
+]
+
+pub const decades = View { a: -38, b: 39, width: 9, start: :round }

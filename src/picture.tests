@@ -1,0 +1,166 @@
+// These tests read the SVG as a person would, measuring each shape against its panel's own labels.
+import ./dating { one }
+import ./samples { Batches, View }
+import ./years
+
+// Coordinates are rounded to hundredths of a pixel, and so are the lines that give the scale.
+const rounding = 0.03
+
+// Returns each piece of the text that follows a `start`, as far as the next `end`.
+fn pieces(text: Str, start: Str, end: Str) -> List<Text> {
+  text.split_text(start).list()[1..].map(rest => copy rest.cut_text(end).0)
+}
+
+fn number(text: Str) -> F64 { text.to_float() else panic("not a number: {text}") }
+
+data Level { from: F64, to: F64, y: F64 }
+
+// Returns the level strokes of a path.
+fn levels(path: Str) -> List<Level> {
+  var spaced = copy path
+  for command in ["M", "V", "v", "H", "z"] { spaced = spaced.replace(command, "|{command}") }
+
+  var found = List<Level>(), x = 0.0, y = 0.0
+  for step in spaced.split('|').list()[1..] {
+    values = step[1..].words().map(word => number(word))
+    match step[..1] {
+      "M" => {
+        x = values[0]
+        y = values[1]
+      }
+      "V" => y = values[0]
+      "v" => y += values[0]
+      "H" => {
+        found.push(Level { from: min(x, values[0]), to: max(x, values[0]), y })
+        x = values[0]
+      }
+      else => {}
+    }
+  }
+
+  found
+}
+
+// The part of the SVG that's under one heading.
+data Section { svg: Text, axis: Axis }
+
+fn section(svg: Str, heading: Str, axis: Axis) -> Section {
+  Section { svg: pieces(svg, "class=\"heading\">{heading}<", `class="heading"`)[0], axis }
+}
+
+fn Section.x(self, year: F64) -> F64 {
+  start = F64(@axis.edges[1])
+  left + (plot.right - left) * (year - start) / (F64(@axis.edges[@axis.last_bin() + 1]) - start)
+}
+
+// Returns where an amount belongs, going by the lowest and the highest labeled lines.
+fn Section.y(self, amount: F64) -> F64 {
+  lines = pieces(@svg, `class="grid" d="`, `"`).map(path => levels(path)[0].y)
+  amounts = pieces(@svg, `class="grid"`, "</text>").map(line => {
+    number((line.cut_last('>').1 else "").trim_suffix("%").replace(",", ""))
+  })
+
+  expect amounts[0] == 0.0
+  top = lines.size - 1
+  lines[0] + (lines[top] - lines[0]) * amount / amounts[top]
+}
+
+// Expects the section's last path of this class to cross the middle of the bin at just these
+// amounts.
+fn Section.expect_levels(self, class: Str, bin: Int, amounts: [F64]) {
+  path = pieces(@svg, "class=\"{class}\" d=\"", `"`).last() else panic("no {class} is drawn")
+  middle = @x(F64(@axis.edges[bin] + @axis.edges[bin + 1]) / 2.0)
+  crossing = levels(path).filter(level => level.from < middle < level.to)
+  expect crossing.size == amounts.size
+  for at, level in crossing { expect (level.y - @y(amounts[at])).abs() < rounding }
+}
+
+fn Section.expect_bar(self, class: Str, bin: Int, amount: F64) {
+  @expect_levels(class, bin, [amount].filter(height => height > 0.0))
+}
+
+// `from_text` doesn't read a year 0, so no tick has one.
+fn Section.expect_year_ticks(self) {
+  ticks = pieces(@svg, `v5"/>`, "</text>")
+  expect not ticks.is_empty()
+  for tick in ticks {
+    year = years.from_text(tick.cut_last('>').1 else "") else panic("not a year: {tick}")
+    place = F64(year) + if @axis.width == 1 { 0.5 } else { 0.0 }
+    expect (number(pieces(tick, ` x="`, `"`)[0]) - @x(place)).abs() < rounding
+  }
+}
+
+fn Section.expect_series(self, series: Series) {
+  expect @svg.contains(">{series.objects.with_commas()} dated object")
+  @expect_year_ticks()
+  tooltips = pieces(@svg, `class="tip"`, "</title>")
+  expect tooltips.size == @axis.last_bin()
+  for bin in 1..=@axis.last_bin() {
+    bar = series.bars[bin]
+    objects = F64(bar.weight) / 1e9
+    @expect_bar("spread", bin, objects)
+    @expect_bar("core", bin, F64(bar.certain))
+    @expect_levels("band", bin, [F64(bar.band.high), F64(bar.band.low)])
+    expect tooltips[bin - 1].ends_with(
+      ">{@axis.label(bin, bin)}: {objects.to_fixed(1)} expected, {bar.certain} certain, "
+        + "{bar.band.low} to {bar.band.high} in the trials"
+    )
+  }
+
+  // Each peak has a bracket over its own bins, and nothing else has a bracket or a label.
+  brackets = pieces(@svg, `<g class="peak">`, "</g>")
+  expect brackets.size == series.peaks.size
+  names = series.peaks.map(peak => @axis.label(peak.hill.first, peak.hill.last))
+  for label in pieces(@svg, `class="peak-years"`, "</text>") {
+    expect names.has(label.cut_last('>').1 else "")
+  }
+
+  for at, peak in series.peaks {
+    title = "Peak at {names[at]}, in {100 * peak.held / peak.trials}% of trials"
+    bracket = brackets.first_where(drawn => drawn.contains(title)) else panic("no {title}")
+    over = levels(pieces(bracket, ` d="`, `"`)[0])[0]
+    expect (over.from - @x(F64(@axis.edges[peak.hill.first]))).abs() < rounding
+    expect (over.to - @x(F64(@axis.edges[peak.hill.last + 1]))).abs() < rounding
+  }
+}
+
+// Draws the study, checks each panel against it, and returns the SVG.
+fn checked_picture(batches: Batches, view: View) -> Text {
+  found = samples.study_of(batches, view)
+  digitized = found.digitized else panic("the samples say what's digitized")
+  svg = draw("Title", samples.collection_of(batches), found, view.settings(), view.rules())
+  section(svg, "Whole collection", found.axis).expect_series(found.whole)
+
+  second = section(svg, "Digitized objects", found.axis)
+  second.expect_series(digitized)
+
+  third = section(svg, "Share digitized", found.axis)
+  third.expect_year_ticks()
+  share = F64(digitized.objects) / F64(found.whole.objects)
+  for bin in 1..=found.axis.last_bin() {
+    weight = found.whole.bars[bin].weight
+    second.expect_levels("fair", bin, [share * F64(weight) / 1e9])
+
+    percent = 100.0 * F64(digitized.bars[bin].weight) / F64(max(weight, 1))
+    third.expect_bar("percent", bin, if weight >= one { percent } else { 0.0 })
+    third.expect_bar("percent faint", bin, if weight < one { percent } else { 0.0 })
+    third.expect_levels("fair", bin, [100.0 * share])
+  }
+
+  svg
+}
+
+test "each panel has its own peaks, and accounts for its own objects" {
+  svg = checked_picture(samples.lopsided, samples.decades)
+  expect pieces(svg, "<title>Peak at ", ",") == ["29–20 BC", "AD 20–29", "AD 20–29"]
+  expect pieces(svg, `dx="8">`, "<")[..2] == [
+    "30 dated objects · 0.3 earlier than shown · 0.5 later than shown · 2 of 2 peaks persist",
+    "5 dated objects · 0.5 later than shown · 1 of 1 peak persists",
+  ]
+  expect svg.contains("Objects in each 10-year bin, with 40 trial datings from seed 1.")
+  expect svg.contains("persists in at least 60% of them")
+}
+
+test "the picture shows the study's numbers" (batches: Batches, view: View) {
+  _ = checked_picture(batches, view)
+}
