@@ -4,7 +4,7 @@ import random { Rng }
 import ./axis { Axis }
 import ./collection { Group, Scope }
 import ./dating { Dating }
-import ./histogram { only_slot }
+import ./histogram { certain_in, is_inside, only_slot, possible_in, touches }
 import ./years { Year }
 
 // Every trial is kept until the peaks have been judged, so this bounds the memory that's needed.
@@ -20,29 +20,66 @@ pub fn Trial.counts(self, scope: Scope) -> [Int] {
   }
 }
 
+// Whether the trial has a count for each slot.
+pub spec fn fits(trial: Trial, axis: Axis) -> Bool {
+  trial.whole.size == axis.slot_count() and trial.digitized.size == axis.slot_count()
+}
+
+// Each object is placed once, and each slot has all the objects that must be there, and no more
+// than might be.
+spec fn could_be_true(counts: [Int], groups: [Group], scope: Scope, axis: Axis) -> Bool {
+  counts.sum() == groups.sum(group => group.count(scope)) and every slot in 0..counts.size {
+    certain_in(groups, scope, axis, slot) <= counts[slot] <= possible_in(groups, scope, axis, slot)
+  }
+}
+
+pub spec fn is_trial_of(trial: Trial, groups: [Group], axis: Axis) -> Bool {
+  fits(trial, axis)
+    and could_be_true(trial.whole, groups, :whole, axis)
+    and could_be_true(trial.digitized, groups, :digitized, axis)
+    and every slot in 0..axis.slot_count() { trial.digitized[slot] <= trial.whole[slot] }
+}
+
 pub fn run(groups: [Group], axis: Axis, count: TrialCount, seed: Int) -> List<Trial> {
+  claim result.size == count
+  claim every trial in result { is_trial_of(trial, groups, axis) }
+
   parallel.filled_by(count, index => run_one(groups, axis, seed, index))
 }
 
 fn run_one(groups: [Group], axis: Axis, seed: Int, index: Int) -> Trial {
-  claim result.whole.size == axis.slot_count() and result.digitized.size == axis.slot_count()
-
-  // Each object is placed once.
-  claim result.whole.sum() == groups.sum(group => group.objects)
-  claim result.digitized.sum() == groups.sum(group => group.digitized)
-  claim every slot in 0..axis.slot_count() { result.digitized[slot] <= result.whole[slot] }
+  claim is_trial_of(result, groups, axis)
 
   // Each trial has its own generator, so the result doesn't depend on the number of cores.
   var rng = random.stream(seed, index)
   var digitized = List.filled(axis.slot_count(), 0)
-  for group in groups {
+  for at, group in groups {
+    invariant digitized.size == axis.slot_count()
+    invariant digitized.sum() == groups[..at].sum(done => done.count(:digitized))
+    invariant every slot in 0..axis.slot_count() {
+      certain_in(groups[..at], :digitized, axis, slot)
+        <= digitized[slot]
+        <= possible_in(groups[..at], :digitized, axis, slot)
+    }
+
     place(edit digitized, group.dating, group.digitized, axis, edit rng)
   }
 
   var whole = digitized
   for at, group in groups {
     invariant whole.sum()
-      == groups[..at].sum(done => done.objects) + groups[at..].sum(left => left.digitized)
+      == digitized.sum()
+        + groups[..at].sum(done => done.count(:whole))
+        - groups[..at].sum(done => done.count(:digitized))
+    invariant every slot in 0..axis.slot_count() {
+      certain_in(groups[..at], :whole, axis, slot)
+          - certain_in(groups[..at], :digitized, axis, slot)
+        <= whole[slot] - digitized[slot]
+        <= possible_in(groups[..at], :whole, axis, slot)
+          - possible_in(groups[..at], :digitized, axis, slot)
+    }
+
+    invariant every slot in 0..axis.slot_count() { digitized[slot] <= whole[slot] }
 
     place(edit whole, group.dating, group.objects - group.digitized, axis, edit rng)
   }
@@ -53,13 +90,12 @@ fn run_one(groups: [Group], axis: Axis, seed: Int, index: Int) -> Trial {
 fn place(edit counts: List<Int>, dating: Dating, objects: Size, axis: Axis, edit rng: Rng) {
   require counts.size == axis.slot_count()
   claim counts.size == (old counts).size and counts.sum() == (old counts).sum() + objects
-  claim every slot in 0..counts.size { counts[slot] >= (old counts)[slot] }
 
-  // No object lands in a slot that has none of its years.
+  // No object lands in a slot that has none of its years, or leaves one that has them all.
   claim every slot in 0..counts.size {
-    if axis.edges[slot + 1] <= dating.first or dating.last < axis.edges[slot] {
-      counts[slot] == (old counts)[slot]
-    }
+    (if is_inside(dating, axis, slot) { objects } else { 0 })
+      <= counts[slot] - (old counts)[slot]
+      <= if touches(dating, axis, slot) { objects } else { 0 }
   }
 
   if objects == 0 { return }
@@ -68,7 +104,13 @@ fn place(edit counts: List<Int>, dating: Dating, objects: Size, axis: Axis, edit
     return
   }
 
-  for _ in 0..objects { counts[axis.slot_of(draw_year(dating, edit rng))] += 1 }
+  for placed in 0..objects {
+    invariant every slot in 0..counts.size {
+      0 <= counts[slot] - (old counts)[slot] <= if touches(dating, axis, slot) { placed } else { 0 }
+    }
+
+    counts[axis.slot_of(draw_year(dating, edit rng))] += 1
+  }
 }
 
 // Picks any year, and keeps it with a chance that's in proportion to its weight. At least half of
