@@ -136,12 +136,71 @@ pub const band_percent = 90
 
 pub data Band { low: Int, high: Int }
 
+pub spec fn count_in(trial: Trial, scope: Scope, slot: Int) -> Int {
+  trial.counts(scope).get(slot) else 0
+}
+
+// At most a twentieth of the trials are beyond each end, and moving it inward would leave out more.
+pub spec fn is_band_of(middle: Band, trials: [Trial], scope: Scope, slot: Int) -> Bool {
+  20 * trials.count(trial => count_in(trial, scope, slot) < middle.low) <= trials.size
+    and 20 * trials.count(trial => count_in(trial, scope, slot) <= middle.low) > trials.size
+    and 20 * trials.count(trial => count_in(trial, scope, slot) > middle.high) <= trials.size
+    and 20 * trials.count(trial => count_in(trial, scope, slot) >= middle.high) > trials.size
+}
+
 // Returns the range of a slot's counts, without the lowest and the highest twentieth of the trials.
 pub fn band(trials: [Trial], scope: Scope, slot: Int) -> Band {
   require not trials.is_empty()
   claim result.low <= result.high
+  claim is_band_of(result, trials, scope, slot)
 
   counts = trials.map(trial => trial.counts(scope)[slot]).sorted()
   left_out = counts.size * (100 - band_percent) / 200
+  proof rank_in_trials(trials, scope, slot, counts, left_out)
+  proof rank_in_trials(trials, scope, slot, counts, counts.size - 1 - left_out)
   Band { low: counts[left_out], high: counts[counts.size - 1 - left_out] }
+}
+
+// The band never dips into the core, or rises above the objects that might be in the slot.
+pub proof fn band_is_possible(
+  middle: Band,
+  trials: [Trial],
+  groups: [Group],
+  scope: Scope,
+  axis: Axis,
+  slot: Int,
+) {
+  require 0 <= slot < axis.slot_count(), is_band_of(middle, trials, scope, slot)
+  require every trial in trials { is_trial_of(trial, groups, axis) }
+  claim certain_in(groups, scope, axis, slot) <= middle.low
+  claim middle.high <= possible_in(groups, scope, axis, slot)
+}
+
+// Neither end of the digitized objects' band is above the whole collection's.
+pub proof fn digitized_band_is_lower(part: Band, whole: Band, trials: [Trial], slot: Int) {
+  require is_band_of(part, trials, :digitized, slot), is_band_of(whole, trials, :whole, slot)
+  require every trial in trials {
+    count_in(trial, :digitized, slot) <= count_in(trial, :whole, slot)
+  }
+
+  claim part.low <= whole.low and part.high <= whole.high
+}
+
+proof fn rank_in_trials(trials: [Trial], scope: Scope, slot: Int, counts: [Int], at: Int) {
+  require 0 <= at < counts.size, counts.is_sorted()
+  require is_permutation(counts, trials.map(trial => count_in(trial, scope, slot)))
+  claim trials.count(trial => count_in(trial, scope, slot) < counts[at]) <= at
+  claim trials.count(trial => count_in(trial, scope, slot) <= counts[at]) > at
+  claim trials.count(trial => count_in(trial, scope, slot) > counts[at]) < counts.size - at
+  claim trials.count(trial => count_in(trial, scope, slot) >= counts[at]) >= counts.size - at
+
+  rank_in_sorted(counts, at)
+}
+
+proof fn rank_in_sorted(counts: [Int], at: Int) {
+  require 0 <= at < counts.size, counts.is_sorted()
+  claim counts.count(count => count < counts[at]) <= at
+  claim counts.count(count => count <= counts[at]) > at
+  claim counts.count(count => count > counts[at]) < counts.size - at
+  claim counts.count(count => count >= counts[at]) >= counts.size - at
 }
