@@ -217,6 +217,15 @@ test "--prominence is the least rise that makes a peak" with scenarios {
   })
 }
 
+test "a peak as tall as the tallest bin has a prominence of 100" with scenarios {
+  // The bin weighs 1.333333333, which isn't a whole number of hundreds of billionths.
+  catalog = "date\n1825\n1829-1831\n"
+  with_tool(() => {
+    expect run_command("table - --bin 10 --prominence 100", input: catalog).stderr
+      .ends_with("whole collection: 0 of 1 peak persists\n")
+  })
+}
+
 test "bins and centuries each follow their own convention" with scenarios {
   (bins, centuries, rows) = each(
     ("round", "round", "1700–1799: 1"),

@@ -39,12 +39,26 @@ spec fn is_counted_truly(peak: Peak, rise: Int, results: [Trial], scope: Scope) 
     and peak.held == results.count(trial => is_held(peak.hill, trial.counts(scope), rise))
 }
 
+// The rise is the least that's so many percent of every bin, but a level histogram has no peaks.
+pub spec fn is_required_rise(rise: Int, weights: [Int], prominence: Int) -> Bool {
+  rise >= 1
+    and (every bin in 1..weights.size - 1 { 100 * rise >= weights[bin] * prominence })
+    and (rise == 1
+      or any bin in 1..weights.size - 1 { 100 * (rise - 1) < weights[bin] * prominence })
+}
+
 // Returns how far, in billionths of an object, a peak has to stand above its valleys.
 pub fn required_rise(weights: [Int], prominence: Prominence) -> Int {
-  max(tallest_bin(weights).ceil_div(100) * prominence, 1)
+  claim is_required_rise(result, weights, prominence)
+
+  rise = tallest_bin(weights).mul_div(prominence, 100, :ceiling) else panic("it's part of a bin")
+  max(rise, 1)
 }
 
 fn tallest_bin(weights: [Int]) -> Int {
+  claim every bin in 1..weights.size - 1 { weights[bin] <= result }
+  claim any bin in 1..weights.size - 1 { weights[bin] == result }
+
   weights[1..weights.size - 1].max() else panic("an axis has a bin")
 }
 
