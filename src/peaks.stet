@@ -39,6 +39,48 @@ spec fn is_counted_truly(peak: Peak, rise: Int, results: [Trial], scope: Scope) 
     and peak.held == results.count(trial => is_held(peak.hill, trial.counts(scope), rise))
 }
 
+// The top is the summit's highest bin, and stands at least `rise` above both valleys.
+spec fn stands_out(hill: Hill, weights: [Int], rise: Int) -> Bool {
+  hill.right_valley < weights.size
+    and weights[hill.top] - weights[hill.left_valley] >= rise
+    and weights[hill.top] - weights[hill.right_valley] >= rise
+    and every slot in hill.first..=hill.last { weights[slot] <= weights[hill.top] }
+}
+
+spec fn persists(hill: Hill, rise: Int, needed: Int, results: [Trial], scope: Scope) -> Bool {
+  100 * results.count(trial => is_held(hill, trial.counts(scope), rise)) >= needed * results.size
+}
+
+// Each is a peak of the histogram itself, and holds in as many trials as it says, which is enough.
+pub spec fn all_persist(
+  found: [Peak],
+  weights: [Int],
+  rise: Int,
+  needed: Int,
+  results: [Trial],
+  scope: Scope,
+) -> Bool {
+  every peak in found {
+    stands_out(peak.hill, weights, rise)
+      and is_counted_truly(peak, rise, results, scope)
+      and 100 * peak.held >= needed * peak.trials
+  }
+}
+
+// Each of the candidates that holds in enough trials has been found.
+pub spec fn none_is_missed(
+  found: [Peak],
+  candidates: [Hill],
+  rise: Int,
+  needed: Int,
+  results: [Trial],
+  scope: Scope,
+) -> Bool {
+  every hill in candidates {
+    if persists(hill, rise, needed, results, scope) { found.any(peak => peak.hill == hill) }
+  }
+}
+
 // The rise is the least that's so many percent of every bin, but a level histogram has no peaks.
 pub spec fn is_required_rise(rise: Int, weights: [Int], prominence: Int) -> Bool {
   rise >= 1
@@ -72,14 +114,23 @@ pub fn find(
   scope: Scope,
 ) -> List<Peak> {
   require rise >= 1, not results.is_empty()
-  claim every peak in result { is_counted_truly(peak, rise, results, scope) }
-  claim every peak in result { 100 * peak.held >= needed * peak.trials }
+  claim all_persist(result, weights, rise, needed, results, scope)
+  claim if weights.all(weight => weight >= 0) and hills(weights, rise) returns candidates {
+    none_is_missed(result, candidates, rise, needed, results, scope)
+  }
 
   var found = List<Peak>(), depth = rise
   while depth <= tallest_bin(weights) {
-    candidates =
+    invariant depth >= rise and all_persist(found, weights, rise, needed, results, scope)
+    invariant if depth == rise {
+      found.is_empty()
+    } else {
+      none_is_missed(found, hills(weights, rise), rise, needed, results, scope)
+    }
+
+    unlabeled =
       hills(weights, depth).filter(hill => not found.any(peak => hill.overlaps(peak.hill)))
-    found += persistent(candidates, rise, needed, results, scope)
+    found += persistent(unlabeled, rise, needed, results, scope)
     depth *= 2
   }
 
@@ -99,12 +150,8 @@ fn persistent(
   require not results.is_empty()
   claim every peak in result { is_counted_truly(peak, rise, results, scope) }
   claim every peak in result { 100 * peak.held >= needed * peak.trials }
-  claim every hill in candidates {
-    if 100 * results.count(trial => is_held(hill, trial.counts(scope), rise))
-        >= needed * results.size {
-      result.any(peak => peak.hill == hill)
-    }
-  }
+  claim every peak in result { candidates.has(peak.hill) }
+  claim none_is_missed(result, candidates, rise, needed, results, scope)
 
   var found = List<Peak>()
   for hill in candidates {
@@ -152,8 +199,12 @@ fn highest(counts: [Int], first: Int, last: Int) -> Int {
 // The two outer slots hold all that's outside the bins, which is at least what the next bin would
 // hold. So a slope that's cut off by the edge of the picture isn't taken for a peak.
 pub fn hills(weights: [Int], depth: Int) -> List<Hill> {
+  claim every hill in result { stands_out(hill, weights, depth) }
+
   var summits = List<(Int, Int)>()
   for top in 1..weights.size - 1 {
+    invariant every summit in summits { is_summit(summit.0, summit.1, weights, depth) }
+
     if summit_around(weights, top, depth) is some(summit) { summits.push(summit) }
   }
 
@@ -171,8 +222,17 @@ pub fn hills(weights: [Int], depth: Int) -> List<Hill> {
   })
 }
 
+// Some bin from `first` to `last` stands at least `depth` above the slots on both sides of them.
+spec fn is_summit(first: Int, last: Int, weights: [Int], depth: Int) -> Bool {
+  1 <= first and last < weights.size - 1 and any top in first..=last {
+    weights[top] - weights[first - 1] >= depth and weights[top] - weights[last + 1] >= depth
+  }
+}
+
 // Returns the run of bins that are within `depth` of this one, if it's the first highest of them.
 fn summit_around(weights: [Int], top: Int, depth: Int) -> (Int, Int)? {
+  claim if result is some((first, last)) { is_summit(first, last, weights, depth) }
+
   height = weights[top]
   var first = top, last = top
   while weights[first - 1] > height - depth {
@@ -189,6 +249,9 @@ fn summit_around(weights: [Int], top: Int, depth: Int) -> (Int, Int)? {
 }
 
 fn nearest_lowest(weights: [Int], near: Int, far: Int) -> Int {
+  require 0 <= near < weights.size
+  claim 0 <= result < weights.size and weights[result] <= weights[near]
+
   var lowest = near, slot = near
   while slot != far {
     slot += (far - near).sign()

@@ -26,6 +26,57 @@ test "no summit has higher ground on its hill" (heights: [u8; 9], rise: Prominen
   for hill in hills(weights, rise) { expect holds(hill, weights, rise * one) }
 }
 
+// With so few heights, ties are common.
+type Height = Int where 0 <= it <= 6
+
+// Whether the weights fall by `depth` on both sides before they're any higher. Of bins that tie,
+// the first is the top.
+fn is_top(weights: [Int], top: Int, depth: Int) -> Bool {
+  height = weights[top]
+  var falls_before = false, falls_after = false
+  for slot, weight in weights {
+    if weight > height - depth { continue }
+    if slot < top and weights[slot..top].all(other => other < height) { falls_before = true }
+    if slot > top and weights[top..slot].all(other => other <= height) { falls_after = true }
+  }
+
+  falls_before and falls_after
+}
+
+test "hills match a model that tries every bin" (heights: [Height; 10], step: Height) {
+  weights = heights.map(height => Int(height))
+  depth = 1 + step / 2
+  found = hills(weights, depth)
+  expect found.map(hill => Int(hill.top))
+    == List.filled_by(weights.size, slot => slot).filter(slot => is_top(weights, slot, depth))
+
+  for at, hill in found {
+    foot = weights[hill.top] - depth
+    expect weights[hill.first..hill.last + 1].all(weight => weight > foot)
+    expect weights[hill.first - 1] <= foot and weights[hill.last + 1] <= foot
+
+    // A valley is the nearest of the lowest slots on the way to the next summit.
+    start = if at == 0 { 0 } else { found[at - 1].last + 1 }
+    end = if at == found.size - 1 { weights.size } else { found[at + 1].first }
+    before = weights[start..hill.first].reversed()
+    after = weights[hill.last + 1..end]
+    expect before.find_min_by(weight => weight) == hill.first - 1 - hill.left_valley
+    expect after.find_min_by(weight => weight) == hill.right_valley - hill.last - 1
+  }
+}
+
+test "labels are in order, and no bin has two" (heights: [Height; 10], noises: [[Bool; 10]; 3]) {
+  results = noises.map(noise => {
+    counts = List.filled_by(heights.size, slot => heights[slot] + Int(noise[slot]))
+    Trial { whole: counts, digitized: counts }
+  })
+
+  weights = heights.map(height => height * one)
+  found = find(weights, one, 51, results, :whole)
+  expect found.size <= hills(weights, one).size
+  for at in 1..found.size { expect found[at - 1].hill.last < found[at].hill.first }
+}
+
 const middle = Hill { left_valley: 0, first: 2, top: 3, last: 3, right_valley: 5 }
 
 test "a peak holds if the trial's high point is on its summit, and clear of the valleys" {
