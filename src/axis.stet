@@ -20,17 +20,63 @@ pub type Axis { pub readonly edges: List<Int>, pub readonly width: Width }
 
 pub data TooManyBins { needed: Int }
 
+// Whether a bin may start in this year. The ends of the timeline and the change of era cut one
+// short. BC numbers count down, so there it's the year before that has the round number, as 450 BC
+// does.
+spec fn is_on_grid(year: Int, width: Width, start: Start) -> Bool {
+  if year == years.earliest or year == 1 or year == years.latest + 1 { return true }
+  written = if year > 1 { year } else { 2 - year }
+  (written - start.offset) % width == 0
+}
+
+// The bin has from one year to the width, has both ends on the grid, and is all BC or all AD.
+spec fn is_whole_bin(from: Int, until: Int, width: Width, start: Start) -> Bool {
+  1 <= until - from <= width
+    and is_on_grid(from, width, start)
+    and is_on_grid(until, width, start)
+    and not (from < 1 < until)
+}
+
+pub spec fn Axis.follows(self, start: Start) -> Bool {
+  every bin in 1..=@last_bin() { is_whole_bin(@edges[bin], @edges[bin + 1], @width, start) }
+}
+
+pub spec fn Axis.starts_at(self, year: Int) -> Bool { @edges[1] <= year < @edges[2] }
+
+pub spec fn Axis.ends_at(self, year: Int) -> Bool {
+  @edges[@last_bin()] <= year < @edges[@last_bin() + 1]
+}
+
 // Returns whole bins that cover the years from `first` to `last`.
 pub fn Axis.new(first: Year, last: Year, chosen: Width?, start: Start) -> Axis {
   require first <= last
+  claim if succeeds {
+    result.follows(start) and result.starts_at(first) and result.ends_at(last)
+  }
+
+  claim if succeeds and chosen is some(width) { result.width == width }
 
   grid = Grid { width: chosen else comfortable_width(first, last, start), start }
   needed = grid.bins_between(first, last)
   if needed > max_bins { fail TooManyBins { needed } }
 
   var edges: List<Int> = [years.earliest]
-  for bin in grid.bin_of(first)..=grid.bin_of(last) + 1 { edges.push(grid.start_of(bin)) }
+  for bin in grid.bin_of(first)..grid.bin_of(last) + 2 {
+    invariant edges.size == 1 + bin - grid.bin_of(first)
+    invariant every at in 1..edges.size { edges[at] == grid.start_of(grid.bin_of(first) + at - 1) }
+
+    edges.push(grid.start_of(bin))
+  }
+
   edges.push(years.latest + 1)
+  proof year_is_in_its_bin(grid, first)
+  proof year_is_in_its_bin(grid, last)
+  prove every at in 1..edges.size - 2 {
+    is_whole_bin(edges[at], edges[at + 1], grid.width, start)
+  } by {
+    bin_is_whole(grid, first, last, grid.bin_of(first) + at - 1)
+  }
+
   Axis { edges, width: grid.width }
 }
 
@@ -77,6 +123,15 @@ fn Grid.start_of(self, bin: Int) -> Int {
   }
 
   start.clamp(years.earliest, years.latest + 1)
+}
+
+proof fn year_is_in_its_bin(grid: Grid, year: Year) {
+  claim grid.start_of(grid.bin_of(year)) <= year < grid.start_of(grid.bin_of(year) + 1)
+}
+
+proof fn bin_is_whole(grid: Grid, first: Year, last: Year, bin: Int) {
+  require grid.bin_of(first) <= bin <= grid.bin_of(last)
+  claim is_whole_bin(grid.start_of(bin), grid.start_of(bin + 1), grid.width, grid.start)
 }
 
 pub fn Axis.slot_count(self) -> Int { @edges.size - 1 }
