@@ -4,7 +4,7 @@ import ./catalog { Catalog }
 import ./collection { Group, Scope }
 import ./conventions { Conventions }
 import ./dating { one }
-import ./histogram { Histogram }
+import ./histogram { Histogram, certain_in, possible_in, weight_in }
 import ./peaks { Peak, Persistence, Prominence }
 import ./trials { Band, Trial, TrialCount }
 import ./years { Year }
@@ -30,22 +30,126 @@ pub data Study { axis: Axis, whole: Series, digitized: Series? }
 
 pub data NothingDated {}
 
-pub fn Study.new(catalog: Catalog, settings: Settings, rules: Conventions) -> Study {
-  groups = catalog.collection.groups()
-  axis = axis_for(groups, settings, rules)
-  results = trials.run(groups, axis, settings.trials, settings.seed)
-  Study {
-    axis,
-    whole: series(groups, :whole, axis, results, settings),
-    digitized: if catalog.has_digitized {
-      series(groups, :digitized, axis, results, settings)
+// The bins are those that were asked for. Where no year was given, they leave no object out.
+spec fn is_axis_for(axis: Axis, groups: [Group], settings: Settings, rules: Conventions) -> Bool {
+  axis.follows(rules.bins)
+    and (settings.width is none or settings.width == axis.width)
+    and (if settings.from is some(year) {
+      axis.starts_at(year)
     } else {
-      none
-    },
+      every group in groups { axis.edges[1] <= group.dating.first }
+    })
+    and if settings.to is some(year) {
+      axis.ends_at(year)
+    } else {
+      every group in groups { group.dating.last < axis.edges[axis.last_bin() + 1] }
+    }
+}
+
+// Every dated object contributes exactly one, and each bar and its core come from the datings.
+spec fn has_true_bars(series: Series, groups: [Group], scope: Scope, axis: Axis) -> Bool {
+  series.objects == groups.sum(group => group.count(scope))
+    and series.bars.sum(bar => bar.weight) == one * series.objects
+    and series.bars.size == axis.slot_count()
+    and every slot, bar in series.bars {
+      bar.weight == weight_in(groups, scope, axis, slot)
+        and bar.certain == certain_in(groups, scope, axis, slot)
+    }
+}
+
+spec fn has_true_bands(series: Series, results: [Trial], scope: Scope) -> Bool {
+  every slot, bar in series.bars { trials.is_band_of(bar.band, results, scope, slot) }
+}
+
+// The peaks are judged by the prominence and the persistence that were asked for.
+spec fn has_true_peaks(series: Series, results: [Trial], scope: Scope, settings: Settings) -> Bool {
+  weights = series.bars.map(bar => bar.weight)
+  any rise: Int {
+    peaks.is_required_rise(rise, weights, settings.prominence)
+      and peaks.all_persist(series.peaks, weights, rise, settings.persistence, results, scope)
+      and if peaks.hills(weights, rise) returns candidates {
+        series.candidates == candidates.size
+          and peaks.none_is_missed(
+            series.peaks, candidates, rise, settings.persistence, results, scope,
+          )
+      }
   }
 }
 
+// Nothing is drawn below the objects that must be in a slot, or above those that might be.
+spec fn is_possible(series: Series, groups: [Group], scope: Scope, axis: Axis) -> Bool {
+  every slot, bar in series.bars {
+    0 <= one * bar.certain <= bar.weight <= one * possible_in(groups, scope, axis, slot)
+      and bar.certain <= bar.band.low <= bar.band.high <= possible_in(groups, scope, axis, slot)
+  }
+}
+
+spec fn is_series_of(
+  series: Series,
+  groups: [Group],
+  scope: Scope,
+  axis: Axis,
+  results: [Trial],
+  settings: Settings,
+) -> Bool {
+  has_true_bars(series, groups, scope, axis)
+    and has_true_bands(series, results, scope)
+    and has_true_peaks(series, results, scope, settings)
+    and is_possible(series, groups, scope, axis)
+}
+
+spec fn is_within(part: Series, whole: Series) -> Bool {
+  part.objects <= whole.objects
+    and part.bars.size == whole.bars.size
+    and every slot, bar in part.bars {
+      bar.weight <= whole.bars[slot].weight
+        and bar.certain <= whole.bars[slot].certain
+        and bar.band.low <= whole.bars[slot].band.low
+        and bar.band.high <= whole.bars[slot].band.high
+    }
+}
+
+pub fn Study.new(catalog: Catalog, settings: Settings, rules: Conventions) -> Study {
+  spec dated = catalog.collection.groups()
+  claim (fails NothingDated) == dated.is_empty()
+  claim if succeeds { is_axis_for(result.axis, dated, settings, rules) }
+  claim if succeeds { (result.digitized is not none) == catalog.has_digitized }
+
+  // Both series come from the same trials, which are as many as were asked for, from that seed.
+  claim if succeeds
+      and trials.run(dated, result.axis, settings.trials, settings.seed) returns drawn {
+    is_series_of(result.whole, dated, :whole, result.axis, drawn, settings)
+      and if result.digitized is some(part) {
+        is_series_of(part, dated, :digitized, result.axis, drawn, settings)
+      }
+  }
+
+  claim if succeeds and result.digitized is some(part) { is_within(part, result.whole) }
+
+  groups = catalog.collection.groups()
+  axis = axis_for(groups, settings, rules)
+  results = trials.run(groups, axis, settings.trials, settings.seed)
+  whole = series(groups, :whole, axis, results, settings)
+  if not catalog.has_digitized { return Study { axis, whole, digitized: none } }
+
+  digitized = series(groups, :digitized, axis, results, settings)
+  prove every slot, bar in digitized.bars {
+    bar.weight <= whole.bars[slot].weight
+      and bar.certain <= whole.bars[slot].certain
+      and bar.band.low <= whole.bars[slot].band.low
+      and bar.band.high <= whole.bars[slot].band.high
+  } by {
+    histogram.digitized_is_within_whole(groups, axis, slot)
+    trials.digitized_band_is_lower(bar.band, whole.bars[slot].band, results, slot)
+  }
+
+  Study { axis, whole, digitized }
+}
+
 fn axis_for(groups: [Group], settings: Settings, rules: Conventions) -> Axis {
+  claim (fails NothingDated) == groups.is_empty()
+  claim if succeeds { is_axis_for(result, groups, settings, rules) }
+
   earliest = groups.map(group => group.dating.first).min() else fail NothingDated {}
   latest = groups.map(group => group.dating.last).max() else fail NothingDated {}
   first = settings.from else min(earliest, settings.to else earliest)
@@ -60,20 +164,32 @@ fn series(
   results: [Trial],
   settings: Settings,
 ) -> Series {
-  claim result.objects == groups.sum(group => group.count(scope))
-  claim result.bars.sum(bar => bar.weight) == one * result.objects
+  proved require every trial in results { trials.is_trial_of(trial, groups, axis) }
+  claim has_true_bars(result, groups, scope, axis)
+  claim has_true_bands(result, results, scope)
+  claim has_true_peaks(result, results, scope, settings)
+  claim is_possible(result, groups, scope, axis)
 
   spread = Histogram(groups, scope, axis)
   rise = peaks.required_rise(spread.weights, settings.prominence)
+  bars = List.filled_by(axis.slot_count(), slot => {
+    Bar {
+      weight: spread.weights[slot],
+      certain: spread.certain[slot],
+      band: trials.band(results, scope, slot),
+    }
+  })
+
+  prove bars.map(bar => bar.weight) == spread.weights
+  prove every slot, bar in bars {
+    bar.certain <= bar.band.low and bar.band.high <= possible_in(groups, scope, axis, slot)
+  } by {
+    trials.band_is_possible(bar.band, results, groups, scope, axis, slot)
+  }
+
   Series {
     objects: groups.sum(group => group.count(scope)),
-    bars: List.filled_by(axis.slot_count(), slot => {
-      Bar {
-        weight: spread.weights[slot],
-        certain: spread.certain[slot],
-        band: trials.band(results, scope, slot),
-      }
-    }),
+    bars,
     peaks: peaks.find(spread.weights, rise, settings.persistence, results, scope),
     candidates: peaks.hills(spread.weights, rise).size,
   }
