@@ -19,7 +19,29 @@ pub fn Group.count(self, scope: Scope) -> Size {
 // A phrase that wasn't understood, and the lines of the records that have it.
 pub data Unread { phrase: Text, problem: Problem, lines: List<Int> }
 
+// One record, as it was added. Only proofs keep these.
+pub data Record { line: Int, phrase: Text, reading: Reading, is_digitized: Bool }
+
+// The records that have this dating, and are in the scope.
+pub spec fn count_dated(added: [Record], dating: Dating, scope: Scope) -> Int {
+  added.count(
+    record => record.reading == :dated(dating) and (scope == :whole or record.is_digitized)
+  )
+}
+
+pub spec fn count_all_dated(added: [Record], scope: Scope) -> Int {
+  added.count(record => record.reading is :dated(_) and (scope == :whole or record.is_digitized))
+}
+
+// The lines on which this phrase wasn't understood.
+pub spec fn unread_lines(added: [Record], phrase: Str) -> [Int] {
+  added
+    .filter(record => record.reading is :unread(_) and record.phrase == phrase)
+    .map(record => record.line)
+}
+
 pub type Collection {
+  pub readonly added: ProofOnly<List<Record>> = proof_only([]),
   pub readonly records: Size = 0,
   pub readonly undated: Size = 0,
   by_dating: Map<Dating, Group> = Map(),
@@ -31,10 +53,42 @@ pub type Collection {
       + @undated
       + @by_phrase.values().sum(unread => unread.lines.size)
 
-pub fn Collection.new() -> Collection { Collection {} }
+  claim @records == @added.size
+  claim @undated == @added.count(record => record.reading == :undated)
+
+  // A dated record is in the group for its own dating, and is digitized there just if it was given
+  // so.
+  claim every dating, group in @by_dating { group.dating == dating and group.objects > 0 }
+  claim every dating: Dating, scope: Scope {
+    count_dated(@added, dating, scope)
+      == if @by_dating.get(dating) is some(group) { group.count(scope) } else { 0 }
+  }
+
+  claim every scope: Scope {
+    @by_dating.values().sum(group => group.count(scope)) == count_all_dated(@added, scope)
+  }
+
+  // A record that wasn't understood is listed under its own phrase.
+  claim every phrase, unread in @by_phrase {
+    unread.phrase == phrase and not unread.lines.is_empty()
+  }
+  claim every phrase: Text {
+    if @by_phrase.get(phrase) is some(unread) {
+      unread.lines == unread_lines(@added, phrase)
+    } else {
+      unread_lines(@added, phrase).is_empty()
+    }
+  }
+
+pub fn Collection.new() -> Collection {
+  claim result.added.is_empty()
+
+  Collection {}
+}
 
 pub fn Collection.add(edit self, line: Int, phrase: Str, reading: Reading, is_digitized: Bool) {
   claim @records == old @records + 1
+  claim @added == old @added + [Record { line, phrase, reading, is_digitized }]
 
   // A phrase that isn't understood is listed, and only a dated one adds to the histogram.
   claim if reading is :unread(_) {
@@ -43,6 +97,7 @@ pub fn Collection.add(edit self, line: Int, phrase: Str, reading: Reading, is_di
 
   claim if reading is not :dated(_) { identical(@by_dating, old @by_dating) }
 
+  @added = proof_only(@added + [Record { line, phrase, reading, is_digitized }])
   @records += 1
   match reading {
     :undated => @undated += 1
@@ -61,6 +116,30 @@ pub fn Collection.add(edit self, line: Int, phrase: Str, reading: Reading, is_di
 pub fn Collection.groups(self) -> List<Group> {
   claim result.sum(group => group.objects) == @by_dating.values().sum(group => group.objects)
 
+  // Each dating that a record has is here, with the number of its records, and none is repeated,
+  // since the total is right too.
+  claim every group in result {
+    group.objects > 0 and every scope: Scope {
+      group.count(scope) == count_dated(@added, group.dating, scope)
+    }
+  }
+
+  claim every record in @added {
+    if record.reading is :dated(dating) { result.any(group => group.dating == dating) }
+  }
+
+  claim every scope: Scope {
+    result.sum(group => group.count(scope)) == count_all_dated(@added, scope)
+  }
+
+  prove every record in @added {
+    if record.reading is :dated(dating) {
+      count_dated(@added, dating, :whole) > 0
+        and @by_dating.has(dating)
+        and @by_dating.values().has(@by_dating[dating])
+    }
+  }
+
   @by_dating.values().sorted_by(group => {
     (group.dating.first, group.dating.last, group.dating.rise, group.dating.fall)
   })
@@ -69,6 +148,21 @@ pub fn Collection.groups(self) -> List<Group> {
 // The commonest phrase comes first, since it's the one most worth mending.
 pub fn Collection.unread(self) -> List<Unread> {
   claim is_permutation(result, @by_phrase.values())
+  claim every entry in result {
+    not entry.lines.is_empty() and entry.lines == unread_lines(@added, entry.phrase)
+  }
+
+  claim every record in @added {
+    if record.reading is :unread(_) { result.any(entry => entry.phrase == record.phrase) }
+  }
+
+  prove every record in @added {
+    if record.reading is :unread(_) {
+      not unread_lines(@added, record.phrase).is_empty()
+        and @by_phrase.has(record.phrase)
+        and @by_phrase.values().has(@by_phrase[record.phrase])
+    }
+  }
 
   @by_phrase.values().sorted_by(unread => (-unread.lines.size, unread.phrase[..]))
 }

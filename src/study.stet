@@ -1,7 +1,7 @@
 // Everything that is worked out about a catalog, ready to be printed or drawn.
 import ./axis { Axis, Width }
 import ./catalog { Catalog }
-import ./collection { Group, Scope }
+import ./collection { Group, Scope, count_all_dated }
 import ./conventions { Conventions }
 import ./dating { one }
 import ./histogram { Histogram, certain_in, possible_in, weight_in }
@@ -125,6 +125,16 @@ pub fn Study.new(catalog: Catalog, settings: Settings, rules: Conventions) -> St
   }
 
   claim if succeeds and result.digitized is some(part) { is_within(part, result.whole) }
+
+  // Each dated record weighs exactly one, and no other record weighs anything.
+  claim if succeeds {
+    result.whole.bars.sum(bar => bar.weight)
+      == one * count_all_dated(catalog.collection.added, :whole)
+  }
+
+  claim if succeeds and result.digitized is some(part) {
+    part.bars.sum(bar => bar.weight) == one * count_all_dated(catalog.collection.added, :digitized)
+  }
 
   groups = catalog.collection.groups()
   axis = axis_for(groups, settings, rules)
