@@ -19,8 +19,7 @@ pub fn read(text: Str, columns: Columns, rules: Conventions) -> Catalog {
 }
 
 fn read_rows(text: Str, columns: Columns, rules: Conventions) -> Catalog {
-  (header, _) = text.cut('\n')
-  var rows = csv.named_reader(text, csv.guess_separator(header))
+  var rows = csv.named_reader(text, separator_of(text, columns.date))
   date_column = required_column(rows.names, columns.date)
   digitized_column: Int? = if columns.digitized is some(name) {
     required_column(rows.names, name)
@@ -38,6 +37,20 @@ fn read_rows(text: Str, columns: Columns, rules: Conventions) -> Catalog {
   }
 
   Catalog { collection: found, has_digitized: digitized_column is not none }
+}
+
+// The first line can mislead, if it's blank or a column's name has a comma or a line break in it.
+// So if the guess gives no date column, the other separators are tried.
+fn separator_of(text: Str, date_name: Str) -> csv.Separator {
+  (first_line, _) = text.cut('\n')
+  guess = csv.guess_separator(first_line)
+  choices: [csv.Separator; 5] = [guess, ',', ';', '\t', '|']
+  choices.first_where(separator => has_column(text, separator, date_name)) else guess
+}
+
+fn has_column(text: Str, separator: csv.Separator, wanted: Str) -> Bool {
+  rows = csv.named_reader(text, separator) catch _ { return false }
+  find_column(rows.names, wanted) is not none
 }
 
 fn find_column(names: [Text], wanted: Str) -> Int? {

@@ -39,6 +39,13 @@ test "columns can be named, and separated by semicolons or tabs" {
   expect catalog.has_digitized and catalog.collection.groups()[0].digitized == 1
 }
 
+test "the separator is found even if the first line is misleading" {
+  start = each("\nsize", "\u{feff}\r\n\r\nsize", "\"size\nin cm\"", "size (h, w, d, in cm)")
+  text = "{start};date;digitized\n12;1820;yes\n".replace(";", each(";", "\t", "|"))
+  expect read(text, usual_columns, usual).collection.groups()
+    == [Group { dating: Dating { first: 1820, last: 1820 }, objects: 1, digitized: 1 }]
+}
+
 test "the digitized column is optional" {
   expect not read("date\n1820; 1830\n", usual_columns, usual).has_digitized
 }
