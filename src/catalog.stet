@@ -1,7 +1,7 @@
 // Reads a catalog, which is a CSV file with a header and a row for each object.
 import csv
 import unicode
-import ./collection { Collection }
+import ./collection { Collection, Record }
 import ./conventions { Conventions }
 import ./phrases
 
@@ -12,31 +12,135 @@ pub data Catalog { collection: Collection, has_digitized: Bool }
 
 pub data Mistake { line: Int, message: Text }
 
+// Where the columns are in each row.
+data Layout { date: Int, digitized: Int? }
+
+spec fn says_yes(cell: Str) -> Bool {
+  unicode.trim(cell).lower_ascii() is "yes" | "y" | "true" | "1"
+}
+
+// The record has the row's phrase, as the conventions read it, and is digitized if the row says so.
+spec fn is_record_of(record: Record, row: [Text], layout: Layout, rules: Conventions) -> Bool {
+  0 <= layout.date < row.size
+    and record.phrase == unicode.trim(row[layout.date])
+    and record.reading == phrases.read(record.phrase, rules)
+    and record.is_digitized
+      == (layout.digitized is some(column) and 0 <= column < row.size and says_yes(row[column]))
+}
+
+// The records are those of the first rows of `body`, in order.
+spec fn are_first_rows(
+  added: [Record],
+  body: [u8],
+  separator: u8,
+  layout: Layout,
+  rules: Conventions,
+) -> Bool {
+  every at, record in added {
+    any row: List<Text> {
+      csv.is_next_row(row, csv.after_records(body, separator, false, at), separator, false)
+        and is_record_of(record, row, layout, rules)
+    }
+  }
+}
+
+// There's a record for each row, and no row is left over.
+spec fn are_all_rows(
+  added: [Record],
+  body: [u8],
+  separator: u8,
+  layout: Layout,
+  rules: Conventions,
+) -> Bool {
+  are_first_rows(added, body, separator, layout, rules)
+    and csv.skip_to_record(csv.after_records(body, separator, false, added.size), false).is_empty()
+}
+
 pub fn read(text: Str, columns: Columns, rules: Conventions) -> Catalog {
-  read_rows(text, columns, rules) catch csv.ParseError(e) {
+  spec separator = separator_of(text, columns.date)
+  spec file = csv.without_bom(text, true)
+
+  // Each row after the header becomes one record, from the columns that the header names.
+  claim if succeeds {
+    any names: List<Text> {
+      csv.is_next_row(names, file, separator, false)
+        and layout_of(names, columns) returns layout
+        and result.has_digitized == (layout.digitized is not none)
+        and are_all_rows(
+          result.collection.added,
+          csv.after_records(file, separator, false, 1),
+          separator,
+          layout,
+          rules,
+        )
+    }
+  }
+
+  {
+    var rows = csv.named_reader(text, separator_of(text, columns.date))
+    layout = layout_of(rows.names, columns)
+    Catalog {
+      collection: read_rows(edit rows, layout, rules),
+      has_digitized: layout.digitized is not none,
+    }
+  } catch csv.ParseError(e) {
     fail Mistake { line: e.line, message: "{e.kind.message()}" }
   }
 }
 
-fn read_rows(text: Str, columns: Columns, rules: Conventions) -> Catalog {
-  var rows = csv.named_reader(text, separator_of(text, columns.date))
-  date_column = required_column(rows.names, columns.date)
-  digitized_column: Int? = if columns.digitized is some(name) {
-    required_column(rows.names, name)
-  } else {
-    find_column(rows.names, "digitized") else find_column(rows.names, "digitised")
+spec fn is_called(name: Str, wanted: Str) -> Bool {
+  name == wanted or unicode.equals_no_case(unicode.trim(name), wanted)
+}
+
+spec fn is_digitized_name(name: Str, columns: Columns) -> Bool {
+  if columns.digitized is some(wanted) { return is_called(name, wanted) }
+  is_called(name, "digitized") or is_called(name, "digitised")
+}
+
+fn layout_of(names: [Text], columns: Columns) -> Layout {
+  claim if succeeds { is_called(names[result.date], columns.date) }
+  claim if succeeds {
+    if result.digitized is some(column) {
+      is_digitized_name(names[column], columns)
+    } else {
+      columns.digitized is none and every name in names { not is_digitized_name(name, columns) }
+    }
   }
+
+  date = required_column(names, columns.date)
+  digitized: Int? = if columns.digitized is some(name) {
+    required_column(names, name)
+  } else {
+    find_column(names, "digitized") else find_column(names, "digitised")
+  }
+
+  Layout { date, digitized }
+}
+
+fn read_rows(edit rows: csv.Reader, layout: Layout, rules: Conventions) -> Collection {
+  proved require not rows.is_exact()
+  claim if succeeds {
+    are_all_rows(result.added, (old rows).remaining(), (old rows).separator_byte(), layout, rules)
+  }
+
+  spec body = rows.remaining()
+  spec separator = rows.separator_byte()
 
   // Catalogs repeat their phrases a great deal, so each is only read once.
   var found = Collection(), readings = Map<Text, phrases.Reading>()
   while rows.next() {
-    phrase = unicode.trim(rows.row[date_column])
+    invariant not rows.is_exact() and rows.separator_byte() == separator
+    invariant rows.remaining() == csv.after_records(body, separator, false, found.added.size)
+    invariant are_first_rows(found.added, body, separator, layout, rules)
+    invariant every known, its_reading in readings { its_reading == phrases.read(known, rules) }
+
+    phrase = unicode.trim(rows.row[layout.date])
     reading = readings.get_or_insert_by(phrase, () => phrases.read(phrase, rules))
-    is_digitized = digitized_column is some(column) and yes_or_no(rows.row[column], rows.line)
+    is_digitized = layout.digitized is some(column) and yes_or_no(rows.row[column], rows.line)
     found.add(rows.line, phrase, reading, is_digitized)
   }
 
-  Catalog { collection: found, has_digitized: digitized_column is not none }
+  found
 }
 
 // The first line can mislead, if it's blank or a column's name has a comma or a line break in it.
@@ -64,6 +168,8 @@ fn required_column(names: [Text], wanted: Str) -> Int {
 }
 
 fn yes_or_no(cell: Str, line: Int) -> Bool {
+  claim if succeeds { result == says_yes(cell) }
+
   match unicode.trim(cell).lower_ascii() {
     "yes" | "y" | "true" | "1" => true
     "no" | "n" | "false" | "0" | "" => false

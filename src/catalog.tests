@@ -46,6 +46,18 @@ test "the separator is found even if the first line is misleading" {
     == [Group { dating: Dating { first: 1820, last: 1820 }, objects: 1, digitized: 1 }]
 }
 
+test "each way to say yes or no" {
+  text = "date, DIGITISED \n"
+    + ["yes", " Y ", "True", "1", "no", "N", "false", "0", ""].map(cell => "1820,{cell}\n").join("")
+  group = read(text, usual_columns, usual).collection.groups()[0]
+  expect group.objects == 9 and group.digitized == 4
+}
+
+test "a blank line isn't a record, but it has a number" {
+  found = read("date\n\nMing\n\n\n\"\"\nMing\n\n", usual_columns, usual).collection
+  expect found.records == 3 and found.undated == 1 and found.unread()[0].lines == [3, 7]
+}
+
 test "the digitized column is optional" {
   expect not read("date\n1820; 1830\n", usual_columns, usual).has_digitized
 }
