@@ -75,7 +75,22 @@ fn main() -> u8 {
   0
 }
 
+spec fn Command.catalog(self) -> cli.File? {
+  if self is :draw(file, _) | :table(file, _) { file.file() } else { none }
+}
+
 fn run(arguments: Arguments) {
+  // Nothing is saved over the catalog or the conventions, and files are changed in no other way.
+  claim before io.save_or_print(out, _) {
+    if out is some(target) {
+      every input in [arguments.command.catalog(), arguments.conventions] {
+        if input is some(source) { io.is_same_file(source.path(), target) returned false }
+      }
+    }
+  }
+
+  claim never uses files except [files.read, io.save_or_print]
+
   rules = load_conventions(arguments.conventions)
   match arguments.command {
     :draw(file, options) => {
