@@ -43,11 +43,11 @@ pub fn read(text: Str, defaults: Conventions) -> Conventions {
 
     {
       (left, some(right)) = line.cut_last('=') else fail complaint("expected NAME = VALUE")
-      name = conventions.phrase_key(left)
+      name = plain_name(left)
       if seen.has(name) { fail complaint("{name} is given twice") }
       seen.add(name)
       if unquoted(name) is some(phrase) {
-        definitions.push((index + 1, conventions.phrase_key(phrase), unicode.trim(right)))
+        definitions.push((index + 1, phrase, unicode.trim(right)))
       } else {
         key = Key.from_name(name) else fail complaint("there is no convention called {name}")
         set(edit rules, key, unicode.trim(right))
@@ -67,6 +67,12 @@ pub fn read(text: Str, defaults: Conventions) -> Conventions {
 }
 
 fn complaint(take message: Text) -> Complaint { Complaint { message } }
+
+// A name is the same whatever its case and spacing, inside its quotes too.
+fn plain_name(written: Str) -> Text {
+  name = conventions.phrase_key(written)
+  if unquoted(name) is some(phrase) { "\"{conventions.phrase_key(phrase)}\"" } else { name }
+}
 
 fn unquoted(name: Str) -> Str? { (try name.strip_prefix("\"")).strip_suffix("\"") }
 

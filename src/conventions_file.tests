@@ -43,6 +43,11 @@ test "a mistake is reported with its line" {
   expect mistake_in(`"Ming" = 1644-1368`) == "1: 1644-1368: doesn't run from earlier to later"
 }
 
+test "a phrase can't be defined twice, however it's spaced" {
+  again = each(`"Ming"`, `"MING"`, `" Ming"`, `"Ming "`)
+  expect mistake_in("\"Ming\" = 1368-1644\n{again} = 1400") == `2: "ming" is given twice`
+}
+
 test "what is written reads back the same" (generated: Conventions) {
   rules = Conventions { ..generated, named: Map() }
   expect read(write(rules), usual) == rules
