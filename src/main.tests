@@ -1,6 +1,7 @@
 // These tests run the real main on a simulated machine.
 import csv
 import server/scenarios { CommandResult, read_file, run_command, write_file }
+import ./samples { View }
 
 const pottery = """
   title,date,digitized
@@ -260,5 +261,75 @@ test "dates stop at the current year, unless the conventions give another" with 
     write_file("ours", "latest_year = 2022")
     expect run_command("read -c ours 'after 2020'").stdout
       == "after 2020  2021–2022, likeliest 2021\n"
+  })
+}
+
+// Each phrase with its first and last year as they're written, or with zeros if it isn't dated.
+table Sample | phrase: Str     | first: Int | last: Int {
+  year       | "AD 5"          | 5          | 5
+  same_year  | "5 CE"          | 5          | 5
+  decade     | "20s BC"        | -29        | -20
+  across     | "3 BC - AD 12"  | -3         | 12
+  century    | "first century" | 1          | 99
+  year_zero  | "AD 0"          | 0          | 0
+  reign      | "Augustus"      | 0          | 0
+  undated    | "n.d."          | 0          | 0
+}
+
+data Row { sample: Sample, is_digitized: Bool }
+
+fn Sample.years(self) -> List<Int> {
+  List.filled_by(@last - @first + 1, at => @first + at).filter(number => number != 0)
+}
+
+// Expects the cells for a weight and a core, for the years written from `first` to `last`.
+fn expect_bin(cells: [Text], rows: [Row], first: Int, last: Int) {
+  var weight = 0.0, certain = 0
+  for row in rows {
+    possible = row.sample.years()
+    inside = possible.count(number => first <= number <= last)
+    if inside == 0 { continue }
+    weight += F64(inside) / F64(possible.size)
+    if inside == possible.size { certain += 1 }
+  }
+
+  expect cells[0].to_float() is some(printed) and (printed - weight).abs() <= 1e-9 * F64(rows.size)
+  expect cells[1].to_int() == certain
+}
+
+test "the table and the summary match a model that counts years" (others: List<Row>, view: View)
+    with scenarios {
+  rows = others + [Row { sample: :across, is_digitized: false }]
+  catalog = rows.map(row => "{row.sample.phrase},{row.is_digitized}\n").join("")
+  shown = "--from={years.number(min(view.a, view.b))} --to={years.number(max(view.a, view.b))}"
+  with_tool(() => {
+    write_file("ours", "bins = {view.start.name}")
+    done = run_command(
+      "table - -c ours {shown} --bin {view.width + 1} --trials 3",
+      input: "date,digitized\n{catalog}",
+    )
+    expect done.exit_code == 0
+
+    for cells in csv.rows(done.stdout, ',')[1..] {
+      first = cells[1].to_int() else years.number(years.earliest)
+      last = cells[2].to_int() else years.latest
+      expect first != 0 and last != 0
+      expect_bin(cells[3..], rows, first, last)
+      expect_bin(cells[8..], rows.filter(row => row.is_digitized), first, last)
+    }
+
+    dated = rows.count(row => row.sample.first != 0)
+    undated = rows.count(row => row.sample == :undated)
+    expect done.stderr.contains(
+      ": {dated} dated, {undated} undated, {rows.size - dated - undated} not understood\n"
+    )
+    for sample in [Sample.year_zero, :reign] {
+      lines =
+        List.filled_by(rows.size, at => at + 2).filter(line => rows[line - 2].sample == sample)
+      listed =
+        done.stderr.lines().filter(line => line.starts_with("not understood: \"{sample.phrase}\""))
+      expect listed.size == min(lines.size, 1)
+      expect listed.all(entry => entry.ends_with(" {lines.map(line => "{line}").join(", ")})"))
+    }
   })
 }

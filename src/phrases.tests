@@ -136,3 +136,57 @@ test "no run of known words makes the reader panic" (picks: [u8; 6], size: u8, r
   words = picks[..1 + Int(size) % 6].map(pick => vocabulary[Int(pick) % vocabulary.size])
   _ = said(words.join(" "), rules)
 }
+
+// One of each form of phrase.
+const understood: List<Text> = [
+  "1820",
+  "c. 450 BC",
+  "1820 ?",
+  "3 May 1820",
+  "late 17th century",
+  "second half of the 2nd century",
+  "before 1900",
+  "not before 1900",
+  "1900 or later",
+  "between 1820 and 1825",
+  "from 1820 to 1825",
+  "1820 - 25",
+  "1820 or 1821",
+  "no date",
+]
+
+test "one more word, anywhere, stops a phrase from being read" {
+  stranger = each("restored", "1987", "&")
+  for phrase in understood {
+    expect read(phrase, usual) is not :unread(_)
+    words = phrase.words().map(word => copy word)
+    for at in 0..=words.size {
+      expect read((words[..at] + [stranger] + words[at..]).join(" "), usual) is :unread(_)
+    }
+  }
+}
+
+test "case and brackets are ignored" {
+  phrase = each(understood)
+  expect read(each(phrase.upper_ascii(), "[{phrase}]", "({phrase})"), usual) == read(phrase, usual)
+}
+
+test "each margin follows its own convention" {
+  rules = Conventions {
+    ..usual,
+    about: 2,
+    about_bc: 3,
+    doubtful: 4,
+    before: 6,
+    after: 7,
+    margins: :even,
+  }
+
+  expect ["c. 1820", "c. 450 BC", "1820?", "before 1900", "after 1900"].map(
+    phrase => said(phrase, rules)
+  ) == ["1818–1822", "453–447 BC", "1816–1824", "1894–1899", "1901–1907"]
+}
+
+test "nothing comes after the last year that can be written" {
+  expect read("after 9999999", Conventions { latest_year: years.latest }) == :unread(:too_late)
+}

@@ -13,6 +13,20 @@ test "the years that are drawn follow the weights" {
   }
 }
 
+test "each object is dated by itself, so a bin's count varies as coin tosses do" {
+  (scope, objects) = each((Scope.whole, 100.0), (Scope.digitized, 36.0))
+  groups = [
+    Group { dating: Dating { first: 1810, last: 1829 }, objects: 50, digitized: 18 },
+    Group { dating: Dating { first: 1815, last: 1824 }, objects: 50, digitized: 18 },
+  ]
+  results = run(groups, Axis(1810, 1829, 10, :round), 4000, 1)
+  errors = results.map(trial => F64(trial.counts(scope)[1]) - objects / 2.0)
+
+  // Both limits are over four times the error that 4,000 trials usually have.
+  expect (errors.sum() / 4000.0).abs() < 0.07 * (objects / 4.0).sqrt()
+  expect (errors.map(error => error * error).sum() / 4000.0 / (objects / 4.0) - 1.0).abs() < 0.1
+}
+
 test "no trial falls below the core" (batches: List<Batch>, view: View, seed: Int, scope: Scope) {
   groups = batches.map(batch => batch.group())
   axis = view.axis()
