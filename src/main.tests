@@ -180,9 +180,30 @@ test "the picture lists the commonest unread phrases, and the summary lists them
   with_tool(() => {
     drawn = run_command("draw -", input: "date\n1820\n{odd.join("\n")}\nreign 23")
     expect drawn.stdout.contains("“reign 23”") and drawn.stdout.contains("2 records · not a known")
-    expect drawn.stdout.contains("and 2 more phrases")
+    expect drawn.stdout.count("“reign ") == 12 and drawn.stdout.contains("and 2 more phrases")
     expect drawn.stdout.contains("1810–1830, likeliest 1820")
     for phrase in odd { expect drawn.stderr.contains("\"{phrase}\"") }
+  })
+}
+
+test "the picture says how it was made" with scenarios {
+  with_tool(() => {
+    usual = run_command("draw pottery.csv").stdout
+    expect usual.contains("1,000 trial datings from seed 1.") and usual.contains("at least 75% of")
+
+    write_file("ours", "about = 3")
+    ours =
+      run_command("draw pottery.csv -c ours --trials 1234 --seed 98765 --persistence 95").stdout
+    expect ours.contains("1,234 trial datings from seed 98765.")
+      and ours.contains("at least 95% of")
+    expect ours.contains("1817–1823, likeliest 1820")
+  })
+}
+
+test "a phrase can't send control characters to the terminal" with scenarios {
+  with_tool(() => {
+    summary = run_command("table -", input: "date\n1820\n\"Ming\u{1b}[2J\nQing\"").stderr
+    expect summary.lines().size == 3 and not summary.contains("\u{1b}")
   })
 }
 

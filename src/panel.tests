@@ -18,3 +18,14 @@ test "the bars, the core and the band are drawn to one scale" {
     `"band" d="M72.00 100.00V100.00H568.00V400.00H1064.00V500.00H568.00V300.00H72.00z"`
   )
 }
+
+test "a sliver of weight outside the bins isn't written as 0.0" {
+  bars = [1, 9 * one / 10 - 1, one / 10].map(weight => Bar {
+    weight,
+    certain: 0,
+    band: Band { low: 0, high: 1 },
+  })
+
+  expect outside_note(Series { objects: 1, bars, peaks: [], candidates: 0 })
+    == " · under 0.1 earlier than shown · 0.1 later than shown"
+}

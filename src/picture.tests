@@ -1,6 +1,6 @@
 // These tests read the SVG as a person would, measuring each shape against its panel's own labels.
 import ./dating { one }
-import ./samples { Batches, View }
+import ./samples { Batch, Batches, View }
 import ./years
 
 // Coordinates are rounded to hundredths of a pixel, and so are the lines that give the scale.
@@ -73,6 +73,11 @@ fn Section.expect_levels(self, class: Str, bin: Int, amounts: [F64]) {
   crossing = levels(path).filter(level => level.from < middle < level.to)
   expect crossing.size == amounts.size
   for at, level in crossing { expect (level.y - @y(amounts[at])).abs() < rounding }
+
+  // Nothing runs out of the top of the plot, which is where its tooltips start.
+  if pieces(@svg, `class="tip"`, ">").first() is some(tip) {
+    expect crossing.all(level => level.y >= number(pieces(tip, ` y="`, `"`)[0]))
+  }
 }
 
 fn Section.expect_bar(self, class: Str, bin: Int, amount: F64) {
@@ -88,6 +93,13 @@ fn Section.expect_year_ticks(self) {
     place = F64(year) + if @axis.width == 1 { 0.5 } else { 0.0 }
     expect (number(pieces(tick, ` x="`, `"`)[0]) - @x(place)).abs() < rounding
   }
+}
+
+// A label's two lines take about 75 by 25 pixels.
+fn are_apart(label: Str, other: Str) -> Bool {
+  [(` x="`, 75.0), (` y="`, 25.0)].any(((name, room)) => {
+    (number(pieces(label, name, `"`)[0]) - number(pieces(other, name, `"`)[0])).abs() > room
+  })
 }
 
 fn Section.expect_series(self, series: Series) {
@@ -110,13 +122,19 @@ fn Section.expect_series(self, series: Series) {
   // Each peak has a bracket over its own bins, and nothing else has a bracket or a label.
   brackets = pieces(@svg, `<g class="peak">`, "</g>")
   expect brackets.size == series.peaks.size
-  names = series.peaks.map(peak => @axis.label(peak.hill.first, peak.hill.last))
-  for label in pieces(@svg, `class="peak-years"`, "</text>") {
-    expect names.has(label.cut_last('>').1 else "")
+  names = series.peaks.map(peak => {
+    "{@axis.label(peak.hill.first, peak.hill.last)}, in {100 * peak.held / peak.trials}% of trials"
+  })
+
+  labels = pieces(@svg, `<text class="peak-years"`, "\n")
+  for at, label in labels {
+    words = pieces(label, `">`, "<")
+    expect names.has("{words[0]}, in {words[1]}")
+    expect labels[..at].all(other => are_apart(label, other))
   }
 
   for at, peak in series.peaks {
-    title = "Peak at {names[at]}, in {100 * peak.held / peak.trials}% of trials"
+    title = "Peak at {names[at]}"
     bracket = brackets.first_where(drawn => drawn.contains(title)) else panic("no {title}")
     over = levels(pieces(bracket, ` d="`, `"`)[0])[0]
     expect (over.from - @x(F64(@axis.edges[peak.hill.first]))).abs() < rounding
@@ -157,10 +175,27 @@ test "each panel has its own peaks, and accounts for its own objects" {
     "30 dated objects · 0.3 earlier than shown · 0.5 later than shown · 2 of 2 peaks persist",
     "5 dated objects · 0.5 later than shown · 1 of 1 peak persists",
   ]
-  expect svg.contains("Objects in each 10-year bin, with 40 trial datings from seed 1.")
+  expect svg.contains(
+    "30 records: 30 dated, 0 undated, 0 not understood. Objects in each 10-year bin, with 40 trial datings from seed 1."
+  )
   expect svg.contains("persists in at least 60% of them")
 }
 
 test "the picture shows the study's numbers" (batches: Batches, view: View) {
   _ = checked_picture(batches, view)
+}
+
+test "a crowded peak keeps its bracket, though its label has no room" {
+  comb = List.filled_by(8, at => Batch {
+    first: 2 * at,
+    rise: 0,
+    level: 0,
+    fall: 0,
+    digitized: 0,
+    others: 1,
+  })
+
+  svg = checked_picture(comb, View { a: -40, b: 40, width: 0, start: :round })
+  expect svg.count(`<g class="peak">`) == 8
+  expect 2 <= svg.count(`<text class="peak-years"`) < 8
 }
