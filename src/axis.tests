@@ -18,6 +18,7 @@ test "no bin has a year zero" {
 
 test "a width is chosen to suit the years" {
   expect Axis(1820, 1820, none, :round).width == 1
+  expect Axis(1801, 1870, none, :round).width == 1 and Axis(1801, 1871, none, :round).width == 2
   expect Axis(1500, 1999, none, :round).width == 10
   expect Axis(years.earliest, years.latest, none, :round).width == 500_000
 }

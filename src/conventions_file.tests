@@ -43,6 +43,12 @@ test "a mistake is reported with its line" {
   expect mistake_in(`"Ming" = 1644-1368`) == "1: 1644-1368: doesn't run from earlier to later"
 }
 
+test "a definition can't use another, or go past the latest year" {
+  expect mistake_in("\"Ming\" = 1368-1644\n\"Old\" = Ming")
+    == "2: Ming: not a known way to write a date"
+  expect said("modern", "\"Modern\" = 20th century\nlatest_year = 1950") == "1900–1950"
+}
+
 test "a phrase can't be defined twice, however it's spaced" {
   again = each(`"Ming"`, `"MING"`, `" Ming"`, `"Ming "`)
   expect mistake_in("\"Ming\" = 1368-1644\n{again} = 1400") == `2: "ming" is given twice`

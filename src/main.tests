@@ -354,3 +354,22 @@ test "the table and the summary match a model that counts years" (others: List<R
     }
   })
 }
+
+test "the order of the records doesn't change the picture, even where they tie" with scenarios {
+  // The first three have the same possible years, with different weights, and the rest are unread.
+  rows: List<Text> = ["1810-1830", "about 1820", "1815-1825?", "Ming", "Qing"]
+  forward = "date\n" + "{rows.join("\n")}\n".repeat(20)
+  backward = "date\n" + "{rows.reversed().join("\n")}\n".repeat(20)
+  with_tool(() => {
+    first = run_command("draw - --trials 5", input: forward)
+    expect first.exit_code == 0
+    expect run_command("draw - --trials 5", input: backward).stdout == first.stdout
+  })
+}
+
+test "years that end before the records start are empty" with scenarios {
+  with_tool(() => {
+    expect run_command("table - --to 1700", input: "date\n1820").stdout
+      .ends_with("percent\n1700,1700,1700,0,0,0,0,\nlater,1701,,1,1,1,1,\n")
+  })
+}

@@ -97,3 +97,11 @@ test "half of the trials isn't most of them" {
   expect persistent([middle], one, 67, [peaked, flat, peaked], :whole).is_empty()
   expect persistent([middle], one, 51, [peaked], :digitized).is_empty()
 }
+
+test "a summit is broadened no more than it has to be" {
+  weights = [0, 7 * one, 9 * one, 10 * one, 0]
+  for (counts, first) in [([0, 7, 9, 10, 0], 3), ([0, 7, 10, 9, 0], 2), ([0, 10, 7, 9, 0], 1)] {
+    found = find(weights, one, 51, [Trial { whole: counts, digitized: counts }], :whole)
+    expect found.map(peak => (Int(peak.hill.first), Int(peak.hill.last))) == [(first, 3)]
+  }
+}

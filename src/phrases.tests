@@ -21,6 +21,8 @@ test "open ends" {
   expect said(each("after 1900", "post-1900")) == "1901–1950, likeliest 1901"
   expect said(each("not before 1900", "1900 or later")) == "1900–1949, likeliest 1900"
   expect said("before the 18th century") == "1650–1699, likeliest 1699"
+  expect said("by the 1820s") == "1780–1829, likeliest 1829"
+  expect said("not before the 1820s") == "1820–1869, likeliest 1820"
   expect said("after the 1820s") == "1830–1879, likeliest 1830"
 }
 
@@ -47,7 +49,7 @@ test "ranges" {
     == "1733–1799"
   expect said("c. 1820-30") == "1810–1840, likeliest 1820–1830"
   expect said("1820 - c. 1830") == "1820–1840, likeliest 1820–1830"
-  expect said("1820-30?") == "1815–1835, likeliest 1820–1830"
+  expect said(each("1820-30?", "1820?-30")) == "1815–1835, likeliest 1820–1830"
 }
 
 test "ranges with eras" {
@@ -63,8 +65,9 @@ test "ranges with eras" {
 
 test "alternatives are read if they meet" {
   expect said(each("1820 or 1821", "1820/21", "1820/1")) == "1820–1821"
+  expect said(each("1820s or 1825", "1825 or 1820s")) == "1820–1829"
   expect said("late 17th or early 18th century") == "1667–1732"
-  expect read(each("1820 or 1850", "1820/50"), usual) == :unread(:separate_dates)
+  expect read(each("1820 or 1850", "1820/50", "1820 or 1822"), usual) == :unread(:separate_dates)
   expect said("1820/50", Conventions { ..usual, slash: :range }) == "1820–1850"
 }
 
@@ -115,6 +118,7 @@ test "a year among other words isn't picked out" {
     "Victorian",
     "before",
     "before c. 1900",
+    "before 1900?",
     "before 1900 or later",
     "AD 50 BC",
     "unknown 1820",

@@ -9,6 +9,7 @@ fn years_of(text: Str, rules: Conventions = usual) -> Text {
 
 test "years and decades" {
   expect years_of("1820") == "1820"
+  expect years_of("100") == "AD 100" and years_of("1000?") == "1000"
   expect years_of("A.D. 79") == "AD 79"
   expect years_of("44 BCE") == "44 BC"
   expect years_of("the 1820s") == "1820–1829"
@@ -50,7 +51,7 @@ test "1800s is read only if the conventions say how" {
 
 test "terms that name no years" {
   expect years_of(each("0", "AD 0", "0 BC", "0000", "0th century")) fails Problem.year_zero
-  expect years_of(each("65", "60s", "182?")) fails Problem.needs_era
+  expect years_of(each("65", "99", "60s", "182?", "999?")) fails Problem.needs_era
   expect years_of(each("18th", "late", "1825s", "fifth quarter")) fails Problem.unknown_form
   expect years_of(each("10,000,000 BC", "9999999th millennium BC")) fails Problem.too_early
   expect years_of("9223372036854775807th century") fails Problem.too_late
