@@ -69,6 +69,8 @@ pub fn Axis.new(first: Year, last: Year, chosen: Width?, start: Start) -> Axis {
   }
 
   edges.push(years.latest + 1)
+
+  // The outermost bins hold the two years, and each bin from one to the other is whole.
   proof year_is_in_its_bin(grid, first)
   proof year_is_in_its_bin(grid, last)
   prove every at in 1..edges.size - 2 {

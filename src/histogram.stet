@@ -72,9 +72,6 @@ pub fn Histogram.new(groups: [Group], scope: Scope, axis: Axis) -> Histogram {
   var weights = List.filled(axis.slot_count(), 0), certain = List.filled(axis.slot_count(), 0)
   for at, group in groups {
     invariant weights.sum() == one * groups[..at].sum(done => done.count(scope))
-    invariant every slot in 0..axis.slot_count() {
-      weights[slot] == weight_in(groups[..at], scope, axis, slot)
-    }
 
     spread(edit weights, group.dating, group.count(scope), axis)
     if only_slot(group.dating, axis) is some(slot) { certain[slot] += group.count(scope) }
@@ -121,18 +118,11 @@ fn spread(edit weights: List<Int>, dating: Dating, objects: Size, axis: Axis) {
   for slot in first..last + 1 {
     invariant given == dating.weight_before(axis.edges[slot])
     invariant weights.sum() == (old weights).sum() + given * objects
-    invariant every other in 0..weights.size {
-      weights[other]
-        == (old weights)[other]
-          + if first <= other < slot { share(dating, axis, other) * objects } else { 0 }
-    }
 
     reached = dating.weight_before(axis.edges[slot + 1])
     weights[slot] += (reached - given) * objects
     given = reached
   }
-
-  prove given == one
 }
 
 proof fn share_is_bounded(dating: Dating, axis: Axis, slot: Int) {

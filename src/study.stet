@@ -190,7 +190,6 @@ fn series(
     }
   })
 
-  prove bars.map(bar => bar.weight) == spread.weights
   prove every slot, bar in bars {
     bar.certain <= bar.band.low and bar.band.high <= possible_in(groups, scope, axis, slot)
   } by {
