@@ -20,7 +20,7 @@ test "the bars, the core and the band are drawn to one scale" {
 }
 
 test "a sliver of weight outside the bins isn't written as 0.0" {
-  bars = [1, 9 * one / 10 - 1, one / 10].map(weight => Bar {
+  bars = [one / 10 - 1, 8 * one / 10 + 1, one / 10].map(weight => Bar {
     weight,
     certain: 0,
     band: Band { low: 0, high: 1 },

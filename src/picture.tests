@@ -199,3 +199,9 @@ test "a crowded peak keeps its bracket, though its label has no room" {
   expect svg.count(`<g class="peak">`) == 8
   expect 2 <= svg.count(`<text class="peak-years"`) < 8
 }
+
+test "the digitized panel has room for the whole collection's line" {
+  thin = Batch { first: -20, rise: 12, level: 12, fall: 12, digitized: 12, others: 0 }
+  dense = Batch { first: 25, rise: 0, level: 0, fall: 0, digitized: 0, others: 12 }
+  _ = checked_picture([thin] + List.filled(9, dense), samples.decades)
+}
