@@ -56,6 +56,12 @@ pub fn Axis.new(first: Year, last: Year, chosen: Width?, start: Start) -> Axis {
 
   claim if succeeds and chosen is some(width) { result.width == width }
 
+  // Only a width that was chosen is refused, and then only if it takes about 5,000 bins or more.
+  // The first and last bins, and the two at the change of era, may have as little as one of the
+  // years.
+  claim if succeeds { result.last_bin() <= 5000 }
+  claim if fails { chosen is some(width) and last - first >= (5000 - 3) * width }
+
   grid = Grid { width: chosen else comfortable_width(first, last, start), start }
   needed = grid.bins_between(first, last)
   if needed > max_bins { fail TooManyBins { needed } }

@@ -112,6 +112,7 @@ spec fn is_within(part: Series, whole: Series) -> Bool {
 pub fn Study.new(catalog: Catalog, settings: Settings, rules: Conventions) -> Study {
   spec dated = catalog.collection.groups()
   claim (fails NothingDated) == dated.is_empty()
+  claim if settings.width is none and not dated.is_empty() { succeeds }
   claim if succeeds { is_axis_for(result.axis, dated, settings, rules) }
   claim if succeeds { (result.digitized is not none) == catalog.has_digitized }
 
@@ -158,6 +159,7 @@ pub fn Study.new(catalog: Catalog, settings: Settings, rules: Conventions) -> St
 
 fn axis_for(groups: [Group], settings: Settings, rules: Conventions) -> Axis {
   claim (fails NothingDated) == groups.is_empty()
+  claim if settings.width is none and not groups.is_empty() { succeeds }
   claim if succeeds { is_axis_for(result, groups, settings, rules) }
 
   earliest = groups.map(group => group.dating.first).min() else fail NothingDated {}
