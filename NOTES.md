@@ -5,6 +5,8 @@
   years that the conventions give it are in that bin.
 - How many trials are "most"? At a bare majority, ripples pass by a coin toss, so the default is
   75%. `--persistence 51` gives the loosest reading. README.md says what it takes to persist.
+- Should an impossible day, as in "31 February 1820", be listed? Here it's read as 1820, since only
+  the year is used. A day above 31 or a month above 12 is listed.
 - The spec gives no conventions, so the defaults are ours. A curator should look them over.
 
 ## Rules that must always hold
@@ -21,15 +23,16 @@
 ## Other rules
 Phrases
 - Every word has to be understood, so "1750, restored 1920" is listed. Case and brackets are ignored.
-- Dates stop at `latest_year`, and one that starts later is listed. It's the current year unless the
-  conventions give it, so give it if a picture has to come out the same next year.
+- Dates stop at `latest_year`. One that starts later is listed, and so is a range whose second date
+  does. It's the current year unless the conventions give it, so give it if a picture has to come out
+  the same next year.
 - A year below 100 needs AD or BC, and so does a doubtful one below 1000, as in "182?".
 - "Before 1900" and "after 1900" leave out 1900. "By", "not before" and "or later" include it.
 - The end of a range may be shortened, as in "1820-25", but not in BC: "480-70 BC" ends in 70 BC.
 - A leading "about" widens both ends of a range, and so does a question mark at either end.
 - Alternatives are read only if they're in order and leave no gap, so "1820 or 1850" is listed.
 - A curator's phrase has to be the whole date, and wins over the usual reading. One definition can't
-  use another.
+  use another, and a phrase can't be defined twice, whatever its case and spacing.
 
 Bins
 - With no `--bin`, the width is the first of 1, 2, 5, 10, 20 and so on that takes at most 70 bins.
@@ -40,7 +43,8 @@ Bins
   two together take about 800 MB.
 
 Files and output
-- A catalog may be separated by commas, semicolons, tabs or bars. A blank line isn't a record.
+- A catalog may be separated by commas, semicolons, tabs or bars. The first line suggests which, and
+  if that gives no date column, the others are tried. A blank line isn't a record.
 - Digitized is yes, y, true or 1, and not digitized is no, n, false, 0 or blank. Anything else stops
   the run, and so does a catalog with no dated record.
 - In the table, BC years are negative, and `peak_percent` is filled in on a labeled peak's bins.

@@ -51,23 +51,30 @@ persists, broader ones are tried, so a vaguer peak gets a wider label.
 
 ## What's proved, and what's tested
 
-Proved:
-- The weights, with those before and after the years shown, add up to exactly one for each dated
-  object, and none is negative.
-- No year has the number 0, and AD 1 follows 1 BC.
-- Each record that's added is counted once, as dated, undated or not understood. One that isn't
-  understood is kept with its line, and adds no weight.
-- The core counts just the objects whose possible years are all in the bin, and is never taller
-  than its bar.
-- A trial places as many objects as there are, none in a bin that has none of its years, and never
-  more digitized objects in a bin than objects.
-- Each peak that's found holds in the required share of the trials, which is more than half, and
-  the trials that it holds in are counted correctly.
+The proofs run from the catalog's text to the numbers that `draw` and `table` are given. They cover
+runs that finish, and don't rule out a crash.
 
-Only tested: what each phrase means, reading the files, where bins start, the shape of the spread
-(against a year-by-year model), that trials follow that shape and repeat with their seed, the band,
-where summits and valleys are, that the digitized weight in a bin is within the whole, and all that
-turns the numbers into text and SVG. That the bins are in order and cover every year is checked on
-each run.
+| Proved | Where the proof stops, and tests take over |
+|-|-|
+| Each row of a catalog that's accepted becomes one record, with the phrase and the digitized answer from the named columns. | What a phrase means, which separator is used, line numbers, and that a good catalog is accepted. |
+| Each record is counted once: under its own dating, as undated, or in the list for its own phrase. A dated record counts as digitized just if its row says so. | Printing the counts and the list. |
+| Each dated record weighs exactly one, counting the years before and after those shown, and no other record weighs anything. A bar is the sum of its objects' shares. No share is negative, or in a bin that has none of the object's years. | How an object's weight tapers within its years. |
+| The core counts just the objects whose possible years are all in the bin, and is never taller than its bar. | |
+| No year has the number 0, and AD 1 follows 1 BC. No bin crosses the change of era. | Writing years in labels, ticks and the table. |
+| The bins have the width and the years that were asked for, and start where the `bins` convention says. With no `--from` or `--to`, they leave no object out on that side. Only a `--bin` that takes about 5,000 bins or more is refused. | The width that's used with no `--bin`. |
+| A trial places as many objects as there are. Each bin gets all those that must be there, and no more than might be. | That the trials follow the weights, date each object independently, and repeat with their seed in any order of the records. |
+| The band leaves out as many trials at each end as it can, up to a twentieth, so it never dips into the core. | |
+| A labeled peak stands above both its valleys by `--prominence`, and holds in `--persistence` of the trials, which is more than half. Those trials are counted correctly. Each peak that's found at that prominence and persists is labeled. | Finding the summits and valleys, which broader summits are tried, and that labels don't overlap. |
+| All of that holds for the digitized objects too, from the same trials. Their bar, core and band are never higher than the whole collection's. | |
+| Before `--out` is written, the system has said that it isn't the named catalog or conventions file. No other file is changed. | |
+
+Only tested, besides that second column: reading the options and the conventions file, and all that
+turns the numbers into text and SVG. For generated collections, the tests read the table back, and
+measure each bar, core, band and bracket against its panel's own labels. The weights and the summits
+are also compared with slow, plain models.
+
+Checked on each run, which would stop if one failed: that the bins and the years outside them cover
+the whole timeline in order, that a dating's years run forward, and that a summit lies between its
+valleys.
 
 A million records with 1,000 trials took about 3 seconds and 42 MB on four cores.
