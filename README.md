@@ -61,7 +61,7 @@ runs that finish, and don't rule out a crash.
 | Each dated record weighs exactly one, counting the years before and after those shown, and no other record weighs anything. A bar is the sum of its objects' shares. No share is negative, or in a bin that has none of the object's years. | How an object's weight tapers within its years. |
 | The core counts just the objects whose possible years are all in the bin, and is never taller than its bar. | |
 | No year has the number 0, and AD 1 follows 1 BC. No bin crosses the change of era. | Writing years in labels, ticks and the table. |
-| The bins have the width and the years that were asked for, and start where the `bins` convention says. With no `--from` or `--to`, they leave no object out on that side. Only a `--bin` that takes about 5,000 bins or more is refused. | The width that's used with no `--bin`. |
+| The bins have the width and the years that were asked for, and start where the `bins` convention says. With no `--from` or `--to`, they leave no object out on that side. With no `--bin`, some width always fits. | Which width that is, and the exact point at which a `--bin` is too narrow. |
 | A trial places as many objects as there are. Each bin gets all those that must be there, and no more than might be. | That the trials follow the weights, date each object independently, and repeat with their seed in any order of the records. |
 | The band leaves out as many trials at each end as it can, up to a twentieth, so it never dips into the core. | |
 | A labeled peak stands above both its valleys by `--prominence`, and holds in `--persistence` of the trials, which is more than half. Those trials are counted correctly. Each peak that's found at that prominence and persists is labeled. | Finding the summits and valleys, which broader summits are tried, and that labels don't overlap. |
