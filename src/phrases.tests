@@ -26,6 +26,13 @@ test "open ends" {
   expect said("after the 1820s") == "1830–1879, likeliest 1830"
 }
 
+test "an open end that includes a period has all of it, and reaches beyond it" {
+  expect said("18th century or later") == "1700–1848, likeliest 1700–1799"
+  expect said("18th century or earlier") == "1651–1799, likeliest 1700–1799"
+  expect said("2nd millennium BC or later") == "1999–951 BC, likeliest 1999–1000 BC"
+  expect said("by the 2020s") == "1971–2027, likeliest 2020–2027"
+}
+
 test "margins step over the missing year zero" {
   expect said("about AD 5") == "6 BC–AD 15, likeliest AD 5"
   expect said("before AD 1") == "50–1 BC, likeliest 1 BC"
