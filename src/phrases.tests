@@ -201,3 +201,40 @@ test "each margin follows its own convention" {
 test "nothing comes after the last year that can be written" {
   expect read("after 9999999", Conventions { latest_year: years.latest }) == :unread(:too_late)
 }
+
+type Nth = Int where 1 <= it <= 21
+
+// A year, a decade, a century or a millennium, or a part of one.
+data Period { nth: Nth, length: Length, is_late: Bool, is_bc: Bool }
+type Length = year | decade | century | millennium
+
+fn Period.words(self) -> Text {
+  count = match @length {
+    :year => "{@nth * 95}"
+    :decade => "{@nth * 90}s"
+    :century => "{@nth}th century"
+    :millennium => "{@nth}th millennium"
+  }
+
+  "{if @is_late { "late " } else { "" }}{count} {if @is_bc { "BC" } else { "AD" }}"
+}
+
+// Each way to make a date vaguer, and the sides on which it has to allow more years.
+table Hedge  | before: Str  | after: Str   | adds_earlier: Bool | adds_later: Bool {
+  about      | "about"      | ""           | true               | true
+  doubtful   | ""           | "?"          | true               | true
+  no_later   | "by"         | ""           | true               | false
+  or_earlier | ""           | "or earlier" | true               | false
+  no_earlier | "not before" | ""           | false              | true
+  or_later   | ""           | "or later"   | false              | true
+}
+
+test "a vaguer date keeps every year of the plain one, and adds more" (period: Period) {
+  hedge = each(Hedge.all)
+  rules = Conventions { ..usual, hundreds: :decade, margins: each(:tapered, :even) }
+  plain = date(period.words(), rules) catch :too_late { return }
+  vague = date("{hedge.before} {period.words()} {hedge.after}", rules)
+  expect vague.first <= plain.first and plain.last <= vague.last
+  expect (vague.first < plain.first) == hedge.adds_earlier
+  expect (vague.last > plain.last) == (hedge.adds_later and plain.last < rules.latest_year)
+}
