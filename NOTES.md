@@ -23,11 +23,13 @@
 ## Other rules
 Phrases
 - Every word has to be understood, so "1750, restored 1920" is listed. Case and brackets are ignored.
-- Dates stop at `latest_year`. One that starts later is listed, and so is a range whose second date
-  does. It's the current year unless the conventions give it, so give it if a picture has to come out
-  the same next year.
+- Dates stop at `latest_year`. One whose likeliest years are all later is listed, as "before 2100" is,
+  and so is a range whose second date starts later. It's the current year unless the conventions
+  give it, so give it if a picture has to come out the same next year.
 - A year below 100 needs AD or BC, and so does a doubtful one below 1000, as in "182?".
-- "Before 1900" and "after 1900" leave out 1900. "By", "not before" and "or later" include it.
+- "Before 1900" and "after 1900" leave out 1900. "By", "not before", "or earlier" and "or later"
+  include it. They include the whole of a longer period, and reach on from its end, so "18th century
+  or later" is 1700–1848.
 - The end of a range may be shortened, as in "1820-25", but not in BC: "480-70 BC" ends in 70 BC.
 - A leading "about" widens both ends of a range, and so does a question mark at either end.
 - Alternatives are read only if they're in order and leave no gap, so "1820 or 1850" is listed.

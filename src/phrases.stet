@@ -83,20 +83,21 @@ fn open_ended(term: Term, side: Opening, rules: Conventions) -> Dating {
 
   span = term.span(rules)
   match side {
-    :before => ending_in(Year.of(span.first - 1) else fail Problem.too_early, rules)
-    :not_after => ending_in(span.last, rules)
-    :after => starting_in(Year.of(span.last + 1) else fail Problem.too_late, rules)
-    :not_before => starting_in(span.first, rules)
+    :before => or_earlier(one_year(Year.of(span.first - 1) else fail Problem.too_early), rules)
+    :not_after => or_earlier(span, rules)
+    :after => or_later(one_year(Year.of(span.last + 1) else fail Problem.too_late), rules)
+    :not_before => or_later(span, rules)
   }
 }
 
-fn ending_in(last: Year, rules: Conventions) -> Dating {
-  widened(Span { first: last, last }, rules.before - 1, 0, rules)
+fn one_year(year: Year) -> Span { Span { first: year, last: year } }
+
+// An open end's reach counts the span's own year on that side.
+fn or_earlier(span: Span, rules: Conventions) -> Dating {
+  widened(span, rules.before - 1, 0, rules)
 }
 
-fn starting_in(first: Year, rules: Conventions) -> Dating {
-  widened(Span { first, last: first }, 0, rules.after - 1, rules)
-}
+fn or_later(span: Span, rules: Conventions) -> Dating { widened(span, 0, rules.after - 1, rules) }
 
 fn margin(term: Term, rules: Conventions) -> Margin {
   about = if term.era == :bc { rules.about_bc } else { rules.about }

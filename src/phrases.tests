@@ -21,8 +21,8 @@ test "open ends" {
   expect said(each("after 1900", "post-1900")) == "1901–1950, likeliest 1901"
   expect said(each("not before 1900", "1900 or later")) == "1900–1949, likeliest 1900"
   expect said("before the 18th century") == "1650–1699, likeliest 1699"
-  expect said("by the 1820s") == "1780–1829, likeliest 1829"
-  expect said("not before the 1820s") == "1820–1869, likeliest 1820"
+  expect said("by the 1820s") == "1771–1829, likeliest 1820–1829"
+  expect said("not before the 1820s") == "1820–1878, likeliest 1820–1829"
   expect said("after the 1820s") == "1830–1879, likeliest 1830"
 }
 
