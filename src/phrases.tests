@@ -103,6 +103,29 @@ test "ranges that would take a guess" {
   expect read(phrase, usual) == :unread(:unknown_form)
 }
 
+test "the number of a century or a day isn't taken for a year" {
+  phrase = each(
+    "12-13th century CE",
+    "A.D. 2-3rd century",
+    "2-1st millennium BC",
+    "late 2-early 3rd century AD",
+    "1-2nd quarter of the 450s AD",
+    "24-25 August 79 AD",
+    "C5 BC",
+    "C2-3 AD",
+  )
+  expect read(phrase, usual) is :unread(_)
+}
+
+test "a small number is a year where it can't be anything else" {
+  expect said("30 BC-2nd century AD") == "30 BC–AD 199"
+  expect said(each("AD 14-2nd century AD", "14 CE-2nd century CE")) == "AD 14–199"
+  expect said("32-2nd century AD") == "AD 32–199"
+  expect said(each("14-37 AD", "18 September 14 - 16 March 37 AD")) == "AD 14–37"
+  expect said(each("c. 5 BC", "c.5 BC", "c 5 BC", "ca5 BC")) == "30 BC–AD 21, likeliest 5 BC"
+  expect said("c32 BC") == "57–7 BC, likeliest 32 BC"
+}
+
 test "dates stop at the ends of time" {
   expect said("21st century") == "2000–2027"
   expect said("after 2000") == "2001–2027, likeliest 2001"
