@@ -261,3 +261,26 @@ test "a vaguer date keeps every year of the plain one, and adds more" (period: P
   expect (vague.first < plain.first) == hedge.adds_earlier
   expect (vague.last > plain.last) == (hedge.adds_later and plain.last < rules.latest_year)
 }
+
+// Ways to write two numbers A and B in full, and to shorten that.
+table Shorthand  | full: Str                           | short: Str {
+  centuries      | "Ath-Bth century"                   | "A-Bth century"
+  either_century | "Ath or Bth century"                | "A or Bth century"
+  slashed        | "Ath/Bth c."                        | "A/Bth c."
+  parts          | "late Ath to early Bth century"     | "late A to early Bth century"
+  millennia      | "Ath-Bth millennium"                | "A-Bth millennium"
+  days           | "A May 79 - B May 79"               | "A-B May 79"
+  quarters       | "Ath quarter 450s-Bth quarter 450s" | "A-Bth quarter 450s"
+  one_century    | "Ath century"                       | "CA"
+  two_centuries  | "Ath-Bth century"                   | "CA-B"
+}
+
+test "a shortened date means what the full one does, or is listed" (a: Nth, b: Nth) {
+  (start, end) = each(("", ""), ("AD ", ""), ("", " AD"), ("", " BC"))
+  for way in Shorthand.all {
+    [full, short] = [way.full, way.short].map(
+      form => read(start + form.replace("A", "{a}").replace("B", "{b}") + end, usual)
+    ) else panic("there are two")
+    expect short is :unread(_) or short == full
+  }
+}
