@@ -27,6 +27,8 @@ Phrases
   and so is a range whose second date starts later. It's the current year unless the conventions
   give it, so give it if a picture has to come out the same next year.
 - A year below 100 needs AD or BC, and so does a doubtful one below 1000, as in "182?".
+- A number up to 31 that may be a century or a day isn't taken for a year, so "12-13th century AD",
+  "24-25 August 79 AD" and "C5 BC" are listed. "AD 14-2nd century AD" and "c. 5 BC" are read.
 - "Before 1900" and "after 1900" leave out 1900. "By", "not before", "or earlier" and "or later"
   include it. They include the whole of a longer period, and reach on from its end, so "18th century
   or later" is 1700–1848.

@@ -24,6 +24,8 @@ pub fn span(left: Term, link: Link, right: Term, rules: Conventions) -> Span {
     }
   }
 
+  if may_be_shortened(left, right) { fail Problem.may_not_be_year }
+
   (full_left, full_right) = completed(left, right)
   start = full_left.span(rules)
   end = full_right.span(rules)
@@ -42,6 +44,15 @@ pub fn span(left: Term, link: Link, right: Term, rules: Conventions) -> Span {
 fn looks_like_month(left: Term, right: Term) -> Bool {
   left is Term { is_about: false, part: none, count: some(:year(_, 4)), era: none, .. }
     and right is Term { is_about: false, part: none, count: some(:year(1..=12, 2)), era: none, .. }
+}
+
+// The first number of "12-13th century AD" or of "24-25 August 79 AD" isn't a year. It's sure to be
+// one only if each term has an era of its own.
+fn may_be_shortened(left: Term, right: Term) -> Bool {
+  left is Term { has_month: false, count: some(:year(number, _)), .. }
+    and tokens.may_be_century_or_day(number)
+    and (left.era is none or right.era is none)
+    and (right.has_month or right.count is some(:ordinal(_, _)) or right.part is some(:fraction(_)))
 }
 
 // Fills in what each term leaves to the other.

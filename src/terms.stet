@@ -11,6 +11,7 @@ pub table Problem   | message: Str {
   needs_era         | "needs AD or BC, or more digits"
   decade_or_century | "could be a decade or a century"
   month_or_range    | "could be a month or a range of years"
+  may_not_be_year   | "the first number may not be a year"
   backward          | "doesn't run from earlier to later"
   separate_dates    | "gives two separate dates"
   too_late          | "later than the latest year"
@@ -32,7 +33,14 @@ pub type Count =
 pub type Part = early | mid | late | fraction(Portion)
 
 // A term as it was written, which may have left any of these out.
-pub data Term { is_about: Bool, is_doubtful: Bool, part: Part?, count: Count?, era: Era? }
+pub data Term {
+  is_about: Bool,
+  is_doubtful: Bool,
+  part: Part?,
+  has_month: Bool,
+  count: Count?,
+  era: Era?,
+}
 
 pub data Span { first: Year, last: Year } where first <= last
 
@@ -42,10 +50,17 @@ pub fn read(edit tokens: Tokens) -> Term {
   _ = tokens.accept(["the"])
   part = read_part(edit tokens)
   has_leading_ad = tokens.accept(["ad"])
-  count = read_count(edit tokens)
+  full_date = full_dates.read(edit tokens)
+  has_month = full_date is not none
+  count: Count? = if full_date is some((number, digits)) {
+    :year(number, digits)
+  } else {
+    read_count(edit tokens)
+  }
+
   era: Era? = if has_leading_ad { :ad } else { read_era(edit tokens) }
   is_queried = tokens.accept(["?"])
-  Term { is_about, is_doubtful: is_probable or is_queried, part, count, era }
+  Term { is_about, is_doubtful: is_probable or is_queried, part, has_month, count, era }
 }
 
 fn read_part(edit tokens: Tokens) -> Part? {
@@ -80,7 +95,6 @@ fn read_fraction(edit tokens: Tokens) -> Portion? {
 }
 
 fn read_count(edit tokens: Tokens) -> Count? {
-  if full_dates.read(edit tokens) is some((number, digits)) { return :year(number, digits) }
   if tokens.peek_ordinal() is some(number) {
     tokens.skip()
     return :ordinal(number, read_unit(edit tokens))

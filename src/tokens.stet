@@ -16,6 +16,8 @@ const ordinal_words: List<Text> = [
 const digit = ascii_set("0123456789")
 const letter_or_dot = ascii_set("abcdefghijklmnopqrstuvwxyz.")
 
+pub fn may_be_century_or_day(number: Int) -> Bool { 1 <= number <= 31 }
+
 pub type Tokens { items: List<Token>, at: Size = 0 }
 
 pub fn Tokens.new(phrase: Str) -> Tokens {
@@ -31,7 +33,7 @@ pub fn Tokens.new(phrase: Str) -> Tokens {
       items.push(token)
       used = number_size
     } else if first is 'a'..='z' {
-      used = rest.skip(0, letter_or_dot)
+      used = size_of_word(rest)
       items.push(:word(rest[..used].replace(".", "")))
     } else if not is_ignored(first) {
       items.push(:word(plain_mark(first)))
@@ -41,6 +43,18 @@ pub fn Tokens.new(phrase: Str) -> Tokens {
   }
 
   Tokens { items }
+}
+
+// "C5" may be the 5th century, so it's kept as one word, and isn't taken for "c. 5".
+fn size_of_word(text: Str) -> Int {
+  end = text.skip(0, letter_or_dot)
+  if text[..end] == "c"
+      and split_number(text[end..]) is (:number(number, _), size)
+      and may_be_century_or_day(number) {
+    return end + size
+  }
+
+  end
 }
 
 // Catalogers put brackets around a date that isn't on the object, which is no less a date for that.
