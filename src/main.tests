@@ -373,3 +373,16 @@ test "years that end before the records start are empty" with scenarios {
       .ends_with("percent\n1700,1700,1700,0,0,0,0,\nlater,1701,,1,1,1,1,\n")
   })
 }
+
+test "the missing year zero doesn't split a peak in two" with scenarios {
+  (phrase, width, label) = each(
+    ("49 BC-AD 49", 2, "49 BC–AD 49"),
+    ("49 BC-AD 49", 5, "49 BC–AD 49"),
+    ("about AD 1", 2, "1 BC–AD 3"),
+  )
+  catalog = "date\n" + "{phrase}\n".repeat(5000)
+  with_tool(() => {
+    summary = run_command("table - --bin {width} --trials 100", input: catalog).stderr
+    expect summary.contains("whole collection: 1 of 1 peak persists: {label} (")
+  })
+}
