@@ -1,4 +1,5 @@
 import ./catalog { Columns }
+import ./samples { Batch, View }
 
 const usual = Conventions { latest_year: 2027 }
 
@@ -46,4 +47,11 @@ test "years beyond the records are empty, and the objects are still counted" {
   found = studied([("about 1725", 50)], from: 1900)
   expect found.whole.bars.map(bar => bar.weight) == [50 * one, 0, 0]
   expect found.whole.candidates == 0
+}
+
+// A dating's weight climbs and then falls, so any valley in it would be the bins' own doing.
+test "objects with one dating make at most one peak, in any bins" (batch: Batch, view: View) {
+  alike = Batch { ..batch, digitized: max(batch.digitized, 1) }
+  found = samples.study_of([alike], view)
+  expect found.whole.candidates <= 1 and found.digitized is some(part) and part.candidates <= 1
 }
