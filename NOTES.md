@@ -41,6 +41,7 @@ Phrases
 Bins
 - With no `--bin`, the width is the first of 1, 2, 5, 10, 20 and so on that takes at most 70 bins.
 - No bin crosses the change of era. Round bins and centuries next to it are a year short, as in AD 1–9.
+  Their bars hold just their own years, but peaks are judged as if they were whole.
 - `--from` and `--to` are rounded outward to whole bins. Weight outside them is reported as earlier
   or later, and a slope that they cut off isn't a peak.
 - Years go up to 9,999,999, margins to 100,000 years, bins to 5,000 and trials to 10,000. The last

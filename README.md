@@ -47,7 +47,8 @@ A peak stands above a valley on each side by a tenth of the tallest bin (`--prom
 summit is the run of bins that are nearly as high. It holds in a trial if it still stands that far
 above both valleys, and the trial's highest bin between them is on the summit. It's labeled if it
 holds in 75% of the trials (`--persistence`, which can't go below 51). Where no narrow summit
-persists, broader ones are tried, so a vaguer peak gets a wider label.
+persists, broader ones are tried, so a vaguer peak gets a wider label. A bin that's a year short, as
+AD 1–9 is, is scaled up to a whole bin for all this, so the missing year zero makes no valley.
 
 ## What's proved, and what's tested
 

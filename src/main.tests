@@ -378,7 +378,7 @@ test "the missing year zero doesn't split a peak in two" with scenarios {
   (phrase, width, label) = each(
     ("49 BC-AD 49", 2, "49 BC–AD 49"),
     ("49 BC-AD 49", 5, "49 BC–AD 49"),
-    ("about AD 1", 2, "1 BC–AD 3"),
+    ("about AD 1", 2, "1 BC–AD 1"),
   )
   catalog = "date\n" + "{phrase}\n".repeat(5000)
   with_tool(() => {

@@ -1,4 +1,5 @@
 // Finds the histogram's peaks, and keeps those that persist in most of the trials.
+import ./axis { Axis }
 import ./collection { Scope }
 import ./dating { one }
 import ./trials { Trial }
@@ -21,48 +22,92 @@ pub type Peak { pub readonly hill: Hill, pub readonly held: Size, pub readonly t
 // Rounded down, so that 100% means every trial.
 pub fn Peak.percent(self) -> Int { 100 * @held / @trials }
 
+// A bin that's a year short counts as if it had that year at the same rate, or the missing year
+// zero would make a valley.
+spec fn full_height(weight: Int, slot: Int, axis: Axis) -> Int {
+  is_short =
+    1 <= slot <= axis.last_bin() and axis.edges[slot + 1] - axis.edges[slot] == axis.width - 1
+  if is_short and axis.width > 1 { weight * axis.width / (axis.width - 1) } else { weight }
+}
+
+// Returns the heights that peaks are judged by, in billionths of an object.
+pub fn heights_of(weights: [Int], axis: Axis) -> List<Int> {
+  claim result.size == weights.size
+  claim every slot, weight in weights { result[slot] == full_height(weight, slot, axis) }
+
+  List.filled_by(weights.size, slot => {
+    weight = weights[slot]
+    if axis.is_a_year_short(slot) { weight + weight / (axis.width - 1) } else { weight }
+  })
+}
+
+fn trial_heights(trial: Trial, scope: Scope, axis: Axis) -> List<Int> {
+  claim result.size == trial.counts(scope).size
+  claim every slot, count in trial.counts(scope) {
+    result[slot] == full_height(count * one, slot, axis)
+  }
+
+  heights_of(trial.counts(scope).map(count => count * one), axis)
+}
+
 // In a trial, a peak holds if its top stands at least `rise` above both valleys, and some bin of
 // its summit beats every bin of its slopes. The rise is measured at a bin that was chosen
 // beforehand, since the highest of many bins would often clear it by luck.
-spec fn is_held(hill: Hill, counts: [Int], rise: Int) -> Bool {
-  hill.right_valley < counts.size
-    and (counts[hill.top] - counts[hill.left_valley]) * one >= rise
-    and (counts[hill.top] - counts[hill.right_valley]) * one >= rise
+spec fn is_held(hill: Hill, heights: [Int], rise: Int) -> Bool {
+  hill.right_valley < heights.size
+    and heights[hill.top] - heights[hill.left_valley] >= rise
+    and heights[hill.top] - heights[hill.right_valley] >= rise
     and any best in hill.first..=hill.last {
-      (every slot in hill.left_valley..hill.first { counts[slot] < counts[best] })
-        and (every slot in hill.last + 1..=hill.right_valley { counts[slot] < counts[best] })
+      (every slot in hill.left_valley..hill.first { heights[slot] < heights[best] })
+        and (every slot in hill.last + 1..=hill.right_valley { heights[slot] < heights[best] })
     }
 }
 
-spec fn is_counted_truly(peak: Peak, rise: Int, results: [Trial], scope: Scope) -> Bool {
+spec fn is_counted_truly(
+  peak: Peak,
+  rise: Int,
+  results: [Trial],
+  scope: Scope,
+  axis: Axis,
+) -> Bool {
   peak.trials == results.size
-    and peak.held == results.count(trial => is_held(peak.hill, trial.counts(scope), rise))
+    and peak.held
+      == results.count(trial => is_held(peak.hill, trial_heights(trial, scope, axis), rise))
 }
 
 // The top is the summit's highest bin, and stands at least `rise` above both valleys.
-spec fn stands_out(hill: Hill, weights: [Int], rise: Int) -> Bool {
-  hill.right_valley < weights.size
-    and weights[hill.top] - weights[hill.left_valley] >= rise
-    and weights[hill.top] - weights[hill.right_valley] >= rise
-    and every slot in hill.first..=hill.last { weights[slot] <= weights[hill.top] }
+spec fn stands_out(hill: Hill, heights: [Int], rise: Int) -> Bool {
+  hill.right_valley < heights.size
+    and heights[hill.top] - heights[hill.left_valley] >= rise
+    and heights[hill.top] - heights[hill.right_valley] >= rise
+    and every slot in hill.first..=hill.last { heights[slot] <= heights[hill.top] }
 }
 
-spec fn persists(hill: Hill, rise: Int, needed: Int, results: [Trial], scope: Scope) -> Bool {
-  100 * results.count(trial => is_held(hill, trial.counts(scope), rise)) >= needed * results.size
+spec fn persists(
+  hill: Hill,
+  rise: Int,
+  needed: Int,
+  results: [Trial],
+  scope: Scope,
+  axis: Axis,
+) -> Bool {
+  100 * results.count(trial => is_held(hill, trial_heights(trial, scope, axis), rise))
+    >= needed * results.size
 }
 
 // Each is a peak of the histogram itself, and holds in as many trials as it says, which is enough.
 pub spec fn all_persist(
   found: [Peak],
-  weights: [Int],
+  heights: [Int],
   rise: Int,
   needed: Int,
   results: [Trial],
   scope: Scope,
+  axis: Axis,
 ) -> Bool {
   every peak in found {
-    stands_out(peak.hill, weights, rise)
-      and is_counted_truly(peak, rise, results, scope)
+    stands_out(peak.hill, heights, rise)
+      and is_counted_truly(peak, rise, results, scope, axis)
       and 100 * peak.held >= needed * peak.trials
   }
 }
@@ -75,62 +120,64 @@ pub spec fn none_is_missed(
   needed: Int,
   results: [Trial],
   scope: Scope,
+  axis: Axis,
 ) -> Bool {
   every hill in candidates {
-    if persists(hill, rise, needed, results, scope) { found.any(peak => peak.hill == hill) }
+    if persists(hill, rise, needed, results, scope, axis) { found.any(peak => peak.hill == hill) }
   }
 }
 
 // The rise is the least that's so many percent of every bin, but a level histogram has no peaks.
-pub spec fn is_required_rise(rise: Int, weights: [Int], prominence: Int) -> Bool {
+pub spec fn is_required_rise(rise: Int, heights: [Int], prominence: Int) -> Bool {
   rise >= 1
-    and (every bin in 1..weights.size - 1 { 100 * rise >= weights[bin] * prominence })
+    and (every bin in 1..heights.size - 1 { 100 * rise >= heights[bin] * prominence })
     and (rise == 1
-      or any bin in 1..weights.size - 1 { 100 * (rise - 1) < weights[bin] * prominence })
+      or any bin in 1..heights.size - 1 { 100 * (rise - 1) < heights[bin] * prominence })
 }
 
 // Returns how far, in billionths of an object, a peak has to stand above its valleys.
-pub fn required_rise(weights: [Int], prominence: Prominence) -> Int {
-  claim is_required_rise(result, weights, prominence)
+pub fn required_rise(heights: [Int], prominence: Prominence) -> Int {
+  claim is_required_rise(result, heights, prominence)
 
-  rise = tallest_bin(weights).mul_div(prominence, 100, :ceiling) else panic("it's part of a bin")
+  rise = tallest_bin(heights).mul_div(prominence, 100, :ceiling) else panic("it's part of a bin")
   max(rise, 1)
 }
 
-fn tallest_bin(weights: [Int]) -> Int {
-  claim every bin in 1..weights.size - 1 { weights[bin] <= result }
-  claim any bin in 1..weights.size - 1 { weights[bin] == result }
+fn tallest_bin(heights: [Int]) -> Int {
+  claim every bin in 1..heights.size - 1 { heights[bin] <= result }
+  claim any bin in 1..heights.size - 1 { heights[bin] == result }
 
-  weights[1..weights.size - 1].max() else panic("an axis has a bin")
+  heights[1..heights.size - 1].max() else panic("an axis has a bin")
 }
 
 // Returns the peaks that persist, from the earliest to the latest. The trials may agree on a hill
 // without agreeing on its highest bin, so where no peak persists, ever broader summits are tried.
 pub fn find(
-  weights: [Int],
+  heights: [Int],
   rise: Int,
   needed: Persistence,
   results: [Trial],
   scope: Scope,
+  axis: Axis,
 ) -> List<Peak> {
   require rise >= 1, not results.is_empty()
-  claim all_persist(result, weights, rise, needed, results, scope)
-  claim if weights.all(weight => weight >= 0) and hills(weights, rise) returns candidates {
-    none_is_missed(result, candidates, rise, needed, results, scope)
+  claim all_persist(result, heights, rise, needed, results, scope, axis)
+  claim if heights.all(height => height >= 0) and hills(heights, rise) returns candidates {
+    none_is_missed(result, candidates, rise, needed, results, scope, axis)
   }
 
   var found = List<Peak>(), depth = rise
-  while depth <= tallest_bin(weights) {
-    invariant depth >= rise and all_persist(found, weights, rise, needed, results, scope)
+  while depth <= tallest_bin(heights) {
+    invariant depth >= rise and all_persist(found, heights, rise, needed, results, scope, axis)
     invariant if depth == rise {
       found.is_empty()
     } else {
-      none_is_missed(found, hills(weights, rise), rise, needed, results, scope)
+      none_is_missed(found, hills(heights, rise), rise, needed, results, scope, axis)
     }
 
     unlabeled =
-      hills(weights, depth).filter(hill => not found.any(peak => hill.overlaps(peak.hill)))
-    found += persistent(unlabeled, rise, needed, results, scope)
+      hills(heights, depth).filter(hill => not found.any(peak => hill.overlaps(peak.hill)))
+    found += persistent(unlabeled, rise, needed, results, scope, axis)
     depth *= 2
   }
 
@@ -146,116 +193,131 @@ fn persistent(
   needed: Persistence,
   results: [Trial],
   scope: Scope,
+  axis: Axis,
 ) -> List<Peak> {
   require not results.is_empty()
-  claim every peak in result { is_counted_truly(peak, rise, results, scope) }
+  claim every peak in result { is_counted_truly(peak, rise, results, scope, axis) }
   claim every peak in result { 100 * peak.held >= needed * peak.trials }
   claim every peak in result { candidates.has(peak.hill) }
-  claim none_is_missed(result, candidates, rise, needed, results, scope)
+  claim none_is_missed(result, candidates, rise, needed, results, scope, axis)
 
+  tallies = trials_held(candidates, rise, results, scope, axis)
   var found = List<Peak>()
-  for hill in candidates {
-    held = trials_held(hill, rise, results, scope)
+  for at, hill in candidates {
+    held = tallies[at]
     if 100 * held >= needed * results.size { found.push(Peak { hill, held, trials: results.size }) }
   }
 
   found
 }
 
-fn trials_held(hill: Hill, rise: Int, results: [Trial], scope: Scope) -> Size {
-  claim result == results.count(trial => is_held(hill, trial.counts(scope), rise))
+// Returns how many trials each of the candidates holds in.
+fn trials_held(
+  candidates: [Hill],
+  rise: Int,
+  results: [Trial],
+  scope: Scope,
+  axis: Axis,
+) -> List<Size> {
+  claim result.size == candidates.size
+  claim every at, hill in candidates {
+    result[at] == results.count(trial => is_held(hill, trial_heights(trial, scope, axis), rise))
+  }
 
-  var held: Size = 0
+  var held = List.filled(candidates.size, Size(0))
   for trial in results {
-    if holds(hill, trial.counts(scope), rise) { held += 1 }
+    heights = trial_heights(trial, scope, axis)
+    for at, hill in candidates {
+      if holds(hill, heights, rise) { held[at] += 1 }
+    }
   }
 
   held
 }
 
-fn holds(hill: Hill, counts: [Int], rise: Int) -> Bool {
-  require hill.right_valley < counts.size
-  claim result == is_held(hill, counts, rise)
+fn holds(hill: Hill, heights: [Int], rise: Int) -> Bool {
+  require hill.right_valley < heights.size
+  claim result == is_held(hill, heights, rise)
 
-  best = counts[highest(counts, hill.first, hill.last)]
-  best > counts[highest(counts, hill.left_valley, hill.first - 1)]
-    and best > counts[highest(counts, hill.last + 1, hill.right_valley)]
-    and (counts[hill.top] - max(counts[hill.left_valley], counts[hill.right_valley])) * one >= rise
+  best = heights[highest(heights, hill.first, hill.last)]
+  best > heights[highest(heights, hill.left_valley, hill.first - 1)]
+    and best > heights[highest(heights, hill.last + 1, hill.right_valley)]
+    and heights[hill.top] - max(heights[hill.left_valley], heights[hill.right_valley]) >= rise
 }
 
-fn highest(counts: [Int], first: Int, last: Int) -> Int {
-  require 0 <= first <= last < counts.size
-  claim first <= result <= last and every slot in first..=last { counts[slot] <= counts[result] }
+fn highest(heights: [Int], first: Int, last: Int) -> Int {
+  require 0 <= first <= last < heights.size
+  claim first <= result <= last and every slot in first..=last { heights[slot] <= heights[result] }
 
   var best = first
   for slot in first..last + 1 {
-    if counts[slot] > counts[best] { best = slot }
+    if heights[slot] > heights[best] { best = slot }
   }
 
   best
 }
 
-// Returns the places where the weights fall by `depth` on both sides before they climb any higher.
+// Returns the places where the heights fall by `depth` on both sides before they climb any higher.
 // The two outer slots hold all that's outside the bins, which is at least what the next bin would
 // hold. So a slope that's cut off by the edge of the picture isn't taken for a peak.
-pub fn hills(weights: [Int], depth: Int) -> List<Hill> {
-  claim every hill in result { stands_out(hill, weights, depth) }
+pub fn hills(heights: [Int], depth: Int) -> List<Hill> {
+  claim every hill in result { stands_out(hill, heights, depth) }
 
   var summits = List<(Int, Int)>()
-  for top in 1..weights.size - 1 {
-    invariant every summit in summits { is_summit(summit.0, summit.1, weights, depth) }
+  for top in 1..heights.size - 1 {
+    invariant every summit in summits { is_summit(summit.0, summit.1, heights, depth) }
 
-    if summit_around(weights, top, depth) is some(summit) { summits.push(summit) }
+    if summit_around(heights, top, depth) is some(summit) { summits.push(summit) }
   }
 
   List.filled_by(summits.size, at => {
     (first, last) = summits[at]
     start = if at == 0 { 0 } else { summits[at - 1].1 + 1 }
-    end = if at == summits.size - 1 { weights.size } else { summits[at + 1].0 }
+    end = if at == summits.size - 1 { heights.size } else { summits[at + 1].0 }
     Hill {
-      left_valley: nearest_lowest(weights, first - 1, start),
+      left_valley: nearest_lowest(heights, first - 1, start),
       first,
-      top: highest(weights, first, last),
+      top: highest(heights, first, last),
       last,
-      right_valley: nearest_lowest(weights, last + 1, end - 1),
+      right_valley: nearest_lowest(heights, last + 1, end - 1),
     }
   })
 }
 
 // Some bin from `first` to `last` stands at least `depth` above the slots on both sides of them.
-spec fn is_summit(first: Int, last: Int, weights: [Int], depth: Int) -> Bool {
-  1 <= first and last < weights.size - 1 and any top in first..=last {
-    weights[top] - weights[first - 1] >= depth and weights[top] - weights[last + 1] >= depth
+spec fn is_summit(first: Int, last: Int, heights: [Int], depth: Int) -> Bool {
+  1 <= first and last < heights.size - 1 and any top in first..=last {
+    heights[top] - heights[first - 1] >= depth and heights[top] - heights[last + 1] >= depth
   }
 }
 
 // Returns the run of bins that are within `depth` of this one, if it's the first highest of them.
-fn summit_around(weights: [Int], top: Int, depth: Int) -> (Int, Int)? {
-  claim if result is some((first, last)) { is_summit(first, last, weights, depth) }
+fn summit_around(heights: [Int], top: Int, depth: Int) -> (Int, Int)? {
+  claim if result is some((first, last)) { is_summit(first, last, heights, depth) }
 
-  height = weights[top]
+  height = heights[top]
   var first = top, last = top
-  while weights[first - 1] > height - depth {
+  while heights[first - 1] > height - depth {
     first -= 1
-    if first == 0 or weights[first] >= height { return none }
+    if first == 0 or heights[first] >= height { return none }
   }
 
-  while weights[last + 1] > height - depth {
+  while heights[last + 1] > height - depth {
     last += 1
-    if last == weights.size - 1 or weights[last] > height { return none }
+    if last == heights.size - 1 or heights[last] > height { return none }
   }
 
   (first, last)
 }
 
-fn nearest_lowest(weights: [Int], near: Int, far: Int) -> Int {
-  require 0 <= near < weights.size
-  claim 0 <= result < weights.size and weights[result] <= weights[near]
+fn nearest_lowest(heights: [Int], near: Int, far: Int) -> Int {
+  require 0 <= near < heights.size
+  claim 0 <= result < heights.size and heights[result] <= heights[near]
 
   var lowest = near, slot = near
   while slot != far {
     slot += (far - near).sign()
-    if weights[slot] < weights[lowest] { lowest = slot }
+    if heights[slot] < heights[lowest] { lowest = slot }
   }
 
   lowest

@@ -2,6 +2,8 @@ fn summits(weights: [Int], rise: Int) -> List<(Int, Int)> {
   hills(weights, rise).map(hill => (Int(hill.first), Int(hill.last)))
 }
 
+fn yearly(bins: Int) -> Axis { Axis(1, bins, 1, :round) }
+
 test "a hill runs from valley to valley" {
   expect hills([0, 0, 9, 4, 2, 2, 7, 0], 3) == [
     Hill { left_valley: 1, first: 2, top: 2, last: 2, right_valley: 4 },
@@ -23,7 +25,7 @@ test "a bump on a slope, a cut-off slope and an empty histogram have no peak" {
 
 test "no summit has higher ground on its hill" (heights: [u8; 9], rise: Prominence) {
   weights = heights.map(height => Int(height))
-  for hill in hills(weights, rise) { expect holds(hill, weights, rise * one) }
+  for hill in hills(weights, rise) { expect holds(hill, weights, rise) }
 }
 
 // With so few heights, ties are common.
@@ -72,7 +74,7 @@ test "labels are in order, and no bin has two" (heights: [Height; 10], noises: [
   })
 
   weights = heights.map(height => height * one)
-  found = find(weights, one, 51, results, :whole)
+  found = find(weights, one, 51, results, :whole, yearly(8))
   expect found.size <= hills(weights, one).size
   for at in 1..found.size { expect found[at - 1].hill.last < found[at].hill.first }
 }
@@ -80,28 +82,40 @@ test "labels are in order, and no bin has two" (heights: [Height; 10], noises: [
 const middle = Hill { left_valley: 0, first: 2, top: 3, last: 3, right_valley: 5 }
 
 test "a peak holds if the trial's high point is on its summit, and clear of the valleys" {
-  expect holds(middle, [1, 2, 0, 3, 2, 1], 2 * one)
-  expect holds(middle, [1, 4, 5, 3, 2, 1], 2 * one)
-  expect not holds(middle, [1, 2, 5, 2, 2, 1], 2 * one)
-  expect not holds(middle, [1, 2, 0, 3, 2, 2], 2 * one)
-  expect not holds(middle, [1, 4, 0, 3, 2, 1], 2 * one)
-  expect not holds(middle, [1, 2, 0, 3, 3, 1], 2 * one)
+  expect holds(middle, [1, 2, 0, 3, 2, 1], 2)
+  expect holds(middle, [1, 4, 5, 3, 2, 1], 2)
+  expect not holds(middle, [1, 2, 5, 2, 2, 1], 2)
+  expect not holds(middle, [1, 2, 0, 3, 2, 2], 2)
+  expect not holds(middle, [1, 4, 0, 3, 2, 1], 2)
+  expect not holds(middle, [1, 2, 0, 3, 3, 1], 2)
 }
 
 test "half of the trials isn't most of them" {
   peaked = Trial { whole: [0, 0, 0, 5, 0, 0], digitized: [0, 0, 0, 0, 0, 0] }
   flat = Trial { whole: [0, 1, 1, 1, 1, 1], digitized: [0, 0, 0, 0, 0, 0] }
-  expect persistent([middle], one, 51, [peaked, flat], :whole).is_empty()
-  expect persistent([middle], one, 51, [peaked, flat, peaked], :whole).map(peak => peak.percent())
+  expect persistent([middle], one, 51, [peaked, flat], :whole, yearly(4)).is_empty()
+  expect persistent([middle], one, 51, [peaked, flat, peaked], :whole, yearly(4))
+      .map(peak => peak.percent())
     == [66]
-  expect persistent([middle], one, 67, [peaked, flat, peaked], :whole).is_empty()
-  expect persistent([middle], one, 51, [peaked], :digitized).is_empty()
+  expect persistent([middle], one, 67, [peaked, flat, peaked], :whole, yearly(4)).is_empty()
+  expect persistent([middle], one, 51, [peaked], :digitized, yearly(4)).is_empty()
 }
 
 test "a summit is broadened no more than it has to be" {
   weights = [0, 7 * one, 9 * one, 10 * one, 0]
   for (counts, first) in [([0, 7, 9, 10, 0], 3), ([0, 7, 10, 9, 0], 2), ([0, 10, 7, 9, 0], 1)] {
-    found = find(weights, one, 51, [Trial { whole: counts, digitized: counts }], :whole)
+    found = find(weights, one, 51, [Trial { whole: counts, digitized: counts }], :whole, yearly(3))
     expect found.map(peak => (Int(peak.hill.first), Int(peak.hill.last))) == [(first, 3)]
   }
+}
+
+test "a bin that's a year short is judged at its full width, in the trials too" {
+  // The bins are 3-2 BC, 1 BC, AD 1 and AD 2-3.
+  axis = Axis(-2, 3, 2, :round)
+  expect heights_of([5, 4, 3, 1, 2, 5], axis) == [5, 4, 6, 2, 2, 5]
+
+  counts: List<Int> = [0, 4, 3, 1, 2, 0]
+  heights = heights_of(counts.map(count => count * one), axis)
+  found = find(heights, one, 51, [Trial { whole: counts, digitized: counts }], :whole, axis)
+  expect found.map(peak => axis.label(peak.hill.first, peak.hill.last)) == ["1 BC"]
 }

@@ -62,15 +62,21 @@ spec fn has_true_bands(series: Series, results: [Trial], scope: Scope) -> Bool {
 }
 
 // The peaks are judged by the prominence and the persistence that were asked for.
-spec fn has_true_peaks(series: Series, results: [Trial], scope: Scope, settings: Settings) -> Bool {
-  weights = series.bars.map(bar => bar.weight)
+spec fn has_true_peaks(
+  series: Series,
+  results: [Trial],
+  scope: Scope,
+  axis: Axis,
+  settings: Settings,
+) -> Bool {
+  heights = peaks.heights_of(series.bars.map(bar => bar.weight), axis)
   any rise: Int {
-    peaks.is_required_rise(rise, weights, settings.prominence)
-      and peaks.all_persist(series.peaks, weights, rise, settings.persistence, results, scope)
-      and if peaks.hills(weights, rise) returns candidates {
+    peaks.is_required_rise(rise, heights, settings.prominence)
+      and peaks.all_persist(series.peaks, heights, rise, settings.persistence, results, scope, axis)
+      and if peaks.hills(heights, rise) returns candidates {
         series.candidates == candidates.size
           and peaks.none_is_missed(
-            series.peaks, candidates, rise, settings.persistence, results, scope,
+            series.peaks, candidates, rise, settings.persistence, results, scope, axis,
           )
       }
   }
@@ -94,7 +100,7 @@ spec fn is_series_of(
 ) -> Bool {
   has_true_bars(series, groups, scope, axis)
     and has_true_bands(series, results, scope)
-    and has_true_peaks(series, results, scope, settings)
+    and has_true_peaks(series, results, scope, axis, settings)
     and is_possible(series, groups, scope, axis)
 }
 
@@ -179,11 +185,12 @@ fn series(
   proved require every trial in results { trials.is_trial_of(trial, groups, axis) }
   claim has_true_bars(result, groups, scope, axis)
   claim has_true_bands(result, results, scope)
-  claim has_true_peaks(result, results, scope, settings)
+  claim has_true_peaks(result, results, scope, axis, settings)
   claim is_possible(result, groups, scope, axis)
 
   spread = Histogram(groups, scope, axis)
-  rise = peaks.required_rise(spread.weights, settings.prominence)
+  heights = peaks.heights_of(spread.weights, axis)
+  rise = peaks.required_rise(heights, settings.prominence)
   bars = List.filled_by(axis.slot_count(), slot => {
     Bar {
       weight: spread.weights[slot],
@@ -201,7 +208,7 @@ fn series(
   Series {
     objects: groups.sum(group => group.count(scope)),
     bars,
-    peaks: peaks.find(spread.weights, rise, settings.persistence, results, scope),
-    candidates: peaks.hills(spread.weights, rise).size,
+    peaks: peaks.find(heights, rise, settings.persistence, results, scope, axis),
+    candidates: peaks.hills(heights, rise).size,
   }
 }
