@@ -21,3 +21,23 @@ expect_text err '3 records: 2 dated, 0 undated, 1 not understood'
 "$PROGRAM" draw - --conventions ours.txt < catalog.csv > second.svg 2> err
 cmp first.svg second.svg
 python3 -c 'import xml.dom.minidom; xml.dom.minidom.parse("first.svg")'
+
+# --out doesn't overwrite a catalog that's redirected to standard input, by any of its names.
+cp catalog.csv kept.csv
+ln -s catalog.csv link.csv
+for command in draw table; do
+  for name in catalog.csv link.csv; do
+    status=0
+    "$PROGRAM" $command - --out $name < catalog.csv 2> err || status=$?
+    cmp catalog.csv kept.csv
+    [ $status = 2 ]
+    expect_text err '--out would overwrite'
+  done
+done
+
+# It does replace another file, whether standard input is a file or a pipe.
+"$PROGRAM" table catalog.csv > expected 2> err
+"$PROGRAM" table - --out first.svg < catalog.csv 2> err
+cat catalog.csv | "$PROGRAM" table - --out second.svg 2> err
+cmp first.svg expected
+cmp second.svg expected
