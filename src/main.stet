@@ -75,17 +75,23 @@ fn main() -> u8 {
   0
 }
 
-spec fn Command.catalog(self) -> cli.File? {
-  if self is :draw(file, _) | :table(file, _) { file.file() } else { none }
+// This leads to the file that standard input is redirected from, if there is one.
+fn standard_input() -> Path { "/dev/stdin" }
+
+// Every command that saves has a catalog, whether it's named or comes by standard input.
+spec fn Command.catalog(self) -> Path? {
+  if self is :draw(file, _) | :table(file, _) { file.path() else standard_input() } else { none }
 }
 
 fn run(arguments: Arguments) {
   // Nothing is saved over the catalog or the conventions, and files are changed in no other way.
   claim before io.save_or_print(out, _) {
     if out is some(target) {
-      every input in [arguments.command.catalog(), arguments.conventions] {
-        if input is some(source) { io.is_same_file(source.path(), target) returned false }
-      }
+      arguments.command.catalog() is some(source)
+        and io.is_same_file(source, target) returned false
+        and if arguments.conventions is some(file) {
+          io.is_same_file(file.path(), target) returned false
+        }
     }
   }
 
