@@ -56,4 +56,5 @@ Files and output
 - Trials date each object independently. Their result doesn't depend on the order of the records.
 - The picture lists the 12 commonest phrases that weren't understood, and counts the rest.
 - A peak whose label has no room keeps its bracket, with the label as a tooltip.
-- `--out` never overwrites the catalog or the conventions file that the command names.
+- `--out` never overwrites the conventions file or the catalog, even one that's given as `- < FILE`.
+  It can't tell where a pipe's text came from.

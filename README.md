@@ -67,7 +67,7 @@ runs that finish, and don't rule out a crash.
 | The band leaves out as many trials at each end as it can, up to a twentieth, so it never dips into the core. | |
 | A labeled peak stands above both its valleys by `--prominence`, and holds in `--persistence` of the trials, which is more than half. Those trials are counted correctly. Each peak that's found at that prominence and persists is labeled. | Finding the summits and valleys, which broader summits are tried, and that labels don't overlap. |
 | All of that holds for the digitized objects too, from the same trials. Their bar, core and band are never higher than the whole collection's. | |
-| Before `--out` is written, the system has said that it isn't the named catalog or conventions file. No other file is changed. | |
+| Before `--out` is written, the system has said that it isn't the catalog or the conventions file. No other file is changed. | That the system recognizes a catalog that's redirected to standard input. |
 
 Only tested, besides that second column: reading the options and the conventions file, and all that
 turns the numbers into text and SVG. For generated collections, the tests read the table back, and

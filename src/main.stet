@@ -100,12 +100,12 @@ fn run(arguments: Arguments) {
   rules = load_conventions(arguments.conventions)
   match arguments.command {
     :draw(file, options) => {
-      refuse_overwriting(options.out, [file.file(), arguments.conventions])
+      refuse_overwriting(options.out, file, arguments.conventions)
       (records, found) = analyze(file, options, rules)
       save(options.out, picture.draw(options.title, records, found, options.settings(), rules))
     }
     :table(file, options) => {
-      refuse_overwriting(options.out, [file.file(), arguments.conventions])
+      refuse_overwriting(options.out, file, arguments.conventions)
       (_, found) = analyze(file, options, rules)
       save(options.out, report.table(found))
     }
@@ -114,18 +114,20 @@ fn run(arguments: Arguments) {
   }
 }
 
-fn refuse_overwriting(out: cli.File?, inputs: [cli.File?]) {
+fn refuse_overwriting(out: cli.File?, catalog_file: cli.FileOrDash, rules_file: cli.File?) {
   target = out else return
-  for input in inputs {
-    source = input else continue
-    is_same = io.is_same_file(source.path(), target.path()) catch e {
-      fail Failure.read_failed(e.unquoted())
-    }
-
-    if is_same {
-      fail Failure.bad_option("--out would overwrite {source.text()}")
-    }
+  if catalog_file.file() is some(file) {
+    refuse_same(file.path(), file.text(), target)
+  } else {
+    refuse_same(standard_input(), "the catalog on standard input", target)
   }
+
+  if rules_file is some(file) { refuse_same(file.path(), file.text(), target) }
+}
+
+fn refuse_same(input: Path, name: Str, target: cli.File) {
+  is_same = io.is_same_file(input, target.path()) catch e { fail Failure.read_failed(e.unquoted()) }
+  if is_same { fail Failure.bad_option("--out would overwrite {name}") }
 }
 
 // Studies the catalog, and prints a summary on standard error.
