@@ -30,6 +30,27 @@ test "the curator's own phrases" {
   expect read(write(read(file, usual)), usual) == read(file, usual)
 }
 
+test "the curator's own phrases are found in brackets too" {
+  file = """
+    "18th century" = 1690-1810
+    "1900" = undated
+    "Victorian" = 1837-1901
+    """
+  expect said("[18th century]", file) == "1690–1810"
+  expect said("[1900]", file) == "undated"
+  expect said("(Victorian)", file) == "1837–1901"
+}
+
+test "a phrase that's defined with brackets has a meaning of its own" {
+  file = """
+    "[1820]" = about 1820
+    "Ming" = 1368-1644
+    "(Ming)" = undated
+    """
+  expect ["[1820]", "1820", "(Ming)", "Ming"].map(phrase => said(phrase, file))
+    == ["1810–1830, likeliest 1820", "1820", "undated", "1368–1644"]
+}
+
 test "a mistake is reported with its line" {
   expect mistake_in("\nabout 5") == "2: expected NAME = VALUE"
   expect mistake_in("abuot = 5") == "1: there is no convention called abuot"
