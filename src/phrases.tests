@@ -205,6 +205,23 @@ test "case and brackets are ignored" {
   expect read(each(phrase.upper_ascii(), "[{phrase}]", "({phrase})"), usual) == read(phrase, usual)
 }
 
+test "case and brackets are ignored, whatever the curator has defined" (
+  meaning: Dating?,
+  generated: Conventions,
+) {
+  phrase = each(understood + ["Ming", "Art Déco"])
+  definition = conventions.Definition { wording: "", dating: meaning }
+  rules = Conventions {
+    ..generated,
+    named: Map.of_pairs([(conventions.phrase_key(phrase), definition)]),
+  }
+
+  each_word = phrase.words().map(word => "[{word}]").join(" ")
+  for written in [phrase.upper_ascii(), "[{phrase}]", "( {phrase} )", each_word] {
+    expect read(written, rules) == read(phrase, rules)
+  }
+}
+
 test "each margin follows its own convention" {
   rules = Conventions {
     ..usual,
