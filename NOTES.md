@@ -35,8 +35,9 @@ Phrases
 - The end of a range may be shortened, as in "1820-25", but not in BC: "480-70 BC" ends in 70 BC.
 - A leading "about" widens both ends of a range, and so does a question mark at either end.
 - Alternatives are read only if they're in order and leave no gap, so "1820 or 1850" is listed.
-- A curator's phrase has to be the whole date, and wins over the usual reading. One definition can't
-  use another, and a phrase can't be defined twice, whatever its case and spacing.
+- A curator's phrase has to be the whole date, and wins over the usual reading. It's found in
+  brackets too, unless that form has its own definition, but other punctuation has to match. One
+  definition can't use another, and a phrase can't be defined twice, whatever its case and spacing.
 
 Bins
 - With no `--bin`, the width is the first of 1, 2, 5, 10, 20 and so on that takes at most 70 bins.

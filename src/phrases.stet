@@ -9,7 +9,9 @@ import ./years { Year }
 pub type Reading = dated(Dating) | undated | unread(Problem)
 
 pub fn read(phrase: Str, rules: Conventions) -> Reading {
-  if rules.named.get(conventions.phrase_key(phrase)) is some(definition) {
+  defined = rules.named.get(conventions.phrase_key(phrase))
+    else rules.named.get(conventions.phrase_key(tokens.without_brackets(phrase)))
+  if defined is some(definition) {
     return if definition.dating is some(found) { :dated(found) } else { :undated }
   }
 

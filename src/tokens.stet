@@ -35,7 +35,7 @@ pub fn Tokens.new(phrase: Str) -> Tokens {
     } else if first is 'a'..='z' {
       used = size_of_word(rest)
       items.push(:word(rest[..used].replace(".", "")))
-    } else if not is_ignored(first) {
+    } else if not first.is_space() and not is_bracket(first) {
       items.push(:word(plain_mark(first)))
     }
 
@@ -58,7 +58,16 @@ fn size_of_word(text: Str) -> Int {
 }
 
 // Catalogers put brackets around a date that isn't on the object, which is no less a date for that.
-fn is_ignored(mark: Char) -> Bool { mark.is_space() or mark is '[' | ']' | '(' | ')' }
+fn is_bracket(mark: Char) -> Bool { mark is '[' | ']' | '(' | ')' }
+
+pub fn without_brackets(phrase: Str) -> Text {
+  var plain = ""
+  for mark in phrase.chars {
+    if not is_bracket(mark) { plain.push_char(mark) }
+  }
+
+  plain
+}
 
 fn plain_mark(mark: Char) -> Text {
   match mark {
