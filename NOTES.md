@@ -7,6 +7,13 @@
   75%. `--persistence 51` gives the loosest reading. README.md says what it takes to persist.
 - Should an impossible day, as in "31 February 1820", be listed? Here it's read as 1820, since only
   the year is used. A day above 31 or a month above 12 is listed.
+- Should "480-70 BC" be listed? Here it ends in 70 BC, with no warning, though a classicist means
+  470 BC. Listing it would also list "332-30 BC", which has the same form and does end in 30 BC.
+- Should "100-AD 50" and "from 1820/21" be listed? Here they're AD 100–150 and 1820–1821, but the
+  first may start in 100 BC, and the second may be open-ended.
+- Should `--from` and `--to` change which peaks are labeled? Here they can, since peaks are judged
+  from the bins that are shown, with all that's beyond an edge as one bin. With `--bin 10 --from 1870`,
+  the sample loses its label on 1870–1899. They could be judged on the whole timeline instead.
 - The spec gives no conventions, so the defaults are ours. A curator should look them over.
 
 ## Rules that must always hold
@@ -50,7 +57,8 @@ Bins
 
 Files and output
 - A catalog may be separated by commas, semicolons, tabs or bars. The first line suggests which, and
-  if that gives no date column, the others are tried. A blank line isn't a record.
+  if that gives no date column, the others are tried. A blank line isn't a record. Two columns with
+  the same name stop the run, even if neither is used.
 - Digitized is yes, y, true or 1, and not digitized is no, n, false, 0 or blank. Anything else stops
   the run, and so does a catalog with no dated record.
 - In the table, BC years are negative, and `peak_percent` is filled in on a labeled peak's bins.

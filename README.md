@@ -30,8 +30,10 @@ its lines and the reason, and leave it out of the histogram. That isn't a failur
 | early, mid, late 17th century | 1600–1632, 1633–1666, 1667–1699. Halves, thirds and quarters work too |
 | about 1820, c. 450 BC, 1820? | 10, 25 and 5 years on each side, less likely with distance |
 | before 1900, after 1900 | the 50 years on that side, less likely with distance |
+| by 1900, 18th century or later | all those years, and 49 more on the open side, less likely with distance |
 | 1820–25, 5th–4th century BC, 1820 or 1821 | evenly from the first to the last |
 | n.d., undated, unknown, or nothing | undated |
+| 12-13th century AD, C5 BC | listed, since the first number may be a year or a century |
 | 1800s, 1805-12, 1820/30 | ambiguous, so listed until a convention says what they mean |
 
 To change the conventions, print them and edit the file, which explains each one. You can add
@@ -65,7 +67,7 @@ runs that finish, and don't rule out a crash.
 | The bins have the width and the years that were asked for, and start where the `bins` convention says. With no `--from` or `--to`, they leave no object out on that side. With no `--bin`, some width always fits. | Which width that is, and the exact point at which a `--bin` is too narrow. |
 | A trial places as many objects as there are. Each bin gets all those that must be there, and no more than might be. | That the trials follow the weights, date each object independently, and repeat with their seed in any order of the records. |
 | The band leaves out as many trials at each end as it can, up to a twentieth, so it never dips into the core. | |
-| A labeled peak stands above both its valleys by `--prominence`, and holds in `--persistence` of the trials, which is more than half. Those trials are counted correctly. Each peak that's found at that prominence and persists is labeled. | Finding the summits and valleys, which broader summits are tried, and that labels don't overlap. |
+| With short bins scaled up, a labeled peak stands above both its valleys by `--prominence`, and holds in `--persistence` of the trials, which is more than half. Those trials are counted correctly. Each peak that's found at that prominence and persists is labeled. | Finding the summits and valleys (the proofs would hold if none were found), which broader summits are tried, and that labels don't overlap. |
 | All of that holds for the digitized objects too, from the same trials. Their bar, core and band are never higher than the whole collection's. | |
 | Before `--out` is written, the system has said that it isn't the catalog or the conventions file. No other file is changed. | That the system recognizes a catalog that's redirected to standard input. |
 
