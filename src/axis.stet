@@ -147,7 +147,7 @@ pub fn Axis.slot_count(self) -> Int { @edges.size - 1 }
 // The slots from 1 to this are the bins.
 pub fn Axis.last_bin(self) -> Int { @edges.size - 3 }
 
-// The round bins on each side of the change of era are, since there's no year zero.
+// The two round bins at the change of era are a year short, since there's no year zero.
 pub fn Axis.is_a_year_short(self, slot: Int) -> Bool {
   @width > 1 and 1 <= slot <= @last_bin() and @edges[slot + 1] - @edges[slot] == @width - 1
 }
