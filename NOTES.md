@@ -1,34 +1,28 @@
 # Notes
 
 ## Open questions
-- Is an object dated "before 1900" or "about 1820" ever *certainly* in a bin? Here it is, if all the
-  years that the conventions give it are in that bin.
-- How many trials are "most"? At a bare majority, ripples pass by a coin toss, so the default is
-  75%. `--persistence 51` gives the loosest reading. README.md says what it takes to persist.
 - Should an impossible day, as in "31 February 1820", be listed? Here it's read as 1820, since only
   the year is used. A day above 31 or a month above 12 is listed.
 - Should "480-70 BC" be listed? Here it ends in 70 BC, with no warning, though a classicist means
   470 BC. Listing it would also list "332-30 BC", which has the same form and does end in 30 BC.
 - Should "100-AD 50" and "from 1820/21" be listed? Here they're AD 100–150 and 1820–1821, but the
   first may start in 100 BC, and the second may be open-ended.
-- Should `--from` and `--to` change which peaks are labeled? Here they can, since peaks are judged
-  from the bins that are shown, with all that's beyond an edge as one bin. With `--bin 10 --from 1870`,
-  the sample loses its label on 1870–1899. They could be judged on the whole timeline instead.
-- The spec gives no conventions, so the defaults are ours. A curator should look them over.
 
 ## Rules that must always hold
 1. Every dated object counts as exactly one, however vague its date and whichever years are shown.
 2. There is no year zero: AD 1 follows 1 BC, and nothing is dated to, or labeled, year 0.
 3. A phrase that can't be understood is listed, and adds nothing to the histogram. No record goes
    missing: each is dated, undated or listed.
-4. The solid core holds only objects that can't be in any other bin.
+4. The solid core holds only objects that can't be in any other bin. An object is in it if all the
+   years that the conventions give it fit the bin, even if it's "before 1900" or "about 1820".
 5. A trial gives each object one year that it might really belong to, and the same records,
    conventions and seed give the same picture.
-6. A peak is labeled only if it persists in more than half of the trials.
+6. A peak is labeled only if it persists in more than half of the trials. "Most" is 75% by default.
 7. The digitized objects are part of the collection, so no bin has more of them than of all objects.
 
 ## Other rules
 Phrases
+- The default conventions, which README.md gives, are the ones that the owner has settled on.
 - Every word has to be understood, so "1750, restored 1920" is listed. Case and brackets are ignored.
 - Dates stop at `latest_year`. One whose likeliest years are all later is listed, as "before 2100" is,
   and so is a range whose second date starts later. It's the current year unless the conventions
@@ -52,6 +46,9 @@ Bins
   Their bars hold just their own years, but peaks are judged as if they were whole.
 - `--from` and `--to` are rounded outward to whole bins. Weight outside them is reported as earlier
   or later, and a slope that they cut off isn't a peak.
+- Peaks are judged from the years shown, so that one can zoom in on a quiet period. Just when some
+  weight is earlier or later than the bins, the summary's last line and a line under the picture's
+  legend say that a peak at an edge may be missed.
 - Years go up to 9,999,999, margins to 100,000 years, bins to 5,000 and trials to 10,000. The last
   two together take about 800 MB.
 
