@@ -46,6 +46,13 @@ test "a full date stands for its year" {
   expect read(each("1820-13-01", "32 May 1820", "3 May", "3 May 20"), usual) is :unread(_)
 }
 
+test "a day that its month never has is listed" {
+  phrase = each("31 February 1820", "30 Feb 1820", "1820-04-31", "September 31st, 1820")
+  expect said(phrase) == "not understood: not a known way to write a date"
+  expect ["29 February 1821", "1900-02-29", "30 April 1820", "1820-12-31"].map(day => said(day))
+    == ["1821", "1900", "1820", "1820"]
+}
+
 test "ranges" {
   expect said(each("1820-1825", "1820–25", "1820-5", "from 1820 to 1825", "between 1820 and 1825"))
     == "1820–1825"
