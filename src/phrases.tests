@@ -1,3 +1,5 @@
+import time
+
 const usual = Conventions { latest_year: 2027 }
 
 fn said(phrase: Str, rules: Conventions = usual) -> Text { read(phrase, rules).describe() }
@@ -306,5 +308,32 @@ test "a shortened date means what the full one does, or is listed" (a: Nth, b: N
       form => read(start + form.replace("A", "{a}").replace("B", "{b}") + end, usual)
     ) else panic("there are two")
     expect short is :unread(_) or short == full
+  }
+}
+
+const months: List<Text> = [
+  "January", "February", "March", "April", "May", "June", "July", "August", "September", "October",
+  "November", "December",
+]
+
+test "a full date is read just if a leap year has that day" {
+  form = each("day month 1821", "monthday, 1821", "dayth mon. 1821", "1821-mm-dd")
+  (start, end) = each(("", ""), ("before ", ""), ("1810 to ", ""), ("", " to 1830"))
+  for at, month in months {
+    for day in 0..=32 {
+      written = form
+        .replace("day", " {day}")
+        .replace("mm-dd", "{(at + 1).zero_pad(2)}-{day.zero_pad(2)}")
+        .replace("month", month)
+        .replace("mon.", "{month[..3]}.")
+      is_real = time.Date.of(2000, at + 1, day) is not none
+      expected: Reading = if is_real {
+        read(start + "1821" + end, usual)
+      } else {
+        :unread(:unknown_form)
+      }
+
+      expect (written, read(start + written + end, usual)) == (written, expected)
+    }
   }
 }
