@@ -1,8 +1,6 @@
 # Notes
 
 ## Open questions
-- Should an impossible day, as in "31 February 1820", be listed? Here it's read as 1820, since only
-  the year is used. A day above 31 or a month above 12 is listed.
 - Should "480-70 BC" be listed? Here it ends in 70 BC, with no warning, though a classicist means
   470 BC. Listing it would also list "332-30 BC", which has the same form and does end in 30 BC.
 - Should "100-AD 50" and "from 1820/21" be listed? Here they're AD 100–150 and 1820–1821, but the
@@ -30,6 +28,8 @@ Phrases
 - A year below 100 needs AD or BC, and so does a doubtful one below 1000, as in "182?".
 - A number up to 31 that may be a century or a day isn't taken for a year, so "12-13th century AD",
   "24-25 August 79 AD" and "C5 BC" are listed. "AD 14-2nd century AD" and "c. 5 BC" are read.
+- A day that its month never has is listed, as in "31 February 1820" or "1820-04-31". 29 February is
+  read in any year, since calendars differ.
 - "Before 1900" and "after 1900" leave out 1900. "By", "not before", "or earlier" and "or later"
   include it. They include the whole of a longer period, and reach on from its end, so "18th century
   or later" is 1700–1848.

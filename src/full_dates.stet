@@ -1,10 +1,21 @@
 // Dates that name a month or a day. A histogram of years needs only their year.
 import ./tokens { Token, Tokens }
 
-const month_names: List<Text> = [
-  "january", "february", "march", "april", "may", "june", "july", "august", "september", "october",
-  "november", "december",
-]
+// Calendars differ on which years are leap years, so any February may have 29 days.
+table Month | days: Int {
+  january   | 31
+  february  | 29
+  march     | 31
+  april     | 30
+  may       | 31
+  june      | 30
+  july      | 31
+  august    | 31
+  september | 30
+  october   | 31
+  november  | 30
+  december  | 31
+}
 
 // Reads "1820-05-03", "3 May 1820", "May 3rd, 1820" or "May 1820", and returns the year's number
 // and how many digits it has.
@@ -23,19 +34,32 @@ pub fn read(edit words: Tokens) -> (Int, Int)? {
 
 fn has_numeric_month_and_day(words: Tokens) -> Bool {
   words.is_word("-", 1)
-    and words.peek(2) is some(:number(1..=12, 2))
+    and words.peek(2) is some(:number(month, 2))
+    and 1 <= month <= 12
     and words.is_word("-", 3)
-    and words.peek(4) is some(:number(1..=31, 2))
+    and words.peek(4) is some(:number(day, 2))
+    and Month.all[month - 1].has(day)
 }
 
 fn size_of_day_and_month(words: Tokens) -> Size? {
-  if is_day(words.peek()) and is_month(words.peek(1)) { return 2 }
-  if not is_month(words.peek()) { return none }
-  if is_day(words.peek(1)) { 2 } else { 1 }
+  if day_of(words.peek()) is some(day) and month_of(words.peek(1)) is some(month) {
+    return if month.has(day) { 2 } else { none }
+  }
+
+  month = try month_of(words.peek())
+  day = day_of(words.peek(1)) else return 1
+  if month.has(day) { 2 } else { none }
 }
 
-fn is_day(token: Token?) -> Bool { token is some(:number(1..=31, _) | :ordinal(1..=31)) }
+fn Month.has(self, day: Int) -> Bool { 1 <= day <= @days }
 
-fn is_month(token: Token?) -> Bool {
-  token is some(:word(word)) and word.size >= 3 and month_names.any(name => name.starts_with(word))
+// Returns a number that's a day in some month, and so isn't taken for the year.
+fn day_of(token: Token?) -> Int? {
+  some(:number(day, _) | :ordinal(day)) = token else return none
+  if 1 <= day <= 31 { day } else { none }
+}
+
+fn month_of(token: Token?) -> Month? {
+  some(:word(word)) = token else return none
+  Month.all.first_where(month => word.size >= 3 and month.name.starts_with(word))
 }

@@ -53,6 +53,9 @@ test "a day that its month never has is listed" {
   expect said(phrase) == "not understood: not a known way to write a date"
   expect ["29 February 1821", "1900-02-29", "30 April 1820", "1820-12-31"].map(day => said(day))
     == ["1821", "1900", "1820", "1820"]
+
+  // Nor is such a day taken for the year.
+  expect read(each("February 30 BC", "April 31 AD"), usual) == :unread(:unknown_form)
 }
 
 test "ranges" {
