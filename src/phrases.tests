@@ -90,6 +90,13 @@ test "alternatives are read if they meet" {
   expect said("1820/50", Conventions { ..usual, slash: :range }) == "1820–1850"
 }
 
+test "from followed by alternatives is listed, as from 1820 is" {
+  expect said(each("from 1820", "from 1820/21", "from 1820 or 1821"))
+    == "not understood: not a known way to write a date"
+  expect said("from 1820-25") == "1820–1825"
+  expect said("from 1820/21", Conventions { ..usual, slash: :range }) == "1820–1821"
+}
+
 test "1805-12 is read only if the conventions say how" {
   expect read("1805-12", usual) == :unread(:month_or_range)
   expect said("1805-12", Conventions { ..usual, year_month: :range }) == "1805–1812"
