@@ -347,3 +347,16 @@ test "a full date is read just if a leap year has that day" {
     }
   }
 }
+
+test "from is read only where a range gives its end" (a: Period, b: Period) {
+  rules = Conventions { ..usual, hundreds: :decade, slash: each(:alternative, :range) }
+  for link in ["to", "-", "–", "/", "or"] {
+    is_range = link != "or" and (link != "/" or rules.slash == :range)
+
+    // Alternatives have to meet, which a period and itself always do.
+    for end in [a, b] {
+      plain = if is_range { "{a.words()} to {end.words()}" } else { "from {a.words()}" }
+      expect read("from {a.words()} {link} {end.words()}", rules) == read(plain, rules)
+    }
+  }
+}
