@@ -3,8 +3,7 @@
 ## Open questions
 - Should "480-70 BC" be listed? Here it ends in 70 BC, with no warning, though a classicist means
   470 BC. Listing it would also list "332-30 BC", which has the same form and does end in 30 BC.
-- Should "100-AD 50" and "from 1820/21" be listed? Here they're AD 100–150 and 1820–1821, but the
-  first may start in 100 BC, and the second may be open-ended.
+- Should "100-AD 50" be listed? Here it's AD 100–150, but it may start in 100 BC.
 
 ## Rules that must always hold
 1. Every dated object counts as exactly one, however vague its date and whichever years are shown.
@@ -36,6 +35,8 @@ Phrases
 - The end of a range may be shortened, as in "1820-25", but not in BC: "480-70 BC" ends in 70 BC.
 - A leading "about" widens both ends of a range, and so does a question mark at either end.
 - Alternatives are read only if they're in order and leave no gap, so "1820 or 1850" is listed.
+- "From" is read only before a range, which a slash is under `slash = range`. "From 1820" and "from
+  1820/21" may be open-ended, so they're listed.
 - A curator's phrase has to be the whole date, and wins over the usual reading. It's found in
   brackets too, unless that form has its own definition, but other punctuation has to match. One
   definition can't use another, and a phrase can't be defined twice, whatever its case and spacing.

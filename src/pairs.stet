@@ -14,6 +14,11 @@ pub fn read_link(edit words: Tokens, is_after_between: Bool) -> Link? {
   if words.accept(["or"]) { :alternative } else { none }
 }
 
+// Whether the terms are alternatives, and not the ends of a range.
+pub fn Link.is_choice(self, rules: Conventions) -> Bool {
+  self == :alternative or (self == :slash and rules.slash == :alternative)
+}
+
 // Returns the years that the two terms cover together.
 pub fn span(left: Term, link: Link, right: Term, rules: Conventions) -> Span {
   if link == :hyphen and looks_like_month(left, right) {
@@ -32,8 +37,7 @@ pub fn span(left: Term, link: Link, right: Term, rules: Conventions) -> Span {
   if max(start.first, end.first) > rules.latest_year { fail Problem.too_late }
   if start.first > end.last { fail Problem.backward }
 
-  is_choice = link == :alternative or (link == :slash and rules.slash == :alternative)
-  if not is_choice { return Span { first: start.first, last: end.last } }
+  if not link.is_choice(rules) { return Span { first: start.first, last: end.last } }
 
   // Nothing says that the years between two alternatives are possible.
   if end.first > start.last + 1 { fail Problem.separate_dates }

@@ -38,7 +38,8 @@ pub fn date(phrase: Str, rules: Conventions) -> Dating {
   }
 
   is_between = words.accept(["between"])
-  is_range = is_between or words.accept(["from"])
+  is_from = not is_between and words.accept(["from"])
+  is_range = is_between or is_from
   left = terms.read(edit words)
   if not is_range and read_trailing_opening(edit words) is some(side) {
     require_end(words)
@@ -50,6 +51,10 @@ pub fn date(phrase: Str, rules: Conventions) -> Dating {
   }
 
   link = pairs.read_link(edit words, is_between) else fail Problem.unknown_form
+
+  // Like "from 1820", "from 1820/21" may be open-ended.
+  if is_from and link.is_choice(rules) { fail Problem.unknown_form }
+
   right = terms.read(edit words)
   require_end(words)
   joined(left, link, right, rules)
