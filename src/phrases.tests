@@ -82,6 +82,12 @@ test "ranges with eras" {
   expect date("1st century BC - 1st century AD", usual).year_count() == 198
 }
 
+test "a second date with AD in front of it isn't a shortened ending" {
+  expect said(each("100-AD 50", "AD 100-AD 50"))
+    == "not understood: doesn't run from earlier to later"
+  expect said(each("AD 100-50", "100-50 AD", "AD 100-AD 150")) == "AD 100–150"
+}
+
 test "alternatives are read if they meet" {
   expect said(each("1820 or 1821", "1820/21", "1820/1")) == "1820–1821"
   expect said(each("1820s or 1825", "1825 or 1820s")) == "1820–1829"
