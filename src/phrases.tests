@@ -366,3 +366,20 @@ test "from is read only where a range gives its end" (a: Period, b: Period) {
     }
   }
 }
+
+type Below100 = Int where 1 <= it <= 99
+
+test "a range ends where a date with AD in front does, or is listed" (
+  first: Period,
+  number: Below100,
+) {
+  rules = Conventions { ..usual, hundreds: :decade, slash: :range }
+  start = each(first.words(), first.words().trim_suffix(" AD"))
+  for end in ["AD {number}", "c. A.D. {number}", "late AD {number}0s"] {
+    for link in ["to", "-", "–", "/"] {
+      if read("{start} {link} {end}", rules) is :dated(range) {
+        expect range.last == date(end, rules).last
+      }
+    }
+  }
+}
