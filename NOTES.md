@@ -3,7 +3,6 @@
 ## Open questions
 - Should "480-70 BC" be listed? Here it ends in 70 BC, with no warning, though a classicist means
   470 BC. Listing it would also list "332-30 BC", which has the same form and does end in 30 BC.
-- Should "100-AD 50" be listed? Here it's AD 100–150, but it may start in 100 BC.
 
 ## Rules that must always hold
 1. Every dated object counts as exactly one, however vague its date and whichever years are shown.
@@ -33,6 +32,8 @@ Phrases
   include it. They include the whole of a longer period, and reach on from its end, so "18th century
   or later" is 1700–1848.
 - The end of a range may be shortened, as in "1820-25", but not in BC: "480-70 BC" ends in 70 BC.
+- A second date with AD in front of it is never a shortened ending, so "100-AD 50" and "AD 100-AD 50"
+  run backward, and are listed. "AD 100-50" and "100-50 AD" are AD 100–150.
 - A leading "about" widens both ends of a range, and so does a question mark at either end.
 - Alternatives are read only if they're in order and leave no gap, so "1820 or 1850" is listed.
 - "From" is read only before a range, which a slash is under `slash = range`. "From 1820" and "from

@@ -90,6 +90,9 @@ fn completed_left_count(left: Term, right: Term) -> terms.Count? {
 
 // The second term of "1820-25" or of "1820s-30s" starts with the digits of the first.
 fn completed_right_count(left: Term, right: Term) -> terms.Count? {
+  // Nobody shortens 150 to "AD 50".
+  if right.has_leading_ad { return right.count }
+
   some(:year(start, start_digits) | :decade(start, start_digits)) =
     left.count else return right.count
   some(:year(ending, digits) | :decade(ending, digits)) = right.count else return right.count

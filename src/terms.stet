@@ -37,6 +37,7 @@ pub data Term {
   is_about: Bool,
   is_doubtful: Bool,
   part: Part?,
+  has_leading_ad: Bool,
   has_month: Bool,
   count: Count?,
   era: Era?,
@@ -60,7 +61,15 @@ pub fn read(edit tokens: Tokens) -> Term {
 
   era: Era? = if has_leading_ad { :ad } else { read_era(edit tokens) }
   is_queried = tokens.accept(["?"])
-  Term { is_about, is_doubtful: is_probable or is_queried, part, has_month, count, era }
+  Term {
+    is_about,
+    is_doubtful: is_probable or is_queried,
+    part,
+    has_leading_ad,
+    has_month,
+    count,
+    era,
+  }
 }
 
 fn read_part(edit tokens: Tokens) -> Part? {
