@@ -82,6 +82,33 @@ test "ranges with eras" {
   expect date("1st century BC - 1st century AD", usual).year_count() == 198
 }
 
+test "a BC pair whose second date could be shortened or in full is listed" {
+  phrase = each(
+    "480-70 BC",
+    "332-30 BC",
+    "c. 450 to 25 BC",
+    "480/79 BC",
+    "480s-70s BC",
+    "1250-25 BC",
+    "485-3 BC",
+    "480-00 BC",
+    "between 480 and 70 BCE",
+  )
+  expect said(phrase) == "not understood: the second date could be shortened or in full"
+}
+
+test "other BC pairs are read in full" {
+  (phrase, years_read) = each(
+    ("323-31 BC", "323–31 BC"),
+    ("150-50 BC", "150–50 BC"),
+    ("75-3 BC", "75–3 BC"),
+    ("480 BC-70 BC", "480–70 BC"),
+    ("480-470 BC", "480–470 BC"),
+    ("1250-225 BC", "1250–225 BC"),
+  )
+  expect said(phrase) == years_read
+}
+
 test "a second date with AD in front of it isn't a shortened ending" {
   expect said(each("100-AD 50", "AD 100-AD 50"))
     == "not understood: doesn't run from earlier to later"
