@@ -19,8 +19,26 @@ pub fn Link.is_choice(self, rules: Conventions) -> Bool {
   self == :alternative or (self == :slash and rules.slash == :alternative)
 }
 
+// Whether the second date of a BC pair may be short for `full`, as in "480-70 BC" for 470. That's a
+// smaller number than the first, which starts as the first does and ends with the second.
+pub spec fn may_be_short_for(left: Term, right: Term, full: Int) -> Bool {
+  some(:year(start, start_digits) | :decade(start, start_digits)) = left.count else return false
+  some(:year(ending, digits) | :decade(ending, digits)) = right.count else return false
+  left.era is none
+    and right.era == :bc
+    and start_digits >= 3
+    and 0 <= full < start
+    and ((digits == 1 and full / 10 == start / 10 and full % 10 == ending)
+      or (digits == 2 and full / 100 == start / 100 and full % 100 == ending))
+}
+
 // Returns the years that the two terms cover together.
 pub fn span(left: Term, link: Link, right: Term, rules: Conventions) -> Span {
+  // A BC pair that has two meanings is given neither.
+  claim every full: Int {
+    if may_be_short_for(left, right, full) { fails }
+  }
+
   if link == :hyphen and looks_like_month(left, right) {
     match rules.year_month {
       :unread => fail Problem.month_or_range
