@@ -1,8 +1,7 @@
 # Notes
 
 ## Open questions
-- Should "480-70 BC" be listed? Here it ends in 70 BC, with no warning, though a classicist means
-  470 BC. Listing it would also list "332-30 BC", which has the same form and does end in 30 BC.
+None.
 
 ## Rules that must always hold
 1. Every dated object counts as exactly one, however vague its date and whichever years are shown.
@@ -15,6 +14,8 @@
    conventions and seed give the same picture.
 6. A peak is labeled only if it persists in more than half of the trials. "Most" is 75% by default.
 7. The digitized objects are part of the collection, so no bin has more of them than of all objects.
+8. Unless the curator's own phrase says what it means, an ambiguous BC pair, such as "480-70 BC", is
+   listed and adds nothing to the histogram. README.md says which pairs those are.
 
 ## Other rules
 Phrases
@@ -31,7 +32,7 @@ Phrases
 - "Before 1900" and "after 1900" leave out 1900. "By", "not before", "or earlier" and "or later"
   include it. They include the whole of a longer period, and reach on from its end, so "18th century
   or later" is 1700–1848.
-- The end of a range may be shortened, as in "1820-25", but not in BC: "480-70 BC" ends in 70 BC.
+- The end of a range may be shortened, as in "1820-25".
 - A second date with AD in front of it is never a shortened ending, so "100-AD 50" and "AD 100-AD 50"
   run backward, and are listed. "AD 100-50" and "100-50 AD" are AD 100–150.
 - A leading "about" widens both ends of a range, and so does a question mark at either end.

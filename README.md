@@ -36,6 +36,11 @@ its lines and the reason, and leave it out of the histogram. That isn't a failur
 | 12-13th century AD, C5 BC | listed, since the first number may be a year or a century |
 | 1800s, 1805-12, 1820/30 | ambiguous, so listed until a convention says what they mean |
 
+A pair of BC years or decades, however they're joined, is ambiguous if the first has three or more
+digits and no era of its own, the second has one or two, and putting those in place of the first's
+last digits gives a smaller number than the first. So "480-70 BC", "332-30 BC", "480/79 BC" and
+"480s-70s BC" are listed, and "323-31 BC", "150-50 BC" and "480 BC-70 BC" are read in full.
+
 To change the conventions, print them and edit the file, which explains each one. You can add
 phrases of your own there too.
 

@@ -34,10 +34,10 @@ pub spec fn may_be_short_for(left: Term, right: Term, full: Int) -> Bool {
 
 // Returns the years that the two terms cover together.
 pub fn span(left: Term, link: Link, right: Term, rules: Conventions) -> Span {
-  // A BC pair that has two meanings is given neither.
-  claim every full: Int {
-    if may_be_short_for(left, right, full) { fails }
-  }
+  // A BC pair that has two meanings is given neither, and no other pair is listed for that reason.
+  claim (fails Problem.short_or_full) == any full: Int { may_be_short_for(left, right, full) }
+
+  if written_out_bc(left, right) is not none { fail Problem.short_or_full }
 
   if link == :hyphen and looks_like_month(left, right) {
     match rules.year_month {
@@ -60,6 +60,26 @@ pub fn span(left: Term, link: Link, right: Term, rules: Conventions) -> Span {
   // Nothing says that the years between two alternatives are possible.
   if end.first > start.last + 1 { fail Problem.separate_dates }
   Span { first: min(start.first, end.first), last: max(start.last, end.last) }
+}
+
+// Returns what the second date stands for if it's shortened, for a BC pair in which it may be.
+pub fn written_out_bc(left: Term, right: Term) -> terms.Count? {
+  claim if result is some(:year(full, _) | :decade(full, _)) { may_be_short_for(left, right, full) }
+
+  if left.era is not none or right.era != :bc { return none }
+  some(:year(start, start_digits) | :decade(start, start_digits)) = left.count else return none
+  some(:year(ending, digits) | :decade(ending, digits)) = right.count else return none
+  if digits is not 1 | 2 or start_digits < 3 { return none }
+
+  // BC numbers count down, so a shortened ending is less than the digits that it replaces.
+  replaced = start % 10.pow(digits)
+  if not (0 <= ending < replaced) { return none }
+  number = start - replaced + ending
+  if right.count is some(:year(_, _)) {
+    :year(number, start_digits)
+  } else {
+    :decade(number, start_digits)
+  }
 }
 
 // "1805-12" is a range to a cataloger, and December 1805 to a database.
