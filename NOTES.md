@@ -14,8 +14,9 @@ None.
    conventions and seed give the same picture.
 6. A peak is labeled only if it persists in more than half of the trials. "Most" is 75% by default.
 7. The digitized objects are part of the collection, so no bin has more of them than of all objects.
-8. Unless the curator's own phrase says what it means, an ambiguous BC pair, such as "480-70 BC", is
-   listed and adds nothing to the histogram. README.md says which pairs those are.
+8. Unless a convention or the curator's own phrase says what it means, an ambiguous BC pair, such as
+   "480-70 BC", is listed and adds nothing to the histogram. README.md says which pairs those are.
+9. Under `short_bc = shortened`, such a pair means exactly what its written-out form means.
 
 ## Other rules
 Phrases

@@ -18,6 +18,9 @@ pub type Hundreds = unread | century | decade
 // What "1805-12" means.
 pub type YearMonth = unread | range | month
 
+// Whether "480-70 BC" ends in 470 BC, or in 70 BC.
+pub type ShortBc = unread | shortened | full
+
 // Whether "1820/30" is one year or the other, or all the years from one to the other.
 pub type Slash = alternative | range
 
@@ -45,6 +48,7 @@ pub data Conventions {
   bins: Start = :round,
   hundreds: Hundreds = :unread,
   year_month: YearMonth = :unread,
+  short_bc: ShortBc = :unread,
   slash: Slash = :alternative,
   named: Map<Text, Definition> = Map(),  // by `phrase_key`
 }

@@ -1,6 +1,8 @@
 // The conventions as a file that the curator edits, with a line such as `about = 10` for each.
 import unicode
-import ./conventions { Conventions, Hundreds, Portion, Reach, Shape, Slash, Start, YearMonth }
+import ./conventions {
+  Conventions, Hundreds, Portion, Reach, Shape, ShortBc, Slash, Start, YearMonth,
+}
 import ./dating { Margin }
 import ./phrases
 import ./years
@@ -24,6 +26,7 @@ table Key     | help: Str {
   bins        | "A ten-year bin is 1820-1829 (round) or 1821-1830 (strict)."
   hundreds    | "What \"1800s\" means: century, decade or unread."
   year_month  | "What \"1805-12\" means: range, month or unread."
+  short_bc    | "What \"480-70 BC\" means: shortened (to 470 BC), full (to 70 BC) or unread."
   slash       | "What \"1820/30\" means: alternative or range."
   latest_year | "Nothing was made after this year."
 }
@@ -104,6 +107,8 @@ fn set(edit rules: Conventions, key: Key, value: Str) {
       rules.hundreds = Hundreds.from_name(value) else fail expected("century, decade or unread")
     :year_month =>
       rules.year_month = YearMonth.from_name(value) else fail expected("range, month or unread")
+    :short_bc =>
+      rules.short_bc = ShortBc.from_name(value) else fail expected("shortened, full or unread")
     :slash => rules.slash = Slash.from_name(value) else fail expected("alternative or range")
     :latest_year => rules.latest_year = years.from_text(value) else fail expected("a year")
   }
@@ -159,6 +164,7 @@ fn value_text(rules: Conventions, key: Key) -> Text {
     :bins => rules.bins.name
     :hundreds => rules.hundreds.name
     :year_month => rules.year_month.name
+    :short_bc => rules.short_bc.name
     :slash => rules.slash.name
     :latest_year => years.text(rules.latest_year)
   }

@@ -51,6 +51,19 @@ test "a phrase that's defined with brackets has a meaning of its own" {
     == ["1810–1830, likeliest 1820", "1820", "undated", "1368–1644"]
 }
 
+test "the curator's own phrase wins over short_bc" {
+  file = "short_bc = {each(ShortBc.all).name}\n\"332-30 BC\" = 332 BC-30 BC"
+  expect said("332-30 BC", file) == "332–30 BC"
+}
+
+test "a definition is read under its file's short_bc" {
+  ptolemaic = `"Ptolemaic" = 332-30 BC`
+  expect mistake_in("about = 5\n{ptolemaic}")
+    == "2: 332-30 BC: the second date could be shortened or in full"
+  expect said("Ptolemaic", "{ptolemaic}\nshort_bc = full") == "332–30 BC"
+  expect said("Ptolemaic", "short_bc = shortened\n{ptolemaic}") == "332–330 BC"
+}
+
 test "a mistake is reported with its line" {
   expect mistake_in("\nabout 5") == "2: expected NAME = VALUE"
   expect mistake_in("abuot = 5") == "1: there is no convention called abuot"
@@ -59,6 +72,7 @@ test "a mistake is reported with its line" {
   expect mistake_in("before = 0") == "1: expected 1 to 100000 years"
   expect mistake_in("mid = 60-40") == "1: expected two rising percentages, such as 0-33"
   expect mistake_in("slash = yes") == "1: expected alternative or range"
+  expect mistake_in("short_bc = yes") == "1: expected shortened, full or unread"
   expect mistake_in("latest_year = 0") == "1: expected a year"
   expect mistake_in(`"Ming" =`) == "1: expected a date or undated"
   expect mistake_in(`"Ming" = 1644-1368`) == "1: 1644-1368: doesn't run from earlier to later"

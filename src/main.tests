@@ -56,6 +56,23 @@ test "the curator prints the conventions, edits them and passes them back" with 
   })
 }
 
+test "an ambiguous BC pair adds nothing to the histogram until short_bc is set" with scenarios {
+  catalog = "id,date\n1,475 BC\n2,480-70 BC\n3,480-470 BC\n4,1820-04-31\n"
+  header = "years,first,last,weight,certain,low,high,peak_percent\n"
+  with_tool(() => {
+    listed = run_command("table - --bin 100", input: catalog)
+    expect listed.exit_code == 0 and listed.stdout == header + "499–400 BC,-499,-400,2,2,2,2,100\n"
+    expect listed.stderr.contains(
+      `not understood: "480-70 BC": the second date could be shortened or in full (line 3)`
+    )
+
+    printed = run_command("conventions").stdout
+    write_file("ours", printed.replace("\nshort_bc = unread\n", "\nshort_bc = shortened\n"))
+    expect run_command("table - -c ours --bin 100", input: catalog).stdout
+      == header + "499–400 BC,-499,-400,3,3,3,3,100\n"
+  })
+}
+
 test "table prints the bins, and lists what wasn't understood" with scenarios {
   with_tool(() => {
     expect run_command("table pottery.csv --bin 10 --to 1835") == CommandResult {

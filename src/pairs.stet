@@ -33,11 +33,20 @@ pub spec fn may_be_short_for(left: Term, right: Term, full: Int) -> Bool {
 }
 
 // Returns the years that the two terms cover together.
-pub fn span(left: Term, link: Link, right: Term, rules: Conventions) -> Span {
-  // A BC pair that has two meanings is given neither, and no other pair is listed for that reason.
-  claim (fails Problem.short_or_full) == any full: Int { may_be_short_for(left, right, full) }
+pub fn span(left: Term, link: Link, written_right: Term, rules: Conventions) -> Span {
+  // A BC pair that has two meanings is given neither, unless a convention chooses. No other pair is
+  // listed for that reason.
+  claim (fails Problem.short_or_full)
+    == (rules.short_bc == :unread and any full: Int { may_be_short_for(left, written_right, full) })
 
-  if written_out_bc(left, right) is not none { fail Problem.short_or_full }
+  var right = written_right
+  if written_out_bc(left, right) is some(count) {
+    match rules.short_bc {
+      :unread => fail Problem.short_or_full
+      :shortened => right.count = count
+      :full => {}
+    }
+  }
 
   if link == :hyphen and looks_like_month(left, right) {
     match rules.year_month {

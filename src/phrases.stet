@@ -135,3 +135,25 @@ pub fn Reading.describe(self) -> Text {
     }
   }
 }
+
+// Under `short_bc = shortened`, an ambiguous pair has the years and margins of its written-out
+// form, or is listed for the same reason.
+pub proof fn shortened_is_written_out(
+  left: Term,
+  link: pairs.Link,
+  short: Term,
+  long: Term,
+  rules: Conventions,
+) {
+  require rules.short_bc == :shortened
+  require long == Term { ..short, count: long.count }
+  require (short.count, long.count) is (some(:year(_, _)), some(:year(full, digits)))
+      | (some(:decade(_, _)), some(:decade(full, digits)))
+    and digits >= 3
+    and pairs.may_be_short_for(left, short, full)
+  claim joined_reading(left, link, short, rules) == joined_reading(left, link, long, rules)
+}
+
+spec fn joined_reading(left: Term, link: pairs.Link, right: Term, rules: Conventions) -> Reading {
+  :dated(joined(left, link, right, rules)) catch problem { :unread(problem) }
+}
