@@ -43,6 +43,8 @@ Phrases
 - A curator's phrase has to be the whole date, and wins over the usual reading. It's found in
   brackets too, unless that form has its own definition, but other punctuation has to match. One
   definition can't use another, and a phrase can't be defined twice, whatever its case and spacing.
+- Under `short_bc = shortened`, a definition of "480/479 BC" also covers "480/79 BC", unless that has
+  its own. The number is written out with no commas.
 
 Bins
 - With no `--bin`, the width is the first of 1, 2, 5, 10, 20 and so on that takes at most 70 bins.

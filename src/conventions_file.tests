@@ -56,6 +56,21 @@ test "the curator's own phrase wins over short_bc" {
   expect said("332-30 BC", file) == "332–30 BC"
 }
 
+test "a shortened pair has the curator's meaning for its written-out form" {
+  (short, long) = each(
+    ("480/79 BC", "480/479 BC"),
+    ("[c. 480s–70s B.C.]", "c. 480s–470s B.C."),
+    ("Between 485 and 3 BC", "between 485 and 483 BC"),
+    ("from 1250 or 25 BC", "from 1250 or 1225 BC"),
+  )
+  defined = "\"{long}\" = 500 BC"
+  expect said(short, "short_bc = shortened\n{defined}") == "500 BC"
+  expect said(short, "short_bc = shortened\n{defined}\n\"{short}\" = undated") == "undated"
+
+  other = "short_bc = {each("unread", "full")}"
+  expect said(short, "{other}\n{defined}") == said(short, other)
+}
+
 test "a definition is read under its file's short_bc" {
   ptolemaic = `"Ptolemaic" = 332-30 BC`
   expect mistake_in("about = 5\n{ptolemaic}")

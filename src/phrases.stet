@@ -1,5 +1,5 @@
 // Reads a date phrase. Every word has to be understood, or the phrase isn't read at all.
-import ./conventions { Conventions }
+import ./conventions { Conventions, Definition }
 import ./dating { Dating, Margin }
 import ./pairs
 import ./terms { Problem, Span, Term }
@@ -9,14 +9,34 @@ import ./years { Year }
 pub type Reading = dated(Dating) | undated | unread(Problem)
 
 pub fn read(phrase: Str, rules: Conventions) -> Reading {
-  defined = rules.named.get(conventions.phrase_key(phrase))
-    else rules.named.get(conventions.phrase_key(tokens.without_brackets(phrase)))
+  defined = definition_of(phrase, rules) else definition_of_written_out(phrase, rules)
   if defined is some(definition) {
     return if definition.dating is some(found) { :dated(found) } else { :undated }
   }
 
   if says_no_date(phrase) { return :undated }
   :dated(date(phrase, rules)) catch problem { :unread(problem) }
+}
+
+fn definition_of(phrase: Str, rules: Conventions) -> Definition? {
+  rules.named.get(conventions.phrase_key(phrase))
+    else rules.named.get(conventions.phrase_key(tokens.without_brackets(phrase)))
+}
+
+// A shortened "480/79 BC" means what "480/479 BC" does, even if the curator has defined that.
+fn definition_of_written_out(phrase: Str, rules: Conventions) -> Definition? {
+  if rules.short_bc != :shortened or rules.named.is_empty() { return none }
+
+  var words = Tokens(phrase)
+  is_between = words.accept(["between"])
+  _ = words.accept(["from"])
+  left = terms.read(edit words)
+  _ = try pairs.read_link(edit words, is_between)
+  right = terms.read(edit words)
+  if not words.is_done() { return none }
+  some(:year(full, digits) | :decade(full, digits)) =
+    pairs.written_out_bc(left, right) else return none
+  definition_of(try tokens.with_last_number(phrase, full.zero_pad(digits)), rules)
 }
 
 fn says_no_date(phrase: Str) -> Bool {

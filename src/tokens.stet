@@ -69,6 +69,13 @@ pub fn without_brackets(phrase: Str) -> Text {
   plain
 }
 
+// Returns the phrase with `digits` in place of its last run of digits, if it has one.
+pub fn with_last_number(phrase: Str, digits: Str) -> Text? {
+  end = (try phrase.bytes.find_last_where(byte => byte.is_digit())) + 1
+  start = (phrase.bytes[..end].find_last_where(byte => not byte.is_digit()) else -1) + 1
+  "{phrase[..start]}{digits}{phrase[end..]}"
+}
+
 fn plain_mark(mark: Char) -> Text {
   match mark {
     '\u{2010}' | '\u{2011}' => "-"
