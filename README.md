@@ -64,6 +64,10 @@ holds in 75% of the trials (`--persistence`, which can't go below 51). Where no 
 persists, broader ones are tried, so a vaguer peak gets a wider label. A bin that's a year short, as
 AD 1–9 is, is scaled up to a whole bin for all this, so the missing year zero makes no valley.
 
+Peaks are judged only within the years shown, so `--from` and `--to` can zoom in on a quiet period,
+but a peak at an edge may be missed. When some weight is earlier or later than the bins, the summary
+ends by saying so, and the picture says it under its legend.
+
 ## What's proved, and what's tested
 
 The proofs run from the catalog's text to the numbers that `draw` and `table` are given. They cover

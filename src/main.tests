@@ -12,6 +12,8 @@ const pottery = """
   Urn,Ming,no
   """
 
+const edge_line = "Peaks are judged only within the years shown, so one at an edge may be missed."
+
 const pottery_summary = """
   5 records: 2 dated, 1 undated, 2 not understood
   not understood: "Ming": not a known way to write a date (lines 4, 6)
@@ -84,7 +86,7 @@ test "table prints the bins, and lists what wasn't understood" with scenarios {
         later,1840,,0.166666667,0,0,1,,0,0,0,0,
 
         """,
-      stderr: pottery_summary,
+      stderr: "{pottery_summary}{edge_line}\n",
     }
   })
 }
@@ -156,7 +158,7 @@ test "the order of the records doesn't change the trials, and the seed does" wit
 test "draw makes an SVG whose text is escaped" with scenarios {
   with_tool(() => {
     drawn = run_command("draw pottery.csv --bin 10 --to 1835 --title 'Pots & <pans>'")
-    expect drawn.exit_code == 0 and drawn.stderr == pottery_summary
+    expect drawn.exit_code == 0 and drawn.stderr == "{pottery_summary}{edge_line}\n"
     expect drawn.stdout.starts_with("<svg ") and drawn.stdout.ends_with("</svg>\n")
     expect drawn.stdout.contains(">Pots &amp; &lt;pans&gt;<")
     expect drawn.stdout.contains("1820–1829: 1.3 expected, 1 certain, 1 to 2 in the trials")
@@ -177,6 +179,25 @@ test "a peak is labeled only if it persists" with scenarios {
     firm = run_command("draw - --bin 10 --trials 200", input: vague + "1755\n".repeat(40)).stdout
     expect firm.count(`class="peak"`) == 1
     expect firm.contains(">1750–1759</text>") and firm.contains(">100% of trials</text>")
+  })
+}
+
+test "the edge warning is given just when some weight isn't shown" with scenarios {
+  catalog = "id,date\n1,1815\n2,1821\n3,1825\n4,1845\n5,1865\n"
+  (shown, is_cut) = each(
+    ("", false),
+    ("--to 1829", true),
+    ("--from 1820", true),
+    ("--from 1700 --to 1900", false),
+    ("--from 1819 --to 1860", false),  // These are rounded outward to whole bins.
+  )
+  with_tool(() => {
+    printed = run_command("table - --bin 10 {shown}", input: catalog)
+    drawn = run_command("draw - --bin 10 {shown}", input: catalog)
+    expect printed.exit_code == 0 and drawn.exit_code == 0 and drawn.stderr == printed.stderr
+    expect printed.stderr.ends_with("\n{edge_line}\n") == is_cut
+    expect drawn.stdout.contains(">{edge_line}</text>") == is_cut
+    expect not printed.stdout.contains("edge")
   })
 }
 
@@ -355,6 +376,13 @@ test "the table and the summary match a model that counts years" (others: List<R
       expect_bin(cells[3..], rows, first, last)
       expect_bin(cells[8..], rows.filter(row => row.is_digitized), first, last)
     }
+
+    is_any_outside = rows.any(row => row.sample.years().any(number => {
+      number < years.number(view.axis().edges[1])
+        or number >= years.number(view.axis().edges[view.axis().last_bin() + 1])
+    }))
+
+    expect done.stderr.ends_with("\n{edge_line}\n") == is_any_outside
 
     dated = rows.count(row => row.sample.first != 0)
     undated = rows.count(row => row.sample == :undated)

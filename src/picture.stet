@@ -88,6 +88,7 @@ fn Page.add_header(edit self, title: Str, records: Collection, found: Study, set
     </g>
 
     """)
+  if found.has_weight_outside() { @add_line(24.0, "{report.edge_warning}") }
 }
 
 fn Page.add_whole(edit self, found: Study) {

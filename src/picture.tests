@@ -142,12 +142,27 @@ fn Section.expect_series(self, series: Series) {
   }
 }
 
+// The warning is in plain text on a line of its own, between the legend and the first heading.
+fn expect_edge_warning(svg: Str, is_wanted: Bool) {
+  expect svg.count(report.edge_warning) == if is_wanted { 1 } else { 0 }
+  if not is_wanted { return }
+
+  legend = number(pieces(svg, "<g transform=\"translate({px(left)} ", ")")[0])
+  lines = pieces(svg, "<text x=\"{px(left)}\" y=\"", "</text>")
+    .filter(line => number(line.cut('"').0) > legend)
+  (warning, heading) = (number(lines[0].cut('"').0), number(lines[1].cut('"').0))
+  expect lines[0].ends_with("\">{report.edge_warning}") and lines[1].contains("Whole collection")
+  expect legend + 16.0 < warning < legend + 32.0 and warning + 20.0 < heading
+}
+
 // Draws the study, checks each panel against it, and returns the SVG.
 fn checked_picture(batches: Batches, view: View) -> Text {
   found = samples.study_of(batches, view)
   digitized = found.digitized else panic("the samples say what's digitized")
   svg = draw("Title", samples.collection_of(batches), found, view.settings(), view.rules())
   section(svg, "Whole collection", found.axis).expect_series(found.whole)
+  shown = found.whole.bars[1..found.axis.last_bin() + 1].sum(bar => bar.weight)
+  expect_edge_warning(svg, shown < one * found.whole.objects)
 
   second = section(svg, "Digitized objects", found.axis)
   second.expect_series(digitized)

@@ -10,6 +10,9 @@ type Objects = Decimal(9)
 
 const series_columns: List<Text> = ["weight", "certain", "low", "high", "peak_percent"]
 
+pub const edge_warning: Str =
+  "Peaks are judged only within the years shown, so one at an edge may be missed."
+
 // Returns CSV with a row for each bin, and one for any weight that's earlier or later than those.
 pub fn table(found: Study) -> Text {
   var out = csv.Writer.for_programs(',', line_ending: :lf)
@@ -72,6 +75,7 @@ pub fn peak_summary(found: Study) -> List<Text> {
     lines.push("digitized: {peaks_line(digitized, found.axis)}")
   }
 
+  if found.has_weight_outside() { lines.push(edge_warning) }
   lines
 }
 

@@ -47,5 +47,6 @@ test "each series has its own peaks" {
   expect peak_summary(found) == [
     "whole collection: 2 of 2 peaks persist: 29–20 BC (100% of trials), AD 20–29 (92% of trials)",
     "digitized: 1 of 1 peak persists: AD 20–29 (100% of trials)",
+    "Peaks are judged only within the years shown, so one at an edge may be missed.",
   ]
 }

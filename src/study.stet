@@ -28,6 +28,11 @@ pub data Series { objects: Int, bars: List<Bar>, peaks: List<Peak>, candidates: 
 
 pub data Study { axis: Axis, whole: Series, digitized: Series? }
 
+// Whether any weight is earlier or later than the bins. The digitized objects' is part of this.
+pub fn Study.has_weight_outside(self) -> Bool {
+  @whole.bars[0].weight > 0 or @whole.bars[@axis.last_bin() + 1].weight > 0
+}
+
 pub data NothingDated {}
 
 // The bins are those that were asked for. Where no year was given, they leave no object out.
