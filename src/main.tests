@@ -197,6 +197,16 @@ test "the edge warning is given just when some weight isn't shown" with scenario
     expect printed.exit_code == 0 and drawn.exit_code == 0 and drawn.stderr == printed.stderr
     expect printed.stderr.ends_with("\n{edge_line}\n") == is_cut
     expect drawn.stdout.contains(">{edge_line}</text>") == is_cut
+    if shown == "--to 1829" {
+      expect printed.stdout == """
+        years,first,last,weight,certain,low,high,peak_percent
+        1810–1819,1810,1819,1,1,1,1,
+        1820–1829,1820,1829,2,2,2,2,
+        later,1830,,2,2,2,2,
+
+        """
+    }
+
     expect not printed.stdout.contains("edge")
   })
 }
