@@ -1,7 +1,9 @@
 # Notes
 
 ## Open questions
-None.
+- Should "50-AD 100" be listed? It's read as AD 50–100, though like "100-AD 50" it may start in BC.
+- Should "from 1805-12" be listed under `year_month = month`? It's read as 1805, though like "from
+  1805" it may be open-ended.
 
 ## Rules that must always hold
 1. Every dated object counts as exactly one, however vague its date and whichever years are shown.
@@ -34,6 +36,7 @@ Phrases
   include it. They include the whole of a longer period, and reach on from its end, so "18th century
   or later" is 1700–1848.
 - The end of a range may be shortened, as in "1820-25".
+- A full date counts as its year in a BC pair, so "480 to 3 May 70 BC" is ambiguous too.
 - A second date with AD in front of it is never a shortened ending, so "100-AD 50" and "AD 100-AD 50"
   run backward, and are listed. "AD 100-50" and "100-50 AD" are AD 100–150.
 - A leading "about" widens both ends of a range, and so does a question mark at either end.

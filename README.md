@@ -75,7 +75,8 @@ runs that finish, and don't rule out a crash.
 
 | Proved | Where the proof stops, and tests take over |
 |-|-|
-| Each row of a catalog that's accepted becomes one record, with the phrase and the digitized answer from the named columns. | What a phrase means, which separator is used, line numbers, and that a good catalog is accepted. |
+| Each row of a catalog that's accepted becomes one record, with the phrase and the digitized answer from the named columns. | What a phrase means, apart from the next row, which separator is used, line numbers, and that a good catalog is accepted. |
+| Given a pair's two dates, `short_bc = unread` refuses an ambiguous BC pair, and no other pair is refused for that reason. With `shortened`, it gets the years and margins of its written-out form, or the same refusal. | Getting those two dates from the phrase, and the phrase's reading from that answer. Also `full`, and the curator's own phrases. |
 | Each record is counted once: under its own dating, as undated, or in the list for its own phrase. A dated record counts as digitized just if its row says so. | Printing the counts and the list. |
 | Each dated record weighs exactly one, counting the years before and after those shown, and no other record weighs anything. A bar is the sum of its objects' shares. No share is negative, or in a bin that has none of the object's years. | How an object's weight tapers within its years. |
 | The core counts just the objects whose possible years are all in the bin, and is never taller than its bar. | |
@@ -87,10 +88,11 @@ runs that finish, and don't rule out a crash.
 | All of that holds for the digitized objects too, from the same trials. Their bar, core and band are never higher than the whole collection's. | |
 | Before `--out` is written, the system has said that it isn't the catalog or the conventions file. No other file is changed. | That the system recognizes a catalog that's redirected to standard input. |
 
-Only tested, besides that second column: reading the options and the conventions file, and all that
-turns the numbers into text and SVG. For generated collections, the tests read the table back, and
-measure each bar, core, band and bracket against its panel's own labels. The weights and the summits
-are also compared with slow, plain models.
+Only tested, besides that second column: reading the options and the conventions file, when the
+warning about peaks at an edge is given, and all that turns the numbers into text and SVG. For
+generated collections, the tests read the table back, and measure each bar, core, band and bracket
+against its panel's own labels. The weights, the summits and the readings of BC pairs are also
+compared with slow, plain models.
 
 Checked on each run, which would stop if one failed: that the bins and the years outside them cover
 the whole timeline in order, that a dating's years run forward, and that a summit lies between its
