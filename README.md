@@ -39,13 +39,13 @@ its lines and the reason, and leave it out of the histogram. That isn't a failur
 A pair of BC years or decades, however they're joined, is ambiguous if the first has three or more
 digits and no era of its own, the second has one or two, and putting those in place of the first's
 last digits gives a smaller number than the first. So "480-70 BC", "332-30 BC", "480/79 BC" and
-"480s-70s BC" are ambiguous, and "323-31 BC", "150-50 BC" and "480 BC-70 BC" are always read in full.
-The convention `short_bc` lists an ambiguous pair (`unread`, the default), reads it as if the smaller
-number had been written (`shortened`), or takes it as it stands (`full`).
+"480s-70s BC" are ambiguous, and "323-31 BC", "150-50 BC" and "480 BC-70 BC" are always read in
+full. The convention `short_bc` lists an ambiguous pair (`unread`, the default), reads it as if the
+smaller number had been written (`shortened`), or takes it as it stands (`full`).
 
 The limit is that one setting covers the whole catalog, and no phrase shows which was meant. With
-`shortened`, "332-30 BC" ends in 330 BC, and with `full`, "480-70 BC" ends in 70 BC, with no warning.
-Give each exception a phrase of your own, which wins, as in `"332-30 BC" = 332 BC-30 BC`. A
+`shortened`, "332-30 BC" ends in 330 BC, and with `full`, "480-70 BC" ends in 70 BC, with no
+warning. Give each exception a phrase of your own, which wins, as in `"332-30 BC" = 332 BC-30 BC`. A
 definition whose date is ambiguous under its file's `short_bc` stops the run.
 
 To change the conventions, print them and edit the file, which explains each one. You can add
