@@ -1,9 +1,8 @@
 # Notes
 
 ## Open questions
-- Should "50-AD 100" be listed? It's read as AD 50–100, though like "100-AD 50" it may start in BC.
-- Should "from 1805-12" be listed under `year_month = month`? It's read as 1805, though like "from
-  1805" it may be open-ended.
+- Should "50s-AD 100" be listed, as "50-AD 100" is? It may start in BC too, but the rule is about a
+  year, so it's read as AD 50–100.
 
 ## Rules that must always hold
 1. Every dated object counts as exactly one, however vague its date and whichever years are shown.
@@ -19,6 +18,11 @@
 8. Unless a convention or the curator's own phrase says what it means, an ambiguous BC pair, such as
    "480-70 BC", is listed and adds nothing to the histogram. README.md says which pairs those are.
 9. Under `short_bc = shortened`, such a pair means exactly what its written-out form means.
+10. Rivals never change a bar, core, band or `peak_percent`, or which peaks are labeled.
+11. A rival changes the objects' dates, never which objects count.
+12. A rival that changes no object's dating makes no peak dependent, and adding a rival never raises
+    a rival percent.
+13. A peak's phrases add up to exactly the weight of its bins.
 
 ## Other rules
 Phrases
@@ -28,6 +32,8 @@ Phrases
   and so is a range whose second date starts later. It's the current year unless the conventions
   give it, so give it if a picture has to come out the same next year.
 - A year below 100 needs AD or BC, and so does a doubtful one below 1000, as in "182?".
+- A first year below 100 doesn't take its era from a second date with AD in front, however they're
+  joined, so "50-AD 100" is listed as "50" is. "50-100 AD" and "AD 50-75" are read.
 - A number up to 31 that may be a century or a day isn't taken for a year, so "12-13th century AD",
   "24-25 August 79 AD" and "C5 BC" are listed. "AD 14-2nd century AD" and "c. 5 BC" are read.
 - A day that its month never has is listed, as in "31 February 1820" or "1820-04-31". 29 February is
@@ -42,7 +48,7 @@ Phrases
 - A leading "about" widens both ends of a range, and so does a question mark at either end.
 - Alternatives are read only if they're in order and leave no gap, so "1820 or 1850" is listed.
 - "From" is read only before a range, which a slash is under `slash = range`. "From 1820" and "from
-  1820/21" may be open-ended, so they're listed.
+  1820/21" may be open-ended, so they're listed, and so is "from 1805-12" under `year_month = month`.
 - A curator's phrase has to be the whole date, and wins over the usual reading. It's found in
   brackets too, unless that form has its own definition, but other punctuation has to match. One
   definition can't use another, and a phrase can't be defined twice, whatever its case and spacing.
@@ -61,6 +67,16 @@ Bins
 - Years go up to 9,999,999, margins to 100,000 years, bins to 5,000 and trials to 10,000. The last
   two together take about 800 MB.
 
+Rivals
+- Each rival is laid over the conventions in use, and not over the rivals before it.
+- An inherited definition that can't be read under a rival's settings stops the run, unless the rival
+  replaces it. A rival's definition can't use an inherited one.
+- A rival can't date a record that it lists or calls undated, so both are "kept as usual". "Left out"
+  counts the listed and the undated records that it would date.
+- A valley outside the bins has the objects in as many years beyond the edge as a whole bin has.
+- The worst rival is the one with the lowest percent after rounding down, and the first of equals.
+- The summary gives the whole collection's dependent peaks and then the digitized ones, earliest first.
+
 Files and output
 - A catalog may be separated by commas, semicolons, tabs or bars. The first line suggests which, and
   if that gives no date column, the others are tried. A blank line isn't a record. Two columns with
@@ -70,6 +86,8 @@ Files and output
 - In the table, BC years are negative, and `peak_percent` is filled in on a labeled peak's bins.
 - Trials date each object independently. Their result doesn't depend on the order of the records.
 - The picture lists the 12 commonest phrases that weren't understood, and counts the rest.
+- In `peaks` and the picture's list of phrases, "c. 1750" and "C. 1750" are two phrases. One whose
+  weight on a summit is too small for nine decimal places has no row.
 - A peak whose label has no room keeps its bracket, with the label as a tooltip.
-- `--out` never overwrites the conventions file or the catalog, even one that's given as `- < FILE`.
-  It can't tell where a pipe's text came from.
+- `--out` never overwrites the conventions file, a rival or the catalog, even one that's given as
+  `- < FILE`. It can't tell where a pipe's text came from.
