@@ -56,6 +56,7 @@ pub fn span(left: Term, link: Link, written_right: Term, rules: Conventions) -> 
     }
   }
 
+  if may_start_in_bc(left, right) { fail Problem.needs_era }
   if may_be_shortened(left, right) { fail Problem.may_not_be_year }
 
   (full_left, full_right) = completed(left, right)
@@ -95,6 +96,12 @@ pub fn written_out_bc(left: Term, right: Term) -> terms.Count? {
 fn looks_like_month(left: Term, right: Term) -> Bool {
   left is Term { is_about: false, part: none, count: some(:year(_, 4)), era: none, .. }
     and right is Term { is_about: false, part: none, count: some(:year(1..=12, 2)), era: none, .. }
+}
+
+// An AD in front of the second date says nothing about the first year of "50-AD 100".
+fn may_start_in_bc(left: Term, right: Term) -> Bool {
+  left is Term { count: some(:year(1..=99, _)), era: none, .. }
+    and right is Term { has_leading_ad: true, count: some(_), .. }
 }
 
 // The first number of "12-13th century AD" or of "24-25 August 79 AD" isn't a year. It's sure to be

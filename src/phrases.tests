@@ -136,6 +136,20 @@ test "a second date with AD in front of it isn't a shortened ending" {
   expect said(each("AD 100-50", "100-50 AD", "AD 100-AD 150")) == "AD 100–150"
 }
 
+test "a year below 100 takes no era from a date with AD in front" {
+  expect said("50-AD 100") == "not understood: needs AD or BC, or more digits"
+  expect said(each("AD 50-AD 100", "50-100 AD", "AD 50-100", "50s-AD 100")) == "AD 50–100"
+  expect said("100-AD 150") == "AD 100–150"
+  expect said("50 BC-AD 100") == "50 BC–AD 100"
+}
+
+test "such a year is listed as it is alone, however it's joined" (number: Below100) {
+  form = each("X-Y", "c. X – Y", "X/Y", "X or Y", "from X to Y", "between X and Y", "3 May X to Y")
+  for end in ["AD 100", "c. A.D. {number + 1}", "AD 120s", "AD 2nd century"] {
+    expect said(form.replace("X", "{number}").replace("Y", end)) == said("{number}")
+  }
+}
+
 test "alternatives are read if they meet" {
   expect said(each("1820 or 1821", "1820/21", "1820/1")) == "1820–1821"
   expect said(each("1820s or 1825", "1825 or 1820s")) == "1820–1829"
