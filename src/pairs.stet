@@ -48,7 +48,7 @@ pub fn span(left: Term, link: Link, written_right: Term, rules: Conventions) -> 
     }
   }
 
-  if link == :hyphen and looks_like_month(left, right) {
+  if looks_like_month(left, link, right) {
     match rules.year_month {
       :unread => fail Problem.month_or_range
       :month => return left.span(rules)
@@ -93,8 +93,9 @@ pub fn written_out_bc(left: Term, right: Term) -> terms.Count? {
 }
 
 // "1805-12" is a range to a cataloger, and December 1805 to a database.
-fn looks_like_month(left: Term, right: Term) -> Bool {
-  left is Term { is_about: false, part: none, count: some(:year(_, 4)), era: none, .. }
+pub fn looks_like_month(left: Term, link: Link, right: Term) -> Bool {
+  link == :hyphen
+    and left is Term { is_about: false, part: none, count: some(:year(_, 4)), era: none, .. }
     and right is Term { is_about: false, part: none, count: some(:year(1..=12, 2)), era: none, .. }
 }
 

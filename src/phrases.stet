@@ -77,6 +77,12 @@ pub fn date(phrase: Str, rules: Conventions) -> Dating {
 
   right = terms.read(edit words)
   require_end(words)
+
+  // So may "from 1805-12", if that's a month.
+  if is_from and rules.year_month == :month and pairs.looks_like_month(left, link, right) {
+    fail Problem.unknown_form
+  }
+
   joined(left, link, right, rules)
 }
 

@@ -173,6 +173,16 @@ test "1805-12 is read only if the conventions say how" {
   expect said("c. 1805-12") == "1795–1822, likeliest 1805–1812"
 }
 
+test "from followed by a month is listed, as from 1805 is" {
+  months_meant = Conventions { ..usual, year_month: :month }
+  expect said("from 1805-{each(1..=12).zero_pad(2)}", months_meant)
+    == "not understood: not a known way to write a date"
+  expect said("from 1805-15", months_meant) == "1805–1815"
+  expect said(each("from 1805–12", "from 1805 to 12"), months_meant) == "1805–1812"
+  expect said("from 1805-12", Conventions { ..usual, year_month: :range }) == "1805–1812"
+  expect read("from 1805-12", usual) == :unread(:month_or_range)
+}
+
 test "ranges that would take a guess" {
   expect read(each("1830-1820", "1898–02", "450-500 BC", "150-50"), usual) == :unread(:backward)
   expect read(each("50 BC-30", "20-30"), usual) == :unread(:needs_era)
