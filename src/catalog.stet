@@ -126,16 +126,16 @@ fn read_rows(edit rows: csv.Reader, layout: Layout, rules: Conventions) -> Colle
   spec body = rows.remaining()
   spec separator = rows.separator_byte()
 
-  // Catalogs repeat their phrases a great deal, so each is only read once.
-  var found = Collection(), readings = Map<Text, phrases.Reading>()
+  var found = Collection()
   while rows.next() {
     invariant not rows.is_exact() and rows.separator_byte() == separator
     invariant rows.remaining() == csv.after_records(body, separator, false, found.added.size)
     invariant are_first_rows(found.added, body, separator, layout, rules)
-    invariant every known, its_reading in readings { its_reading == phrases.read(known, rules) }
+    invariant every known, usage in found.usages { usage.reading == phrases.read(known, rules) }
 
+    // Catalogs repeat their phrases a great deal, so each is only read once.
     phrase = unicode.trim(rows.row[layout.date])
-    reading = readings.get_or_insert_by(phrase, () => phrases.read(phrase, rules))
+    reading = found.usages.get(phrase)?.reading else phrases.read(phrase, rules)
     is_digitized = layout.digitized is some(column) and yes_or_no(rows.row[column], rows.line)
     found.add(rows.line, phrase, reading, is_digitized)
   }

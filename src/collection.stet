@@ -16,6 +16,26 @@ pub fn Group.count(self, scope: Scope) -> Size {
   }
 }
 
+// The records that have one phrase, and how that phrase is read.
+pub data Usage { reading: Reading, records: Size, digitized: Size }
+  where digitized <= records and records > 0
+
+pub fn Usage.count(self, scope: Scope) -> Size {
+  match scope {
+    :whole => @records
+    :digitized => @digitized
+  }
+}
+
+// The usages' records that have this dating, and are in the scope.
+pub spec fn total_dated(usages: [Usage], dating: Dating, scope: Scope) -> Int {
+  usages.sum(usage => if usage.reading == :dated(dating) { usage.count(scope) } else { 0 })
+}
+
+pub spec fn total_all_dated(usages: [Usage], scope: Scope) -> Int {
+  usages.sum(usage => if usage.reading is :dated(_) { usage.count(scope) } else { 0 })
+}
+
 // A phrase that wasn't understood, and the lines of the records that have it.
 pub data Unread { phrase: Text, problem: Problem, lines: List<Int> }
 
@@ -33,6 +53,10 @@ pub spec fn count_all_dated(added: [Record], scope: Scope) -> Int {
   added.count(record => record.reading is :dated(_) and (scope == :whole or record.is_digitized))
 }
 
+pub spec fn count_with_phrase(added: [Record], phrase: Str, scope: Scope) -> Int {
+  added.count(record => record.phrase == phrase and (scope == :whole or record.is_digitized))
+}
+
 // The lines on which this phrase wasn't understood.
 pub spec fn unread_lines(added: [Record], phrase: Str) -> [Int] {
   added
@@ -44,28 +68,35 @@ pub type Collection {
   pub readonly added: ProofOnly<List<Record>> = proof_only([]),
   pub readonly records: Size = 0,
   pub readonly undated: Size = 0,
-  by_dating: Map<Dating, Group> = Map(),
+  pub readonly usages: Map<Text, Usage> = Map(),
   by_phrase: Map<Text, Unread> = Map(),
 }
   // No record goes missing, and none is counted twice.
   claim @records
-    == @by_dating.values().sum(group => group.objects)
+    == total_all_dated(@usages.values(), :whole)
       + @undated
       + @by_phrase.values().sum(unread => unread.lines.size)
 
   claim @records == @added.size
   claim @undated == @added.count(record => record.reading == :undated)
 
-  // A dated record is in the group for its own dating, and is digitized there just if it was given
-  // so.
-  claim every dating, group in @by_dating { group.dating == dating and group.objects > 0 }
+  // A record is counted under its own phrase, and is digitized there just if it was given so.
+  claim every phrase: Text, scope: Scope {
+    count_with_phrase(@added, phrase, scope)
+      == if @usages.get(phrase) is some(usage) { usage.count(scope) } else { 0 }
+  }
+
+  claim every record in @added {
+    @usages.get(record.phrase) is some(usage) and usage.reading == record.reading
+  }
+
+  // So a dated record is counted under its own dating.
   claim every dating: Dating, scope: Scope {
-    count_dated(@added, dating, scope)
-      == if @by_dating.get(dating) is some(group) { group.count(scope) } else { 0 }
+    total_dated(@usages.values(), dating, scope) == count_dated(@added, dating, scope)
   }
 
   claim every scope: Scope {
-    @by_dating.values().sum(group => group.count(scope)) == count_all_dated(@added, scope)
+    total_all_dated(@usages.values(), scope) == count_all_dated(@added, scope)
   }
 
   // A record that wasn't understood is listed under its own phrase.
@@ -81,12 +112,13 @@ pub type Collection {
   }
 
 pub fn Collection.new() -> Collection {
-  claim result.added.is_empty()
+  claim result.added.is_empty() and result.usages.is_empty()
 
   Collection {}
 }
 
 pub fn Collection.add(edit self, line: Int, phrase: Str, reading: Reading, is_digitized: Bool) {
+  require if @usages.get(phrase) is some(known) { known.reading == reading }
   claim @records == old @records + 1
   claim @added == old @added + [Record { line, phrase, reading, is_digitized }]
 
@@ -95,26 +127,33 @@ pub fn Collection.add(edit self, line: Int, phrase: Str, reading: Reading, is_di
     @by_phrase.get(phrase) is some(unread) and unread.lines.last() == line
   }
 
-  claim if reading is not :dated(_) { identical(@by_dating, old @by_dating) }
+  claim if reading is not :dated(_) {
+    every dating: Dating, scope: Scope {
+      total_dated(@usages.values(), dating, scope)
+        == total_dated((old @usages).values(), dating, scope)
+    }
+  }
 
   @added = proof_only(@added + [Record { line, phrase, reading, is_digitized }])
   @records += 1
+  if edit @usages.get(phrase) is some(usage) {
+    usage.records += 1
+    usage.digitized += Int(is_digitized)
+  } else {
+    @usages[phrase] = Usage { reading, records: 1, digitized: Int(is_digitized) }
+  }
+
   match reading {
     :undated => @undated += 1
     :unread(problem) => {
       @by_phrase.get_or_insert(phrase, Unread { phrase, problem, lines: [] }).lines.push(line)
     }
-    :dated(dating) => {
-      edit group = @by_dating.get_or_insert(dating, Group { dating, objects: 0, digitized: 0 })
-      group.objects += 1
-      if is_digitized { group.digitized += 1 }
-    }
+    :dated(_) => {}
   }
 }
 
-// These are sorted so that the trials don't depend on the order of the records.
 pub fn Collection.groups(self) -> List<Group> {
-  claim result.sum(group => group.objects) == @by_dating.values().sum(group => group.objects)
+  claim result.sum(group => group.objects) == total_all_dated(@usages.values(), :whole)
 
   // Each dating that a record has is here, with the number of its records, and none is repeated,
   // since the total is right too.
@@ -132,15 +171,35 @@ pub fn Collection.groups(self) -> List<Group> {
     result.sum(group => group.count(scope)) == count_all_dated(@added, scope)
   }
 
-  prove every record in @added {
-    if record.reading is :dated(dating) {
-      count_dated(@added, dating, :whole) > 0
-        and @by_dating.has(dating)
-        and @by_dating.values().has(@by_dating[dating])
+  grouped(@usages.values())
+}
+
+// Gathers the dated records by their dating. The groups are sorted so that the trials don't depend
+// on the order of the records.
+pub fn grouped(usages: [Usage]) -> List<Group> {
+  claim every group in result {
+    group.objects > 0 and every scope: Scope {
+      group.count(scope) == total_dated(usages, group.dating, scope)
     }
   }
 
-  @by_dating.values().sorted_by(group => {
+  claim every usage in usages {
+    if usage.reading is :dated(dating) { result.any(group => group.dating == dating) }
+  }
+
+  claim every scope: Scope {
+    result.sum(group => group.count(scope)) == total_all_dated(usages, scope)
+  }
+
+  var by_dating = Map<Dating, Group>()
+  for usage in usages {
+    :dated(dating) = usage.reading else continue
+    edit group = by_dating.get_or_insert(dating, Group { dating, objects: 0, digitized: 0 })
+    group.objects += usage.records
+    group.digitized += usage.digitized
+  }
+
+  by_dating.values().sorted_by(group => {
     (group.dating.first, group.dating.last, group.dating.rise, group.dating.fall)
   })
 }

@@ -46,9 +46,11 @@ pub type Batches = List<Batch> where it.any(batch => batch.digitized + batch.oth
 
 pub fn collection_of(batches: Batches) -> Collection {
   var found = Collection()
-  for batch in batches {
+  for number, batch in batches {
     group = batch.group()
-    for at in 0..group.objects { found.add(2, "", :dated(group.dating), at < group.digitized) }
+    for at in 0..group.objects {
+      found.add(2, "batch {number}", :dated(group.dating), at < group.digitized)
+    }
   }
 
   found
