@@ -26,6 +26,7 @@ data Arguments {
 type Command =
   | draw(catalog: cli.FileOrDash, Options)   // draw a catalog's histogram as SVG
   | table(catalog: cli.FileOrDash, Options)  // print a catalog's bins as CSV
+  | peaks(catalog: cli.FileOrDash, Options)  // print the phrases that make each peak, as CSV
   | read(phrases: Phrases)                   // show which years each phrase stands for
   | conventions                              // print the conventions, as a file to edit
 
@@ -80,7 +81,11 @@ fn standard_input() -> Path { "/dev/stdin" }
 
 // Every command that saves has a catalog, whether it's named or comes by standard input.
 spec fn Command.catalog(self) -> Path? {
-  if self is :draw(file, _) | :table(file, _) { file.path() else standard_input() } else { none }
+  if self is :draw(file, _) | :table(file, _) | :peaks(file, _) {
+    file.path() else standard_input()
+  } else {
+    none
+  }
 }
 
 fn run(arguments: Arguments) {
@@ -108,6 +113,11 @@ fn run(arguments: Arguments) {
       refuse_overwriting(options.out, file, arguments.conventions)
       (_, found) = analyze(file, options, rules)
       save(options.out, report.table(found))
+    }
+    :peaks(file, options) => {
+      refuse_overwriting(options.out, file, arguments.conventions)
+      (records, found) = analyze(file, options, rules)
+      save(options.out, report.peak_table(records, found))
     }
     :read(given) => save(none, readings_text(given, rules))
     :conventions => save(none, conventions_file.write(rules))

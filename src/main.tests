@@ -105,7 +105,7 @@ test "the table has no year zero" with scenarios {
 }
 
 test "--out saves, but never over an input" with scenarios {
-  command = each("table", "draw")
+  command = each("table", "draw", "peaks")
   with_tool(() => {
     expect run_command("{command} pottery.csv -o saved").stdout == ""
     expect read_file("saved") == run_command("{command} pottery.csv").stdout
@@ -439,5 +439,53 @@ test "the missing year zero doesn't split a peak in two" with scenarios {
   with_tool(() => {
     summary = run_command("table - --bin {width} --trials 100", input: catalog).stderr
     expect summary.contains("whole collection: 1 of 1 peak persists: {label} (")
+  })
+}
+
+const peaks_header = "series,years,peak_percent,rival_percent,phrase,records,weight\n"
+
+test "peaks lists the phrases that make each peak, with table's summary" with scenarios {
+  catalog = """
+    date,digitized
+    19th century,no
+    "May 3, 1821",no
+    1820s,no
+    1820-1839,yes
+    1820-1839,no
+    1825,yes
+    1825,yes
+    1825,yes
+     1825 ,no
+    1835,no
+    Victorian,yes
+    """
+  with_tool(() => {
+    done = run_command("peaks - --bin 10", input: catalog)
+    expect done.exit_code == 0 and done.stdout == peaks_header + """
+      whole,1820–1829,100,,1825,4,4
+      whole,1820–1829,100,,1820-1839,2,1
+      whole,1820–1829,100,,1820s,1,1
+      whole,1820–1829,100,,"May 3, 1821",1,1
+      whole,1820–1829,100,,19th century,1,0.1
+      digitized,1820–1829,100,,1825,3,3
+      digitized,1820–1829,100,,1820-1839,1,0.5
+
+      """
+    expect done.stderr.contains("Victorian")
+    expect done.stderr == run_command("table - --bin 10", input: catalog).stderr
+  })
+}
+
+test "with no labeled peak, peaks prints just its header" with scenarios {
+  with_tool(() => {
+    done = run_command("peaks - --bin 10", input: "date\n1815-1844")
+    expect done.exit_code == 0 and done.stdout == peaks_header
+  })
+}
+
+test "peaks fails as table does" with scenarios {
+  rest = each("missing.csv", "pottery.csv --date-column made", "pottery.csv -o nowhere/bins.csv")
+  with_tool(() => {
+    expect run_command("peaks {rest}") == run_command("table {rest}")
   })
 }

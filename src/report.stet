@@ -1,8 +1,10 @@
-// The results as text: a table of the bins, and a summary for the person who ran the command.
+// The results as text: tables of the bins and of the peaks' phrases, and a summary for the person
+// who ran the command.
 import csv
 import printf
 import ./axis { Axis }
-import ./collection { Collection, Unread }
+import ./collection { Collection, Scope, Unread }
+import ./makeup
 import ./study { Series, Study }
 import ./years
 
@@ -45,6 +47,30 @@ fn series_cells(series: Series, slot: Int) -> List<Text> {
   peak = series.peaks.first_where(found => found.hill.first <= slot <= found.hill.last)
   percent = if peak is some(found) { "{found.percent()}" } else { "" }
   [exact(bar.weight), "{bar.certain}", "{bar.band.low}", "{bar.band.high}", percent]
+}
+
+// Returns CSV with a row for each phrase that puts weight on a labeled peak's summit.
+pub fn peak_table(records: Collection, found: Study) -> Text {
+  var out = csv.Writer.for_programs(',', line_ending: :lf)
+  out.write_row(["series", "years", "peak_percent", "rival_percent", "phrase", "records", "weight"])
+  for scope in Scope.all {
+    for peak in found.peaks(scope) {
+      summit = found.axis.label(peak.hill.first, peak.hill.last)
+      for part in makeup.of(peak.hill, records, scope, found.axis) {
+        out.write_row([
+          scope.name,
+          summit,
+          "{peak.percent()}",
+          "",
+          part.phrase,
+          "{part.records}",
+          exact(part.weight),
+        ])
+      }
+    }
+  }
+
+  out.take_text()
 }
 
 // Every digit is kept, so that a column adds up to the number of objects.

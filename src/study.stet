@@ -33,6 +33,12 @@ pub fn Study.has_weight_outside(self) -> Bool {
   @whole.bars[0].weight > 0 or @whole.bars[@axis.last_bin() + 1].weight > 0
 }
 
+// The labeled peaks of one series, from the earliest to the latest.
+pub fn Study.peaks(self, scope: Scope) -> [Peak] {
+  if scope == :whole { return @whole.peaks }
+  if @digitized is some(part) { part.peaks } else { [] }
+}
+
 pub data NothingDated {}
 
 // The bins are those that were asked for. Where no year was given, they leave no object out.

@@ -25,7 +25,7 @@ python3 -c 'import xml.dom.minidom; xml.dom.minidom.parse("first.svg")'
 # --out doesn't overwrite a catalog that's redirected to standard input, by any of its names.
 cp catalog.csv kept.csv
 ln -s catalog.csv link.csv
-for command in draw table; do
+for command in draw table peaks; do
   for name in catalog.csv link.csv; do
     status=0
     "$PROGRAM" $command - --out $name < catalog.csv 2> err || status=$?
