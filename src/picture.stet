@@ -7,6 +7,7 @@ import ./collection { Collection, Unread }
 import ./comparison { Comparison }
 import ./conventions { Conventions }
 import ./labels
+import ./makeup
 import ./panel
 import ./phrases
 import ./plot { left, px }
@@ -19,6 +20,10 @@ const width = 1100
 
 // The summary on standard error has the rest.
 const most_unread_listed = 12
+
+// The command `peaks` has the rest.
+const most_peaks_explained = 12
+const most_phrases_for_a_peak = 3
 
 const sample_phrases: List<Text> = ["about 1820", "late seventeenth century", "before 1900"]
 
@@ -41,6 +46,7 @@ pub fn draw(
     page.add_percentages(compared, found.axis)
   }
 
+  page.add_makeup(records, found)
   page.add_conventions(rules)
   page.add_unread(records.unread())
   height = px(page.bottom + 28.0)
@@ -135,6 +141,35 @@ fn Page.add_line_key(edit self, meaning: Str) {
 fn series_note(series: Series) -> Text {
   counted = series.objects.with_noun("dated object", "dated objects")
   "{counted}{panel.outside_note(series)} · {report.peak_count(series)}"
+}
+
+fn Page.add_makeup(edit self, records: Collection, found: Study) {
+  labeled = found.whole.peaks
+  if labeled.is_empty() { return }
+
+  @add_heading(
+    "What makes each peak",
+    "its heaviest phrases in the whole collection, and their shares of its weight",
+  )
+  for peak in labeled.first_items(most_peaks_explained) {
+    summit = found.axis.label(peak.hill.first, peak.hill.last)
+    @add_line(24.0, "<tspan class=\"summit\">{summit}</tspan>")
+    parts = makeup.of(peak.hill, records, :whole, found.axis)
+    total = parts.sum(part => part.weight)
+    for part in parts.first_items(most_phrases_for_a_peak) {
+      @add_entry(part.phrase, share_text(part.weight, total))
+    }
+  }
+
+  if labeled.size > most_peaks_explained {
+    more = (labeled.size - most_peaks_explained).with_noun("more peak", "more peaks")
+    @add_line(24.0, "<tspan class=\"note\">and {more}, which the command “peaks” lists</tspan>")
+  }
+}
+
+fn share_text(weight: Int, total: Int) -> Text {
+  percent = 100.0 * F64(weight) / F64(total)
+  if percent < 0.1 { "under 0.1%" } else { "{percent.to_fixed(1)}%" }
 }
 
 // Shows the conventions by example, so that the picture can be understood by itself.

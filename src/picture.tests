@@ -155,6 +155,27 @@ fn expect_edge_warning(svg: Str, is_wanted: Bool) {
   expect legend + 16.0 < warning < legend + 32.0 and warning + 20.0 < heading
 }
 
+// Returns the lines under "What makes each peak", without their markup.
+fn makeup_lines(svg: Str) -> List<Text> {
+  pieces(svg, "class=\"heading\">What makes each peak<", `<tspan class="heading"`)
+    .flat_map(listed => listed.lines()[1..].map(line => pieces(line, ">", "<").join("")))
+    .filter(line => not line.is_empty())
+}
+
+// Each of the earliest peaks has its heaviest phrases, as shares of the weight of its bars.
+fn expect_makeup(svg: Str, records: Collection, found: Study) {
+  var expected = List<Text>()
+  for peak in found.whole.peaks.first_items(12) {
+    expected.push(found.axis.label(peak.hill.first, peak.hill.last))
+    weight = found.whole.bars[peak.hill.first..peak.hill.last + 1].sum(bar => bar.weight)
+    for part in makeup.of(peak.hill, records, :whole, found.axis).first_items(3) {
+      expected.push("“{part.phrase}” {share_text(part.weight, weight)}")
+    }
+  }
+
+  expect makeup_lines(svg).filter(line => not line.starts_with("and ")) == expected
+}
+
 // Draws the study, checks each panel against it, and returns the SVG.
 fn checked_picture(batches: Batches, view: View) -> Text {
   found = samples.study_of(batches, view)
@@ -163,6 +184,7 @@ fn checked_picture(batches: Batches, view: View) -> Text {
   section(svg, "Whole collection", found.axis).expect_series(found.whole)
   shown = found.whole.bars[1..found.axis.last_bin() + 1].sum(bar => bar.weight)
   expect_edge_warning(svg, shown < one * found.whole.objects)
+  expect_makeup(svg, samples.collection_of(batches), found)
 
   second = section(svg, "Digitized objects", found.axis)
   second.expect_series(digitized)
@@ -219,4 +241,27 @@ test "the digitized panel has room for the whole collection's line" {
   thin = Batch { first: -20, rise: 12, level: 12, fall: 12, digitized: 12, others: 0 }
   dense = Batch { first: 25, rise: 0, level: 0, fall: 0, digitized: 0, others: 12 }
   _ = checked_picture([thin] + List.filled(9, dense), samples.decades)
+}
+
+fn in_year(year: Int, objects: Int) -> Batch {
+  Batch { first: year, rise: 0, level: 0, fall: 0, digitized: 0, others: objects }
+}
+
+test "a peak's three heaviest phrases are listed, with their shares of all its weight" {
+  batches = [in_year(11, 1), in_year(12, 8), in_year(13, 4), in_year(14, 3)]
+  expect makeup_lines(checked_picture(batches, samples.decades))
+    == ["AD 10–19", "“batch 1” 50.0%", "“batch 2” 25.0%", "“batch 3” 18.8%"]
+}
+
+expect share_text(1, 1001) == "under 0.1%" and share_text(1, 1000) == "0.1%"
+
+test "the phrases of the earliest 12 peaks are listed, and the other peaks are counted" {
+  (count, last_line) = each(
+    (12, "“batch 11” 100.0%"),
+    (13, "and 1 more peak, which the command “peaks” lists"),
+    (15, "and 3 more peaks, which the command “peaks” lists"),
+  )
+  comb = List.filled_by(count, at => in_year(2 * at + 1, 1 + at / 2))
+  lines = makeup_lines(checked_picture(comb, View { a: 1, b: 40, width: 0, start: :round }))
+  expect lines[0] == "AD 1" and lines[22] == "AD 23" and lines.last() == last_line
 }

@@ -2,6 +2,7 @@
 text { font-family: Helvetica, Arial, sans-serif; font-size: 13px; fill: #25282d }
 .title { font-family: Georgia, serif; font-size: 26px }
 .heading { font-size: 15px; font-weight: bold }
+.summit { font-weight: bold }
 .note, .tick { fill: #646a73; font-weight: normal }
 .note { font-size: 13px }
 .tick { font-size: 12px }
