@@ -7,7 +7,8 @@ import ./dating { Margin }
 import ./phrases
 import ./years
 
-pub data Mistake { line: Int, message: Text }
+// A mistake in an inherited definition is on none of the file's lines.
+pub data Mistake { line: Int?, message: Text }
 
 type Complaint { message: Text }
 
@@ -37,9 +38,12 @@ const phrase_help = """
   # "not recorded" = undated
   """
 
-// Returns `defaults` with the changes that the file makes.
-pub fn read(text: Str, defaults: Conventions) -> Conventions {
-  var rules = copy defaults, seen = Set<Text>(), definitions = List<(Int, Text, Text)>()
+// Returns `base` with the changes that the file makes. The definitions that it inherits are read
+// again, under its settings.
+pub fn read(text: Str, base: Conventions) -> Conventions {
+  // One definition can't use another, so `rules` has none.
+  var rules = Conventions { ..base, named: Map() }
+  var seen = Set<Text>(), definitions = List<(Int, Text, Text)>()
   for index, whole_line in text.trim_prefix("\u{feff}").lines() {
     line = unicode.trim(whole_line)
     if line.is_empty() or line.starts_with("#") { continue }
@@ -61,9 +65,16 @@ pub fn read(text: Str, defaults: Conventions) -> Conventions {
   }
 
   // Definitions are read last, so that the order of the lines doesn't matter.
-  var named = copy rules.named
+  var named = Map<Text, conventions.Definition>()
   for (line, phrase, meaning) in definitions {
     named[phrase] = definition(meaning, rules) catch e { fail Mistake { line, message: e.message } }
+  }
+
+  for phrase, inherited in base.named {
+    if named.has(phrase) { continue }
+    named[phrase] = definition(inherited.wording, rules) catch e {
+      fail Mistake { line: none, message: "the inherited \"{phrase}\" = {e.message}" }
+    }
   }
 
   Conventions { ..rules, named }

@@ -2,8 +2,11 @@ const usual = Conventions { latest_year: 2027 }
 
 fn said(phrase: Str, file: Str) -> Text { phrases.read(phrase, read(file, usual)).describe() }
 
-fn mistake_in(file: Str) -> Text {
-  _ = read(file, usual) catch e { return "{e.line}: {e.message}" }
+fn mistake_in(file: Str, base: Conventions = usual) -> Text {
+  _ = read(file, base) catch e {
+    return if e.line is some(line) { "{line}: {e.message}" } else { e.message }
+  }
+
   "none"
 }
 
@@ -107,4 +110,31 @@ test "a phrase can't be defined twice, however it's spaced" {
 test "what is written reads back the same" (generated: Conventions) {
   rules = Conventions { ..generated, named: Map() }
   expect read(write(rules), usual) == rules
+}
+
+test "a file that's laid over another replaces what it names, and inherits the rest" {
+  ours = """
+    about = 4
+    before = 7
+    "First kiln" = about 1825
+    "Second kiln" = 1840s
+    "1820" = about 1820
+    """
+  rival = read("about = 20\nmargins = even\n\"SECOND kiln\" = 1860s", read(ours, usual))
+  expect ["before 1900", "First kiln", "Second kiln", "1820"].map(
+    phrase => phrases.read(phrase, rival).describe()
+  ) == ["1893–1899", "1805–1845", "1860–1869", "1800–1840"]
+  expect read("", read(ours, usual)) == read(ours, usual)
+}
+
+test "an inherited definition has to be readable, unless it's replaced" {
+  ours = read("short_bc = full\n\"Ptolemaic\" = 332-30 BC", usual)
+  expect mistake_in("short_bc = unread", ours)
+    == `the inherited "ptolemaic" = 332-30 BC: the second date could be shortened or in full`
+  expect mistake_in("short_bc = unread\n\"Ptolemaic\" = 332 BC-30 BC", ours) == "none"
+}
+
+test "a definition can't use an inherited one" {
+  expect mistake_in(`"Old" = Ming`, read(`"Ming" = 1368-1644`, usual))
+    == "1: Ming: not a known way to write a date"
 }

@@ -193,7 +193,8 @@ fn load_conventions(file: cli.File?) -> Conventions {
   named = file else return defaults
   text = io.read_text(named.path()) catch e { fail Failure.read_failed(e.unquoted()) }
   conventions_file.read(text, defaults) catch e {
-    fail Failure.bad_contents("{named.text()}, line {e.line}: {e.message}")
+    place = if e.line is some(line) { ", line {line}" } else { "" }
+    fail Failure.bad_contents("{named.text()}{place}: {e.message}")
   }
 }
 
