@@ -44,15 +44,59 @@ pub fn run(groups: [Group], axis: Axis, count: TrialCount, seed: Int) -> List<Tr
   claim result.size == count
   claim every trial in result { is_trial_of(trial, groups, axis) }
 
-  parallel.filled_by(count, index => run_one(groups, axis, seed, index))
+  parallel.filled_by(count, index => run_one(groups, axis, seed, index).trial)
 }
 
-fn run_one(groups: [Group], axis: Axis, seed: Int, index: Int) -> Trial {
-  claim is_trial_of(result, groups, axis)
+// Returns the trials that `run` does, except that the two outer slots count only the objects that
+// are within one bin's width of the bins.
+pub fn run_near(groups: [Group], axis: Axis, count: TrialCount, seed: Int) -> List<Trial> {
+  outside = groups.filter(group => {
+    only_slot(group.dating, axis) is some(slot) and not (1 <= slot <= axis.last_bin())
+  })
+
+  parallel.filled_by(count, index => near_trial(run_one(groups, axis, seed, index), outside, axis))
+}
+
+// The objects that were given a year more than one bin's width before the bins, or after them.
+data Far { earlier: Size = 0, later: Size = 0 }
+
+fn Far.add(edit self, year: Year, axis: Axis) {
+  if year < axis.edges[1] - axis.width { @earlier += 1 }
+  if year >= axis.edges[axis.last_bin() + 1] + axis.width { @later += 1 }
+}
+
+fn Far.taken_from(self, take counts: List<Int>) -> List<Int> {
+  counts[0] -= @earlier
+  counts[counts.size - 1] -= @later
+  counts
+}
+
+// A trial, with what `near_trial` needs to carry it on.
+data Drawn { trial: Trial, far_whole: Far, far_digitized: Far, rng: Rng }
+
+// An object that's certainly outside the bins hasn't needed a year so far. It gets one last of all,
+// so that the other objects have the same years as in `run`.
+fn near_trial(take drawn: Drawn, outside: [Group], axis: Axis) -> Trial {
+  for group in outside {
+    for object in 0..group.objects {
+      year = draw_year(group.dating, edit drawn.rng)
+      drawn.far_whole.add(year, axis)
+      if object < group.digitized { drawn.far_digitized.add(year, axis) }
+    }
+  }
+
+  Trial {
+    whole: drawn.far_whole.taken_from(drawn.trial.whole),
+    digitized: drawn.far_digitized.taken_from(drawn.trial.digitized),
+  }
+}
+
+fn run_one(groups: [Group], axis: Axis, seed: Int, index: Int) -> Drawn {
+  claim is_trial_of(result.trial, groups, axis)
 
   // Each trial has its own generator, so the result doesn't depend on the number of cores.
   var rng = random.stream(seed, index)
-  var digitized = List.filled(axis.slot_count(), 0)
+  var digitized = List.filled(axis.slot_count(), 0), far_digitized = Far {}
   for at, group in groups {
     invariant digitized.size == axis.slot_count()
     invariant digitized.sum() == groups[..at].sum(done => done.count(:digitized))
@@ -62,10 +106,10 @@ fn run_one(groups: [Group], axis: Axis, seed: Int, index: Int) -> Trial {
         <= possible_in(groups[..at], :digitized, axis, slot)
     }
 
-    place(edit digitized, group.dating, group.digitized, axis, edit rng)
+    place(edit digitized, edit far_digitized, group.dating, group.digitized, axis, edit rng)
   }
 
-  var whole = digitized
+  var whole = digitized, far_whole = far_digitized
   for at, group in groups {
     invariant whole.sum()
       == digitized.sum()
@@ -81,13 +125,20 @@ fn run_one(groups: [Group], axis: Axis, seed: Int, index: Int) -> Trial {
 
     invariant every slot in 0..axis.slot_count() { digitized[slot] <= whole[slot] }
 
-    place(edit whole, group.dating, group.objects - group.digitized, axis, edit rng)
+    place(edit whole, edit far_whole, group.dating, group.objects - group.digitized, axis, edit rng)
   }
 
-  Trial { whole, digitized }
+  Drawn { trial: Trial { whole, digitized }, far_whole, far_digitized, rng }
 }
 
-fn place(edit counts: List<Int>, dating: Dating, objects: Size, axis: Axis, edit rng: Rng) {
+fn place(
+  edit counts: List<Int>,
+  edit far: Far,
+  dating: Dating,
+  objects: Size,
+  axis: Axis,
+  edit rng: Rng,
+) {
   require counts.size == axis.slot_count()
   claim counts.size == (old counts).size and counts.sum() == (old counts).sum() + objects
 
@@ -109,7 +160,9 @@ fn place(edit counts: List<Int>, dating: Dating, objects: Size, axis: Axis, edit
       0 <= counts[slot] - (old counts)[slot] <= if touches(dating, axis, slot) { placed } else { 0 }
     }
 
-    counts[axis.slot_of(draw_year(dating, edit rng))] += 1
+    year = draw_year(dating, edit rng)
+    counts[axis.slot_of(year)] += 1
+    far.add(year, axis)
   }
 }
 
