@@ -8,7 +8,7 @@ fn series_of(tenths: [Int]) -> Series {
     band: Band { low: 0, high: 0 },
   })
 
-  Series { objects: tenths.sum() / 10, bars, peaks: [], candidates: 0 }
+  Series { objects: tenths.sum() / 10, bars, rise: 1, peaks: [], candidates: 0 }
 }
 
 test "each bin is compared with the collection as a whole" {

@@ -5,7 +5,13 @@ test "the bars, the core and the band are drawn to one scale" {
   empty = Bar { weight: 0, certain: 0, band: Band { low: 0, high: 0 } }
   first = Bar { weight: 5 * one / 2, certain: 1, band: Band { low: 2, high: 4 } }
   second = Bar { weight: one / 2, certain: 0, band: Band { low: 0, high: 1 } }
-  series = Series { objects: 3, bars: [empty, first, second, empty], peaks: [], candidates: 0 }
+  series = Series {
+    objects: 3,
+    bars: [empty, first, second, empty],
+    rise: 1,
+    peaks: [],
+    candidates: 0,
+  }
 
   // With 44 for headroom, an object is 100 high.
   area = fitted(Axis(1820, 1839, 10, :round), 56.0, 500.0, bin => reach(series, bin))
@@ -26,6 +32,6 @@ test "a sliver of weight outside the bins isn't written as 0.0" {
     band: Band { low: 0, high: 1 },
   })
 
-  expect outside_note(Series { objects: 1, bars, peaks: [], candidates: 0 })
+  expect outside_note(Series { objects: 1, bars, rise: 1, peaks: [], candidates: 0 })
     == " · under 0.1 earlier than shown · 0.1 later than shown"
 }

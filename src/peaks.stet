@@ -235,6 +235,31 @@ fn trials_held(
   held
 }
 
+// Returns the percentage of a rival's trials in which each peak stands, rounded down.
+pub fn standing_percents(
+  found: [Peak],
+  rise: Int,
+  results: [Trial],
+  scope: Scope,
+  axis: Axis,
+) -> List<Int> {
+  require not results.is_empty()
+
+  var stood = List.filled(found.size, Size(0))
+  for trial in results {
+    heights = trial_heights(trial, scope, axis)
+    for at, peak in found {
+      if stands(peak.hill, heights, rise) { stood[at] += 1 }
+    }
+  }
+
+  stood.map(count => 100 * count / results.size)
+}
+
+fn stands(hill: Hill, heights: [Int], rise: Int) -> Bool {
+  heights[hill.top] - max(heights[hill.left_valley], heights[hill.right_valley]) >= rise
+}
+
 fn holds(hill: Hill, heights: [Int], rise: Int) -> Bool {
   require hill.right_valley < heights.size
   claim result == is_held(hill, heights, rise)
@@ -242,7 +267,7 @@ fn holds(hill: Hill, heights: [Int], rise: Int) -> Bool {
   best = heights[highest(heights, hill.first, hill.last)]
   best > heights[highest(heights, hill.left_valley, hill.first - 1)]
     and best > heights[highest(heights, hill.last + 1, hill.right_valley)]
-    and heights[hill.top] - max(heights[hill.left_valley], heights[hill.right_valley]) >= rise
+    and stands(hill, heights, rise)
 }
 
 fn highest(heights: [Int], first: Int, last: Int) -> Int {

@@ -90,6 +90,18 @@ test "a peak holds if the trial's high point is on its summit, and clear of the 
   expect not holds(middle, [1, 2, 0, 3, 3, 1], 2)
 }
 
+test "a peak stands if its top is clear of both valleys, wherever the high point is" {
+  expect stands(middle, [1, 9, 0, 3, 9, 1], 2)
+  expect not stands(middle, [2, 0, 9, 3, 0, 1], 2)
+  expect not stands(middle, [1, 0, 9, 3, 0, 2], 2)
+
+  (peaked, flat) = ([0, 0, 0, 5, 0, 0], [0, 1, 1, 1, 1, 1])
+  results = [peaked, flat, peaked].map(counts => Trial { whole: counts, digitized: flat })
+  found = [Peak { hill: middle, held: 1, trials: 1 }]
+  expect standing_percents(found, one, results, :whole, yearly(4)) == [66]
+  expect standing_percents(found, one, results, :digitized, yearly(4)) == [0]
+}
+
 test "half of the trials isn't most of them" {
   peaked = Trial { whole: [0, 0, 0, 5, 0, 0], digitized: [0, 0, 0, 0, 0, 0] }
   flat = Trial { whole: [0, 1, 1, 1, 1, 1], digitized: [0, 0, 0, 0, 0, 0] }

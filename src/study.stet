@@ -23,8 +23,9 @@ pub data Settings {
 // One slot of the axis. The weight is in billionths of an object, and the rest count objects.
 pub data Bar { weight: Int, certain: Int, band: Band }
 
-// `candidates` counts the histogram's peaks, of which `peaks` are those that persist.
-pub data Series { objects: Int, bars: List<Bar>, peaks: List<Peak>, candidates: Int }
+// `candidates` counts the histogram's peaks, of which `peaks` are those that persist. They have to
+// stand `rise` billionths of an object above their valleys.
+pub data Series { objects: Int, bars: List<Bar>, rise: Int, peaks: List<Peak>, candidates: Int }
 
 pub data Study { axis: Axis, whole: Series, digitized: Series? }
 
@@ -81,16 +82,15 @@ spec fn has_true_peaks(
   settings: Settings,
 ) -> Bool {
   heights = peaks.heights_of(series.bars.map(bar => bar.weight), axis)
-  any rise: Int {
-    peaks.is_required_rise(rise, heights, settings.prominence)
-      and peaks.all_persist(series.peaks, heights, rise, settings.persistence, results, scope, axis)
-      and if peaks.hills(heights, rise) returns candidates {
-        series.candidates == candidates.size
-          and peaks.none_is_missed(
-            series.peaks, candidates, rise, settings.persistence, results, scope, axis,
-          )
-      }
-  }
+  rise = series.rise
+  peaks.is_required_rise(rise, heights, settings.prominence)
+    and peaks.all_persist(series.peaks, heights, rise, settings.persistence, results, scope, axis)
+    and if peaks.hills(heights, rise) returns candidates {
+      series.candidates == candidates.size
+        and peaks.none_is_missed(
+          series.peaks, candidates, rise, settings.persistence, results, scope, axis,
+        )
+    }
 }
 
 // Nothing is drawn below the objects that must be in a slot, or above those that might be.
@@ -219,6 +219,7 @@ fn series(
   Series {
     objects: groups.sum(group => group.count(scope)),
     bars,
+    rise,
     peaks: peaks.find(heights, rise, settings.persistence, results, scope, axis),
     candidates: peaks.hills(heights, rise).size,
   }
