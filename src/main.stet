@@ -13,6 +13,7 @@ import ./peaks
 import ./phrases
 import ./picture
 import ./report
+import ./rivals { Judgment, Rival }
 import ./study { Study }
 import ./trials
 import ./years
@@ -42,6 +43,7 @@ data Options {
   seed: Int = 1,  // the same seed gives the same trials
   prominence: peaks.Prominence = 10,  // a peak's least rise, in percent of the tallest bin
   persistence: peaks.Persistence = 75,  // the percentage of trials that a peak has to hold in
+  rivals: List<cli.File>,  // other conventions to try the peaks under, laid over those in use
 }
 
 type WrittenYear = Text
@@ -58,7 +60,8 @@ Options is cli.Cli {
   digitized_column as "--digitized-column NAME",
   from as "--from YEAR",
   to as "--to YEAR",
-  bin as "--bin YEARS"
+  bin as "--bin YEARS",
+  rivals as "--rival FILE"
 }
 
 type Failure = bad_contents(Text) | bad_option(Text) | read_failed(Text) | write_failed(Text)
@@ -88,12 +91,24 @@ spec fn Command.catalog(self) -> Path? {
   }
 }
 
+spec fn Command.rivals(self) -> [cli.File] {
+  if self is :draw(_, options) | :table(_, options) | :peaks(_, options) {
+    options.rivals
+  } else {
+    []
+  }
+}
+
 fn run(arguments: Arguments) {
-  // Nothing is saved over the catalog or the conventions, and files are changed in no other way.
+  // Nothing is saved over the catalog, the conventions or a rival, and files are changed in no
+  // other way.
   claim before io.save_or_print(out, _) {
     if out is some(target) {
       arguments.command.catalog() is some(source)
         and io.is_same_file(source, target) returned false
+        and (every rival in arguments.command.rivals() {
+          io.is_same_file(rival.path(), target) returned false
+        })
         and if arguments.conventions is some(file) {
           io.is_same_file(file.path(), target) returned false
         }
@@ -105,27 +120,27 @@ fn run(arguments: Arguments) {
   rules = load_conventions(arguments.conventions)
   match arguments.command {
     :draw(file, options) => {
-      refuse_overwriting(options.out, file, arguments.conventions)
-      (records, found) = analyze(file, options, rules)
+      refuse_overwriting(options, file, arguments.conventions)
+      (records, found, _) = analyze(file, options, rules)
       save(options.out, picture.draw(options.title, records, found, options.settings(), rules))
     }
     :table(file, options) => {
-      refuse_overwriting(options.out, file, arguments.conventions)
-      (_, found) = analyze(file, options, rules)
-      save(options.out, report.table(found))
+      refuse_overwriting(options, file, arguments.conventions)
+      (_, found, judgment) = analyze(file, options, rules)
+      save(options.out, report.table(found, judgment))
     }
     :peaks(file, options) => {
-      refuse_overwriting(options.out, file, arguments.conventions)
-      (records, found) = analyze(file, options, rules)
-      save(options.out, report.peak_table(records, found))
+      refuse_overwriting(options, file, arguments.conventions)
+      (records, found, judgment) = analyze(file, options, rules)
+      save(options.out, report.peak_table(records, found, judgment))
     }
     :read(given) => save(none, readings_text(given, rules))
     :conventions => save(none, conventions_file.write(rules))
   }
 }
 
-fn refuse_overwriting(out: cli.File?, catalog_file: cli.FileOrDash, rules_file: cli.File?) {
-  target = out else return
+fn refuse_overwriting(options: Options, catalog_file: cli.FileOrDash, rules_file: cli.File?) {
+  target = options.out else return
   if catalog_file.file() is some(file) {
     refuse_same(file.path(), file.text(), target)
   } else {
@@ -133,6 +148,7 @@ fn refuse_overwriting(out: cli.File?, catalog_file: cli.FileOrDash, rules_file: 
   }
 
   if rules_file is some(file) { refuse_same(file.path(), file.text(), target) }
+  for rival in options.rivals { refuse_same(rival.path(), rival.text(), target) }
 }
 
 fn refuse_same(input: Path, name: Str, target: cli.File) {
@@ -141,7 +157,12 @@ fn refuse_same(input: Path, name: Str, target: cli.File) {
 }
 
 // Studies the catalog, and prints a summary on standard error.
-fn analyze(file: cli.FileOrDash, options: Options, rules: Conventions) -> (Collection, Study) {
+fn analyze(
+  file: cli.FileOrDash,
+  options: Options,
+  rules: Conventions,
+) -> (Collection, Study, Judgment) {
+  given = options.rivals.map(rival => Rival { name: rival.text(), rules: laid_over(rules, rival) })
   settings = options.settings()
   records = load_catalog(file, options, rules)
   for line in report.reading_summary(records.collection) { io.print_error(line) }
@@ -154,8 +175,9 @@ fn analyze(file: cli.FileOrDash, options: Options, rules: Conventions) -> (Colle
     }
   }
 
-  for line in report.peak_summary(found) { io.print_error(line) }
-  (records.collection, found)
+  judgment = rivals.judge(given, records.collection, found, settings)
+  for line in report.peak_summary(found, judgment) { io.print_error(line) }
+  (records.collection, found, judgment)
 }
 
 fn Options.settings(self) -> study.Settings {
@@ -190,9 +212,12 @@ fn load_catalog(file: cli.FileOrDash, options: Options, rules: Conventions) -> c
 
 fn load_conventions(file: cli.File?) -> Conventions {
   defaults = Conventions { latest_year: this_year() }
-  named = file else return defaults
+  if file is some(named) { laid_over(defaults, named) } else { defaults }
+}
+
+fn laid_over(base: Conventions, named: cli.File) -> Conventions {
   text = io.read_text(named.path()) catch e { fail Failure.read_failed(e.unquoted()) }
-  conventions_file.read(text, defaults) catch e {
+  conventions_file.read(text, base) catch e {
     place = if e.line is some(line) { ", line {line}" } else { "" }
     fail Failure.bad_contents("{named.text()}{place}: {e.message}")
   }

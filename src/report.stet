@@ -5,19 +5,20 @@ import printf
 import ./axis { Axis }
 import ./collection { Collection, Scope, Unread }
 import ./makeup
+import ./rivals { Judgment, Outcome, Verdict }
 import ./study { Series, Study }
 import ./years
 
 type Objects = Decimal(9)
 
-const series_columns: List<Text> = ["weight", "certain", "low", "high", "peak_percent"]
-
 pub const edge_warning: Str =
   "Peaks are judged only within the years shown, so one at an edge may be missed."
 
 // Returns CSV with a row for each bin, and one for any weight that's earlier or later than those.
-pub fn table(found: Study) -> Text {
+pub fn table(found: Study, judgment: Judgment) -> Text {
   var out = csv.Writer.for_programs(',', line_ending: :lf)
+  var series_columns: List<Text> = ["weight", "certain", "low", "high", "peak_percent"]
+  if judgment.has_rivals() { series_columns.push("rival_percent") }
   var header: List<Text> = ["years", "first", "last"]
   header.extend(series_columns)
   if found.digitized is not none { header += series_columns.map(name => "digitized_{name}") }
@@ -26,8 +27,11 @@ pub fn table(found: Study) -> Text {
   for slot in 0..found.axis.slot_count() {
     is_bin = 1 <= slot <= found.axis.last_bin()
     if not is_bin and found.whole.bars[slot].weight == 0 { continue }
-    var row = year_cells(found.axis, slot) + series_cells(found.whole, slot)
-    if found.digitized is some(digitized) { row += series_cells(digitized, slot) }
+    var row = year_cells(found.axis, slot) + series_cells(found.whole, :whole, judgment, slot)
+    if found.digitized is some(digitized) {
+      row += series_cells(digitized, :digitized, judgment, slot)
+    }
+
     out.write_row(row)
   }
 
@@ -42,26 +46,41 @@ fn year_cells(axis: Axis, slot: Int) -> List<Text> {
   [axis.label(slot, slot), first, last]
 }
 
-fn series_cells(series: Series, slot: Int) -> List<Text> {
+fn series_cells(series: Series, scope: Scope, judgment: Judgment, slot: Int) -> List<Text> {
   bar = series.bars[slot]
-  peak = series.peaks.first_where(found => found.hill.first <= slot <= found.hill.last)
-  percent = if peak is some(found) { "{found.percent()}" } else { "" }
-  [exact(bar.weight), "{bar.certain}", "{bar.band.low}", "{bar.band.high}", percent]
+  peak = series.peaks.find_where(found => found.hill.first <= slot <= found.hill.last)
+  percent = if peak is some(at) { "{series.peaks[at].percent()}" } else { "" }
+  var cells: List<Text> = [
+    exact(bar.weight),
+    "{bar.certain}",
+    "{bar.band.low}",
+    "{bar.band.high}",
+    percent,
+  ]
+  if judgment.has_rivals() {
+    cells.push(if peak is some(at) { rival_cell(judgment, scope, at) } else { "" })
+  }
+
+  cells
+}
+
+fn rival_cell(judgment: Judgment, scope: Scope, at: Int) -> Text {
+  if judgment.verdict(scope, at) is some(verdict) { "{verdict.percent}" } else { "" }
 }
 
 // Returns CSV with a row for each phrase that puts weight on a labeled peak's summit.
-pub fn peak_table(records: Collection, found: Study) -> Text {
+pub fn peak_table(records: Collection, found: Study, judgment: Judgment) -> Text {
   var out = csv.Writer.for_programs(',', line_ending: :lf)
   out.write_row(["series", "years", "peak_percent", "rival_percent", "phrase", "records", "weight"])
   for scope in Scope.all {
-    for peak in found.peaks(scope) {
+    for at, peak in found.peaks(scope) {
       summit = found.axis.label(peak.hill.first, peak.hill.last)
       for part in makeup.of(peak.hill, records, scope, found.axis) {
         out.write_row([
           scope.name,
           summit,
           "{peak.percent()}",
-          "",
+          rival_cell(judgment, scope, at),
           part.phrase,
           "{part.records}",
           exact(part.weight),
@@ -95,14 +114,40 @@ fn unread_line(entry: Unread) -> Text {
   "not understood: \"{phrase}\": {entry.problem.message} ({place} {lines})"
 }
 
-pub fn peak_summary(found: Study) -> List<Text> {
-  var lines: List<Text> = ["whole collection: {peaks_line(found.whole, found.axis)}"]
+pub fn peak_summary(found: Study, judgment: Judgment) -> List<Text> {
+  var lines: List<Text> = ["{series_name(:whole)}: {peaks_line(found.whole, found.axis)}"]
   if found.digitized is some(digitized) {
-    lines.push("digitized: {peaks_line(digitized, found.axis)}")
+    lines.push("{series_name(:digitized)}: {peaks_line(digitized, found.axis)}")
+  }
+
+  lines += judgment.outcomes.map(outcome => rival_line(outcome))
+  for scope in Scope.all {
+    for at, peak in found.peaks(scope) {
+      if judgment.verdict(scope, at) is some(verdict) and verdict.is_dependent {
+        summit = found.axis.label(peak.hill.first, peak.hill.last)
+        lines.push(
+          "{series_name(scope)}: {summit} depends on the conventions ({under_rival(verdict)})"
+        )
+      }
+    }
   }
 
   if found.has_weight_outside() { lines.push(edge_warning) }
   lines
+}
+
+table series_name(scope: Scope) -> Str {
+  :whole     => "whole collection"
+  :digitized => "digitized"
+}
+
+fn rival_line(outcome: Outcome) -> Text {
+  "rival {printf.replace_control_chars(outcome.rival)}: "
+    + "{outcome.kept.with_commas()} kept as usual, {outcome.left_out.with_commas()} left out"
+}
+
+fn under_rival(verdict: Verdict) -> Text {
+  "{verdict.percent}% of trials under {printf.replace_control_chars(verdict.rival)}"
 }
 
 fn peaks_line(series: Series, axis: Axis) -> Text {

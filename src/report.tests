@@ -17,7 +17,7 @@ fn expect_cells(cells: [Text], series: Series, slot: Int) {
 
 fn expect_table(found: Study) {
   digitized = found.digitized else panic("the samples say what's digitized")
-  rows = csv.rows(table(found), ',')[1..]
+  rows = csv.rows(table(found, samples.no_rivals), ',')[1..]
   first_slot = if rows[0][0] == "earlier" { 0 } else { 1 }
   expect first_slot + rows.size > found.axis.last_bin()
   for at, row in rows {
@@ -44,9 +44,25 @@ test "the table has the study's numbers" (batches: Batches, view: View) {
 test "each series has its own peaks" {
   found = samples.study_of(samples.lopsided, samples.decades)
   expect_table(found)
-  expect peak_summary(found) == [
+  expect peak_summary(found, samples.no_rivals) == [
     "whole collection: 2 of 2 peaks persist: 29–20 BC (100% of trials), AD 20–29 (92% of trials)",
     "digitized: 1 of 1 peak persists: AD 20–29 (100% of trials)",
     "Peaks are judged only within the years shown, so one at an edge may be missed.",
+  ]
+}
+
+test "the summary has each rival, then each dependent peak, and then the edge warning" {
+  outcomes = [
+    Outcome { rival: "a", kept: 1200, left_out: 0, whole: [60, 59], digitized: [70] },
+    Outcome { rival: "b\n", kept: 3, left_out: 5, whole: [90, 59], digitized: [0] },
+  ]
+  found = samples.study_of(samples.lopsided, samples.decades)
+  shown = printf.replace_control_chars("b\n")
+  expect peak_summary(found, Judgment { outcomes, persistence: 60 })[2..] == [
+    "rival a: 1,200 kept as usual, 0 left out",
+    "rival {shown}: 3 kept as usual, 5 left out",
+    "whole collection: AD 20–29 depends on the conventions (59% of trials under a)",
+    "digitized: AD 20–29 depends on the conventions (0% of trials under {shown})",
+    edge_warning,
   ]
 }

@@ -4,6 +4,7 @@ import ./catalog { Catalog }
 import ./collection { Collection, Group }
 import ./conventions { Conventions, Start }
 import ./dating { Dating }
+import ./rivals { Judgment }
 import ./study { Settings, Study }
 
 pub type Near = Int where -40 <= it <= 40
@@ -60,6 +61,8 @@ pub fn study_of(batches: Batches, view: View) -> Study {
   catalog = Catalog { collection: collection_of(batches), has_digitized: true }
   Study(catalog, view.settings(), view.rules())
 }
+
+pub const no_rivals = Judgment { outcomes: [], persistence: 60 }
 
 // The digitized objects peak in AD 20-29, and the others in 29-20 BC. Some of each aren't shown.
 pub const lopsided: Batches = [
