@@ -3,10 +3,15 @@ import markup
 import unicode
 import ./peaks { Peak }
 import ./plot { Plot, px }
+import ./report
+import ./rivals { Verdict }
 
 const label_height = 28.0
 const letter_width = 7.2
 const narrowest_label = 78.0
+
+// The dashes of a bracket whose peak depends on the conventions.
+pub const dashes: Str = "3 2"
 
 data Room { left: F64, right: F64, bottom: F64 }
 
@@ -14,13 +19,21 @@ fn Room.overlaps(self, other: Room) -> Bool {
   @left < other.right and other.left < @right and (@bottom - other.bottom).abs() < label_height
 }
 
-// `reach` gives the highest amount that's drawn in a bin. Each peak gets a bracket, and the surest
-// get the first choice of room for a label. One that finds none has its words as a tooltip.
-pub fn draw(found: [Peak], area: Plot, reach: fn(Int) -> F64) -> Html {
+// `reach` gives the highest amount that's drawn in a bin, and `verdict_on` takes a peak's position.
+// Each peak gets a bracket, and the surest get the first choice of room for a label. One that finds
+// none has its words as a tooltip.
+pub fn draw(
+  found: [Peak],
+  area: Plot,
+  reach: fn(Int) -> F64,
+  verdict_on: fn(Int) -> Verdict?,
+) -> Html {
   var brackets = List<Html>(), words = List<Html>(), taken = List<Room>()
-  for peak in found.sorted_by(each_peak => -each_peak.held) {
+  for at in List
+      .filled_by(found.size, position => position)
+      .sorted_by(position => -found[position].held) {
+    (peak, verdict) = (found[at], verdict_on(at))
     years = area.axis.label(peak.hill.first, peak.hill.last)
-    persistence = "{peak.percent()}% of trials"
     start = area.edge(peak.hill.first)
     end = area.edge(peak.hill.last + 1)
     bracket = skyline(area, start, end, reach) - 7.0
@@ -38,19 +51,40 @@ pub fn draw(found: [Peak], area: Plot, reach: fn(Int) -> F64) -> Html {
       taken.push(room)
       outline.add("M{px((start + end) / 2.0)} {px(bracket)}V{px(room.bottom)}")
       words.push("""
-        <text class="peak-years" x="{px(middle)}" y="{px(room.bottom - 17.0)}">{years}</text><text class="peak-trials" x="{px(middle)}" y="{px(room.bottom - 4.0)}">{persistence}</text>
+        <text class="peak-years" x="{px(middle)}" y="{px(room.bottom - 17.0)}">{years}</text>{percents(peak, verdict, middle, room.bottom - 4.0)}
 
         """)
     }
 
-    brackets.push("""
-      <g class="peak"><title>Peak at {years}, in {persistence}</title><path d="{outline}"/></g>
-
-      """)
+    brackets.push(marker(peak, verdict, years, outline))
   }
 
   // The words go on top, so that no line strikes through them.
   "{brackets}{words}"
+}
+
+// A rival percent is in smaller type, so that rivals don't change which labels find room.
+fn percents(peak: Peak, verdict: Verdict?, x: F64, y: F64) -> Html {
+  (class, words): (Str, Text) = if verdict is some(worst) {
+    ("peak-trials with-rival", "{peak.percent()}%, rival {worst.percent}%")
+  } else {
+    ("peak-trials", "{peak.percent()}% of trials")
+  }
+
+  "<text class=\"{class}\" x=\"{px(x)}\" y=\"{px(y)}\">{words}</text>"
+}
+
+// Returns a peak's bracket, with its tooltip.
+fn marker(peak: Peak, verdict: Verdict?, years: Str, outline: Str) -> Html {
+  var tooltip = "Peak at {years}, in {peak.percent()}% of trials"
+  if verdict is some(worst) { tooltip.add(", and {report.under_rival(worst)}") }
+  path: Html = if verdict is some(worst) and worst.is_dependent {
+    "<path d=\"{outline}\" stroke-dasharray=\"{dashes}\"/>"
+  } else {
+    "<path d=\"{outline}\"/>"
+  }
+
+  "<g class=\"peak\"><title>{tooltip}</title>{path}</g>\n"
 }
 
 // Returns the top of all that's drawn between two points.

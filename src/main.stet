@@ -121,8 +121,11 @@ fn run(arguments: Arguments) {
   match arguments.command {
     :draw(file, options) => {
       refuse_overwriting(options, file, arguments.conventions)
-      (records, found, _) = analyze(file, options, rules)
-      save(options.out, picture.draw(options.title, records, found, options.settings(), rules))
+      (records, found, judgment) = analyze(file, options, rules)
+      save(
+        options.out,
+        picture.draw(options.title, records, found, judgment, options.settings(), rules),
+      )
     }
     :table(file, options) => {
       refuse_overwriting(options, file, arguments.conventions)

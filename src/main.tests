@@ -643,3 +643,14 @@ test "--out never overwrites a rival" with scenarios {
     expect read_file(name) == wide
   })
 }
+
+test "draw takes rivals too, and has table's summary" with scenarios {
+  with_tool(() => {
+    write_file("ours.txt", narrow)
+    write_file("wide.txt", wide)
+    options = "- --bin 10 -c ours.txt --rival wide.txt"
+    drawn = run_command("draw {options}", input: two_peaks)
+    expect drawn.stderr == run_command("table {options}", input: two_peaks).stderr
+    expect drawn.stdout.contains(">rival wide.txt: ") and drawn.stdout.contains(">100%, rival 0%<")
+  })
+}

@@ -12,6 +12,7 @@ import ./panel
 import ./phrases
 import ./plot { left, px }
 import ./report
+import ./rivals { Judgment }
 import ./study { Series, Settings, Study }
 import ./trials
 
@@ -34,15 +35,18 @@ pub fn draw(
   title: Str,
   records: Collection,
   found: Study,
+  judgment: Judgment,
   settings: Settings,
   rules: Conventions,
 ) -> Text {
   var page = Page {}
   page.add_header(title, records, found, settings)
-  page.add_whole(found)
+  page.add_rivals(judgment)
+  if found.has_weight_outside() { page.add_line(24.0, "{report.edge_warning}") }
+  page.add_whole(found, judgment)
   if found.digitized is some(digitized) {
     compared = Comparison { whole: found.whole, digitized }
-    page.add_digitized(compared, found.axis)
+    page.add_digitized(compared, found.axis, judgment)
     page.add_percentages(compared, found.axis)
   }
 
@@ -94,25 +98,50 @@ fn Page.add_header(edit self, title: Str, records: Collection, found: Study, set
     </g>
 
     """)
-  if found.has_weight_outside() { @add_line(24.0, "{report.edge_warning}") }
 }
 
-fn Page.add_whole(edit self, found: Study) {
+// Carries on the legend, and names the rivals.
+fn Page.add_rivals(edit self, judgment: Judgment) {
+  if not judgment.has_rivals() { return }
+
+  @bottom += 24.0
+  @parts.push("""
+    <g transform="translate({px(left)} {px(@bottom)})">
+    <path class="bracket" d="M0 -2v-4h18v4" stroke-dasharray="{labels.dashes}"/><text x="25">peak that depends on the conventions: under its worst rival, it stands in less than {judgment.persistence}% of the trials. Labels give that percentage after the usual one</text>
+    </g>
+
+    """)
+  for outcome in judgment.outcomes {
+    @add_line(20.0, "<tspan class=\"note\">{report.rival_line(outcome)}</tspan>")
+  }
+}
+
+fn Page.add_whole(edit self, found: Study, judgment: Judgment) {
   @add_heading("Whole collection", series_note(found.whole))
   top = @bottom + 12.0
   area = panel.fitted(found.axis, top, top + 300.0, bin => panel.reach(found.whole, bin))
-  marks = labels.draw(found.whole.peaks, area, bin => panel.reach(found.whole, bin))
+  marks = labels.draw(
+    found.whole.peaks,
+    area,
+    bin => panel.reach(found.whole, bin),
+    at => judgment.verdict(:whole, at),
+  )
   @parts.push("<g id=\"whole\">{panel.draw(found.whole, area)}{marks}</g>\n")
   @bottom = area.bottom + 20.0
 }
 
-fn Page.add_digitized(edit self, compared: Comparison, axis: Axis) {
+fn Page.add_digitized(edit self, compared: Comparison, axis: Axis, judgment: Judgment) {
   @add_heading("Digitized objects", series_note(compared.digitized))
   @add_line_key("whole collection, scaled to the same total")
   top = @bottom + 12.0
   area = panel.fitted(axis, top, top + 220.0, bin => reach_of_both(compared, bin))
   bars = panel.draw(compared.digitized, area)
-  marks = labels.draw(compared.digitized.peaks, area, bin => reach_of_both(compared, bin))
+  marks = labels.draw(
+    compared.digitized.peaks,
+    area,
+    bin => reach_of_both(compared, bin),
+    at => judgment.verdict(:digitized, at),
+  )
   @parts.push("<g id=\"digitized\">{bars}{compared.draw_fair_share(area)}{marks}</g>\n")
   @bottom = area.bottom + 20.0
 }

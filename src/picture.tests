@@ -1,5 +1,6 @@
 // These tests read the SVG as a person would, measuring each shape against its panel's own labels.
 import ./dating { one }
+import ./rivals { Outcome }
 import ./samples { Batch, Batches, View }
 import ./years
 
@@ -180,7 +181,14 @@ fn expect_makeup(svg: Str, records: Collection, found: Study) {
 fn checked_picture(batches: Batches, view: View) -> Text {
   found = samples.study_of(batches, view)
   digitized = found.digitized else panic("the samples say what's digitized")
-  svg = draw("Title", samples.collection_of(batches), found, view.settings(), view.rules())
+  svg = draw(
+    "Title",
+    samples.collection_of(batches),
+    found,
+    samples.no_rivals,
+    view.settings(),
+    view.rules(),
+  )
   section(svg, "Whole collection", found.axis).expect_series(found.whole)
   shown = found.whole.bars[1..found.axis.last_bin() + 1].sum(bar => bar.weight)
   expect_edge_warning(svg, shown < one * found.whole.objects)
@@ -264,4 +272,63 @@ test "the phrases of the earliest 12 peaks are listed, and the other peaks are c
   comb = List.filled_by(count, at => in_year(2 * at + 1, 1 + at / 2))
   lines = makeup_lines(checked_picture(comb, View { a: 1, b: 40, width: 0, start: :round }))
   expect lines[0] == "AD 1" and lines[22] == "AD 23" and lines.last() == last_line
+}
+
+fn picture_with(outcomes: [Outcome], batches: Batches, view: View) -> Text {
+  judgment = Judgment { outcomes, persistence: view.settings().persistence }
+  found = samples.study_of(batches, view)
+  draw("Title", samples.collection_of(batches), found, judgment, view.settings(), view.rules())
+}
+
+test "each label has its rival percent, and just the dependent peaks are dashed" {
+  svg = picture_with(
+    [
+      Outcome { rival: "a<b>.txt", kept: 3, left_out: 5, whole: [100, 59], digitized: [60] },
+      Outcome { rival: "c.txt", kept: 0, left_out: 0, whole: [81, 70], digitized: [99] },
+    ],
+    samples.lopsided,
+    samples.decades,
+  )
+  expect pieces(svg, `<text class="peak-years"`, "\n")
+      .map(label => pieces(label, `">`, "<").join(": "))
+    == ["29–20 BC: 100%, rival 81%", "AD 20–29: 92%, rival 59%", "AD 20–29: 100%, rival 60%"]
+
+  brackets = pieces(svg, `<g class="peak">`, "</g>")
+  expect brackets.map(bracket => bracket.contains("stroke-dasharray")) == [false, true, false]
+  expect brackets[1].contains("in 92% of trials, and 59% of trials under a&lt;b&gt;.txt</title>")
+
+  legend = svg.cut_text("Whole collection").0
+  expect pieces(legend, "stroke-dasharray", "\n")[0].contains("depends on the conventions")
+  expect legend.contains("less than 60% of the trials")
+  expect legend.contains(">rival a&lt;b&gt;.txt: 3 kept as usual, 5 left out<")
+  expect legend.contains(">rival c.txt: 0 kept as usual, 0 left out<")
+}
+
+test "with no rivals, the picture says nothing of them" {
+  svg = checked_picture(samples.lopsided, samples.decades).cut_text("</style>").1 else ""
+  expect not svg.contains("rival") and not svg.contains("stroke-dasharray")
+}
+
+test "a rival doesn't change the bars, or which labels find room" (batches: Batches, view: View) {
+  found = samples.study_of(batches, view)
+  (whole, digitized) = (found.peaks(:whole).map(_ => 0), found.peaks(:digitized).map(_ => 100))
+  svg = picture_with(
+    [Outcome { rival: "a", kept: 0, left_out: 0, whole, digitized }],
+    batches,
+    view,
+  )
+  usual = picture_with([], batches, view)
+  [with_rival, without] = [svg, usual].map(drawn => {
+    pieces(drawn, `class="peak-years"`, "<").map(label => copy label.cut('>').1 else "")
+  }) else panic("there are two")
+
+  expect with_rival == without
+
+  panel_drawn = section(svg, "Whole collection", found.axis)
+  for bin in 1..=found.axis.last_bin() {
+    bar = found.whole.bars[bin]
+    panel_drawn.expect_bar("spread", bin, F64(bar.weight) / 1e9)
+    panel_drawn.expect_bar("core", bin, F64(bar.certain))
+    panel_drawn.expect_levels("band", bin, [F64(bar.band.high), F64(bar.band.low)])
+  }
 }

@@ -141,12 +141,12 @@ table series_name(scope: Scope) -> Str {
   :digitized => "digitized"
 }
 
-fn rival_line(outcome: Outcome) -> Text {
+pub fn rival_line(outcome: Outcome) -> Text {
   "rival {printf.replace_control_chars(outcome.rival)}: "
     + "{outcome.kept.with_commas()} kept as usual, {outcome.left_out.with_commas()} left out"
 }
 
-fn under_rival(verdict: Verdict) -> Text {
+pub fn under_rival(verdict: Verdict) -> Text {
   "{verdict.percent}% of trials under {printf.replace_control_chars(verdict.rival)}"
 }
 

@@ -22,6 +22,7 @@ text { font-family: Helvetica, Arial, sans-serif; font-size: 13px; fill: #25282d
 .peak-years, .peak-trials { text-anchor: middle; paint-order: stroke; stroke: #fdfcf9; stroke-width: 3px }
 .peak-years { font-size: 12.5px; font-weight: bold }
 .peak-trials { font-size: 11.5px; fill: #646a73 }
+.with-rival { font-size: 10px; fill: #25282d }
 </style>
 <defs>
 <pattern id="hatch" width="4" height="4" patternUnits="userSpaceOnUse" patternTransform="rotate(45)">
