@@ -192,11 +192,29 @@ pub fn grouped(usages: [Usage]) -> List<Group> {
   }
 
   var by_dating = Map<Dating, Group>()
-  for usage in usages {
+  for at, usage in usages {
+    invariant every key, group in by_dating { group.dating == key and group.objects > 0 }
+    invariant every key: Dating, scope: Scope {
+      total_dated(usages[..at], key, scope)
+        == if by_dating.get(key) is some(group) { group.count(scope) } else { 0 }
+    }
+
+    invariant every done in usages[..at] {
+      if done.reading is :dated(key) { by_dating.has(key) }
+    }
+
+    invariant every scope: Scope {
+      by_dating.values().sum(group => group.count(scope)) == total_all_dated(usages[..at], scope)
+    }
+
     :dated(dating) = usage.reading else continue
     edit group = by_dating.get_or_insert(dating, Group { dating, objects: 0, digitized: 0 })
     group.objects += usage.records
     group.digitized += usage.digitized
+  }
+
+  prove every usage in usages {
+    if usage.reading is :dated(dating) { by_dating.values().has(by_dating[dating]) }
   }
 
   by_dating.values().sorted_by(group => {
