@@ -36,6 +36,19 @@ pub spec fn total_all_dated(usages: [Usage], scope: Scope) -> Int {
   usages.sum(usage => if usage.reading is :dated(_) { usage.count(scope) } else { 0 })
 }
 
+// The weight that so many objects put on the years from `from` up to, but not including, `until`.
+pub spec fn weight_on(dating: Dating, objects: Int, from: Int, until: Int) -> Int {
+  (dating.weight_before(until) - dating.weight_before(from)) * objects
+}
+
+pub spec fn Usage.weight(self, scope: Scope, from: Int, until: Int) -> Int {
+  if @reading is :dated(dating) { weight_on(dating, @count(scope), from, until) } else { 0 }
+}
+
+pub spec fn total_weight(groups: [Group], scope: Scope, from: Int, until: Int) -> Int {
+  groups.sum(group => weight_on(group.dating, group.count(scope), from, until))
+}
+
 // A phrase that wasn't understood, and the lines of the records that have it.
 pub data Unread { phrase: Text, problem: Problem, lines: List<Int> }
 
@@ -191,6 +204,11 @@ pub fn grouped(usages: [Usage]) -> List<Group> {
     result.sum(group => group.count(scope)) == total_all_dated(usages, scope)
   }
 
+  claim every scope: Scope, from: Int, until: Int {
+    total_weight(result, scope, from, until)
+      == usages.sum(usage => usage.weight(scope, from, until))
+  }
+
   var by_dating = Map<Dating, Group>()
   for at, usage in usages {
     invariant every key, group in by_dating { group.dating == key and group.objects > 0 }
@@ -207,10 +225,13 @@ pub fn grouped(usages: [Usage]) -> List<Group> {
       by_dating.values().sum(group => group.count(scope)) == total_all_dated(usages[..at], scope)
     }
 
+    invariant every scope: Scope, from: Int, until: Int {
+      total_weight(by_dating.values(), scope, from, until)
+        == usages[..at].sum(done => done.weight(scope, from, until))
+    }
+
     :dated(dating) = usage.reading else continue
-    edit group = by_dating.get_or_insert(dating, Group { dating, objects: 0, digitized: 0 })
-    group.objects += usage.records
-    group.digitized += usage.digitized
+    add_to_group(edit by_dating, dating, usage)
   }
 
   prove every usage in usages {
@@ -220,6 +241,30 @@ pub fn grouped(usages: [Usage]) -> List<Group> {
   by_dating.values().sorted_by(group => {
     (group.dating.first, group.dating.last, group.dating.rise, group.dating.fall)
   })
+}
+
+fn add_to_group(edit by_dating: Map<Dating, Group>, dating: Dating, usage: Usage) {
+  proved require every key, group in by_dating { group.dating == key }
+  claim every scope: Scope, from: Int, until: Int {
+    total_weight(by_dating.values(), scope, from, until)
+      == total_weight((old by_dating).values(), scope, from, until)
+        + weight_on(dating, usage.count(scope), from, until)
+  }
+
+  had = by_dating.get(dating) else Group { dating, objects: 0, digitized: 0 }
+  group = Group {
+    dating,
+    objects: had.objects + usage.records,
+    digitized: had.digitized + usage.digitized,
+  }
+
+  prove every scope: Scope, from: Int, until: Int {
+    weight_on(dating, group.count(scope), from, until)
+      == weight_on(dating, had.count(scope), from, until)
+        + weight_on(dating, usage.count(scope), from, until)
+  }
+
+  by_dating[dating] = group
 }
 
 // The commonest phrase comes first, since it's the one most worth mending.

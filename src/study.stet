@@ -59,7 +59,7 @@ spec fn is_axis_for(axis: Axis, groups: [Group], settings: Settings, rules: Conv
 }
 
 // Every dated object contributes exactly one, and each bar and its core come from the datings.
-spec fn has_true_bars(series: Series, groups: [Group], scope: Scope, axis: Axis) -> Bool {
+pub spec fn has_true_bars(series: Series, groups: [Group], scope: Scope, axis: Axis) -> Bool {
   series.objects == groups.sum(group => group.count(scope))
     and series.bars.sum(bar => bar.weight) == one * series.objects
     and series.bars.size == axis.slot_count()
