@@ -63,6 +63,46 @@ spec fn is_held(hill: Hill, heights: [Int], rise: Int) -> Bool {
     }
 }
 
+// In a rival's trial, a peak stands if its top is at least `rise` above both valleys.
+spec fn is_standing(hill: Hill, trial: Trial, rise: Int, scope: Scope, axis: Axis) -> Bool {
+  top = height_in(trial, hill.top, scope, axis)
+  top - height_in(trial, hill.left_valley, scope, axis) >= rise
+    and top - height_in(trial, hill.right_valley, scope, axis) >= rise
+}
+
+spec fn height_in(trial: Trial, slot: Int, scope: Scope, axis: Axis) -> Int {
+  full_height(trials.count_in(trial, scope, slot) * one, slot, axis)
+}
+
+pub spec fn times_standing(
+  hill: Hill,
+  rise: Int,
+  results: [Trial],
+  scope: Scope,
+  axis: Axis,
+) -> Int {
+  results.count(trial => is_standing(hill, trial, rise, scope, axis))
+}
+
+// Leaving objects out of the outer slots can only deepen a valley.
+pub proof fn cutting_keeps_it_standing(
+  hill: Hill,
+  rise: Int,
+  near: [Trial],
+  full: [Trial],
+  scope: Scope,
+  axis: Axis,
+) {
+  require hill.right_valley < axis.slot_count(), near.size == full.size
+  require every at, trial in near { trials.is_cut_from(trial, full[at], axis) }
+  claim times_standing(hill, rise, near, scope, axis)
+    >= times_standing(hill, rise, full, scope, axis)
+
+  if not near.is_empty() {
+    cutting_keeps_it_standing(hill, rise, near[..near.size - 1], full[..full.size - 1], scope, axis)
+  }
+}
+
 spec fn is_counted_truly(
   peak: Peak,
   rise: Int,
@@ -73,6 +113,7 @@ spec fn is_counted_truly(
   peak.trials == results.size
     and peak.held
       == results.count(trial => is_held(peak.hill, trial_heights(trial, scope, axis), rise))
+    and peak.held <= times_standing(peak.hill, rise, results, scope, axis)
 }
 
 // The top is the summit's highest bin, and stands at least `rise` above both valleys.
@@ -224,6 +265,10 @@ fn trials_held(
     result[at] == results.count(trial => is_held(hill, trial_heights(trial, scope, axis), rise))
   }
 
+  claim every at, hill in candidates {
+    result[at] <= times_standing(hill, rise, results, scope, axis)
+  }
+
   var held = List.filled(candidates.size, Size(0))
   for trial in results {
     heights = trial_heights(trial, scope, axis)
@@ -244,6 +289,10 @@ pub fn standing_percents(
   axis: Axis,
 ) -> List<Int> {
   require not results.is_empty()
+  claim result.size == found.size
+  claim every at, peak in found {
+    result[at] == 100 * times_standing(peak.hill, rise, results, scope, axis) / results.size
+  }
 
   var stood = List.filled(found.size, Size(0))
   for trial in results {
@@ -251,6 +300,10 @@ pub fn standing_percents(
     for at, peak in found {
       if stands(peak.hill, heights, rise) { stood[at] += 1 }
     }
+  }
+
+  prove every at, peak in found {
+    stood[at] == times_standing(peak.hill, rise, results, scope, axis)
   }
 
   stood.map(count => 100 * count / results.size)

@@ -1,10 +1,11 @@
 // Tries the labeled peaks under rival conventions. It only reads the study, and never changes it.
+import ./axis { Axis }
 import ./collection { Collection, Scope, Usage }
 import ./conventions { Conventions }
 import ./peaks { Persistence }
 import ./phrases { Reading }
-import ./study { Settings, Study }
-import ./trials
+import ./study { Series, Settings, Study }
+import ./trials { Trial }
 
 pub data Rival { name: Text, rules: Conventions }
 
@@ -31,6 +32,14 @@ pub data Judgment { outcomes: List<Outcome>, persistence: Persistence }
 pub data Verdict { percent: Int, rival: Text, is_dependent: Bool }
 
 pub fn judge(given: [Rival], records: Collection, found: Study, settings: Settings) -> Judgment {
+  // Each rival's outcome is its own, whatever the others are.
+  claim result.outcomes.size == given.size and result.persistence == settings.persistence
+  claim every at, rival in given {
+    if outcome_of(rival, records, found, settings) returns outcome {
+      result.outcomes[at] == outcome
+    }
+  }
+
   Judgment {
     outcomes: given.map(rival => outcome_of(rival, records, found, settings)),
     persistence: settings.persistence,
@@ -41,12 +50,46 @@ pub fn Judgment.has_rivals(self) -> Bool { not @outcomes.is_empty() }
 
 // `at` is the peak's position in its series. With no rivals, there's no verdict.
 pub fn Judgment.verdict(self, scope: Scope, at: Int) -> Verdict? {
+  claim (result is none) == @outcomes.is_empty()
+  claim if result is some(verdict) {
+    verdict.is_dependent == (verdict.percent < @persistence)
+      and (every outcome in @outcomes { verdict.percent <= outcome.percents(scope)[at] })
+      and any outcome in @outcomes {
+        outcome.rival == verdict.rival and outcome.percents(scope)[at] == verdict.percent
+      }
+  }
+
   worst = try @outcomes.min_by(outcome => outcome.percents(scope)[at])
   percent = worst.percents(scope)[at]
   Verdict { percent, rival: worst.rival, is_dependent: percent < @persistence }
 }
 
+spec fn are_percents_of(
+  percents: [Int],
+  series: Series,
+  results: [Trial],
+  scope: Scope,
+  axis: Axis,
+) -> Bool {
+  not results.is_empty() and percents.size == series.peaks.size and every at, peak in series.peaks {
+    percents[at]
+      == 100 * peaks.times_standing(peak.hill, series.rise, results, scope, axis) / results.size
+  }
+}
+
 fn outcome_of(rival: Rival, records: Collection, found: Study, settings: Settings) -> Outcome {
+  // The trials have the usual number, seed and bins, and the peaks have the usual rise.
+  claim if redate(records, rival.rules) returns redated
+      and collection.grouped(redated.usages) returns groups
+      and trials.run_near(groups, found.axis, settings.trials, settings.seed) returns drawn {
+    result.kept == redated.kept
+      and result.left_out == redated.left_out
+      and are_percents_of(result.whole, found.whole, drawn, :whole, found.axis)
+      and if found.digitized is some(part) {
+        are_percents_of(result.digitized, part, drawn, :digitized, found.axis)
+      }
+  }
+
   Redating { usages, kept, left_out } = redate(records, rival.rules)
   results = trials.run_near(collection.grouped(usages), found.axis, settings.trials, settings.seed)
   whole = peaks.standing_percents(found.whole.peaks, found.whole.rise, results, :whole, found.axis)
@@ -61,8 +104,30 @@ fn outcome_of(rival: Rival, records: Collection, found: Study, settings: Setting
 
 data Redating { usages: List<Usage>, kept: Int, left_out: Int }
 
+// The usage has the same records, and a new dating just if both conventions date its phrase.
+spec fn is_redated(after: Usage, before: Usage, rival_reading: Reading) -> Bool {
+  after.records == before.records
+    and after.digitized == before.digitized
+    and after.reading
+      == if before.reading is :dated(_) and rival_reading is :dated(_) {
+        rival_reading
+      } else {
+        before.reading
+      }
+}
+
 // A rival changes the objects' dates, and never which objects count.
 fn redate(records: Collection, rules: Conventions) -> Redating {
+  claim result.usages.size == records.usages.size
+  claim every at, entry in records.usages.entry_list() {
+    is_redated(result.usages[at], entry.value, phrases.read(entry.key, rules))
+  }
+
+  claim every scope: Scope {
+    collection.total_all_dated(result.usages, scope)
+      == collection.count_all_dated(records.added, scope)
+  }
+
   var usages = List<Usage>(), kept = 0, left_out = 0
   for phrase, usage in records.usages {
     var reading: Reading = usage.reading
@@ -77,4 +142,16 @@ fn redate(records: Collection, rules: Conventions) -> Redating {
   }
 
   Redating { usages, kept, left_out }
+}
+
+pub proof fn more_rivals_never_raise_a_percent(
+  fewer: Judgment,
+  more: Judgment,
+  scope: Scope,
+  at: Int,
+) {
+  require every outcome in fewer.outcomes { more.outcomes.has(outcome) }
+  claim if fewer.verdict(scope, at) returns some(before) and more.verdict(scope, at) returns after {
+    after is some(verdict) and verdict.percent <= before.percent
+  }
 }

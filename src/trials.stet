@@ -47,9 +47,25 @@ pub fn run(groups: [Group], axis: Axis, count: TrialCount, seed: Int) -> List<Tr
   parallel.filled_by(count, index => run_one(groups, axis, seed, index).trial)
 }
 
+// The bins have the same counts in both trials, and neither outer slot has more in `near`.
+pub spec fn is_cut_from(near: Trial, full: Trial, axis: Axis) -> Bool {
+  fits(near, axis) and is_cut(near.whole, full.whole) and is_cut(near.digitized, full.digitized)
+}
+
+spec fn is_cut(near: [Int], full: [Int]) -> Bool {
+  near.size == full.size and every slot, count in near {
+    if 0 < slot < near.size - 1 { count == full[slot] } else { count <= full[slot] }
+  }
+}
+
 // Returns the trials that `run` does, except that the two outer slots count only the objects that
 // are within one bin's width of the bins.
 pub fn run_near(groups: [Group], axis: Axis, count: TrialCount, seed: Int) -> List<Trial> {
+  claim result.size == count
+  claim if run(groups, axis, count, seed) returns full {
+    every at, trial in result { is_cut_from(trial, full[at], axis) }
+  }
+
   outside = groups.filter(group => {
     only_slot(group.dating, axis) is some(slot) and not (1 <= slot <= axis.last_bin())
   })
@@ -77,6 +93,9 @@ data Drawn { trial: Trial, far_whole: Far, far_digitized: Far, rng: Rng }
 // An object that's certainly outside the bins hasn't needed a year so far. It gets one last of all,
 // so that the other objects have the same years as in `run`.
 fn near_trial(take drawn: Drawn, outside: [Group], axis: Axis) -> Trial {
+  proved require fits(drawn.trial, axis)
+  claim is_cut_from(result, (old drawn).trial, axis)
+
   for group in outside {
     for object in 0..group.objects {
       year = draw_year(group.dating, edit drawn.rng)
