@@ -1,5 +1,6 @@
 // Tries the labeled peaks under rival conventions. It only reads the study, and never changes it.
 import ./axis { Axis }
+import ./catalog { Catalog }
 import ./collection { Collection, Scope, Usage }
 import ./conventions { Conventions }
 import ./peaks { Persistence }
@@ -153,5 +154,72 @@ pub proof fn more_rivals_never_raise_a_percent(
   require every outcome in fewer.outcomes { more.outcomes.has(outcome) }
   claim if fewer.verdict(scope, at) returns some(before) and more.verdict(scope, at) returns after {
     after is some(verdict) and verdict.percent <= before.percent
+  }
+}
+
+// Wherever both conventions date a phrase, they agree.
+spec fn changes_no_dating(rules: Conventions, records: Collection) -> Bool {
+  every entry in records.usages.entry_list() {
+    is_redated(entry.value, entry.value, phrases.read(entry.key, rules))
+  }
+}
+
+spec fn is_no_worse(percents: [Int], series: Series, needed: Int) -> Bool {
+  percents.size == series.peaks.size
+    and every at, peak in series.peaks { percents[at] >= 100 * peak.held / peak.trials >= needed }
+}
+
+// Under a rival that changes no dating, no peak does worse than usual, and so none is dependent.
+pub proof fn same_datings_make_no_peak_dependent(
+  catalog: Catalog,
+  settings: Settings,
+  rules: Conventions,
+  rival: Rival,
+) {
+  spec records = catalog.collection
+
+  require changes_no_dating(rival.rules, records)
+
+  claim if Study(catalog, settings, rules) returns found
+      and outcome_of(rival, records, found, settings) returns outcome {
+    is_no_worse(outcome.whole, found.whole, settings.persistence)
+      and if found.digitized is some(part) {
+        is_no_worse(outcome.digitized, part, settings.persistence)
+      }
+  }
+
+  if Study(catalog, settings, rules) returns found
+      and outcome_of(rival, records, found, settings) returns outcome {
+    prove redate(records, rival.rules).usages == records.usages.values()
+    groups = records.groups()
+    full = trials.run(groups, found.axis, settings.trials, settings.seed)
+    near = trials.run_near(groups, found.axis, settings.trials, settings.seed)
+    cut_trials_are_no_worse(outcome.whole, found.whole, near, full, :whole, found.axis, settings)
+    if found.digitized is some(part) {
+      cut_trials_are_no_worse(outcome.digitized, part, near, full, :digitized, found.axis, settings)
+    }
+  }
+}
+
+proof fn cut_trials_are_no_worse(
+  percents: [Int],
+  series: Series,
+  near: [Trial],
+  full: [Trial],
+  scope: Scope,
+  axis: Axis,
+  settings: Settings,
+) {
+  require series.bars.size == axis.slot_count(),
+    study.has_true_peaks(series, full, scope, axis, settings)
+  require near.size == full.size,
+    every at, trial in near { trials.is_cut_from(trial, full[at], axis) }
+  require are_percents_of(percents, series, near, scope, axis)
+  claim is_no_worse(percents, series, settings.persistence)
+
+  prove every at, peak in series.peaks {
+    percents[at] >= 100 * peak.held / peak.trials >= settings.persistence
+  } by {
+    peaks.cutting_keeps_it_standing(peak.hill, series.rise, near, full, scope, axis)
   }
 }

@@ -74,7 +74,7 @@ spec fn has_true_bands(series: Series, results: [Trial], scope: Scope) -> Bool {
 }
 
 // The peaks are judged by the prominence and the persistence that were asked for.
-spec fn has_true_peaks(
+pub spec fn has_true_peaks(
   series: Series,
   results: [Trial],
   scope: Scope,
