@@ -44,6 +44,10 @@ pub fn of(hill: Hill, records: Collection, scope: Scope, axis: Axis) -> List<Par
     }
   }
 
+  // Stated before the sort, which makes the proof much quicker.
+  prove parts.sum(part => part.weight)
+    == records.usages.values().sum(usage => usage.weight(scope, from, until))
+
   // UTF-8 sorts as its code points do.
   parts.sort_by(part => (-part.weight, part.phrase[..]))
   parts
