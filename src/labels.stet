@@ -29,9 +29,8 @@ pub fn draw(
   verdict_on: fn(Int) -> Verdict?,
 ) -> Html {
   var brackets = List<Html>(), words = List<Html>(), taken = List<Room>()
-  for at in List
-      .filled_by(found.size, position => position)
-      .sorted_by(position => -found[position].held) {
+  positions = List.filled_by(found.size, at => at)
+  for at in positions.sorted_by(position => -found[position].held) {
     (peak, verdict) = (found[at], verdict_on(at))
     years = area.axis.label(peak.hill.first, peak.hill.last)
     start = area.edge(peak.hill.first)
