@@ -654,3 +654,39 @@ test "draw takes rivals too, and has table's summary" with scenarios {
     expect drawn.stdout.contains(">rival wide.txt: ") and drawn.stdout.contains(">100%, rival 0%<")
   })
 }
+
+// This is the one that README.md gives.
+const readme_rival = """
+  about = 50
+  about_bc = 100
+  doubtful = 25
+  before = 100
+  after = 100
+  margins = even
+  """
+
+test "the wide rival finds the peaks that rounding makes, and spares one of firm dates"
+    with scenarios {
+  even: List<Text> = List.filled_by(3000, at => {
+    year = 1600 + at / 10
+    if at % 10 < 4 {
+      "c. {(year + 25) / 50 * 50}"
+    } else if at % 10 < 6 {
+      "before {year / 100 * 100 + 100}"
+    } else {
+      "{year}"
+    }
+  })
+
+  catalog = "date\n{even.join("\n")}\n" + "1823\n".repeat(300)
+  with_tool(() => {
+    write_file("wide.txt", readme_rival)
+    done = run_command("peaks - --bin 10 --trials 50 --rival wide.txt", input: catalog)
+    var rows = csv.rows(done.stdout, ',')[1..].map(row => "{row[1]} {row[3]}")
+    rows.dedup()
+    expect rows == [
+      "1600–1609 0", "1640–1659 0", "1690–1699 0", "1740–1759 0", "1790–1799 0", "1820–1829 100",
+      "1840–1859 0", "1890–1899 0",
+    ]
+  })
+}

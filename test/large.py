@@ -47,6 +47,26 @@ assert done.stderr.count('not understood: "reign') == 1801
 
 minidom.parseString(run("draw", "large.csv", "--trials", "200").stdout)
 
+# A rival changes no other column, and the peaks' phrases add up to exactly their bins.
+with open("wide.txt", "w", encoding="utf-8") as rival:
+    rival.write('about_bc = 100\nbefore = 100\nmargins = even\n"reign 100" = AD 100\n')
+options = ["large.csv", "--trials", "50", "--bin", "10"]
+usual = list(csv.DictReader(run("table", *options).stdout.splitlines()))
+options += ["--rival", "wide.txt"]
+rows = list(csv.DictReader(run("table", *options).stdout.splitlines()))
+assert [{name: row[name] for name in usual[0]} for row in rows] == usual
+parts = list(csv.DictReader(run("peaks", *options).stdout.splitlines()))
+for series, prefix in [("whole", ""), ("digitized", "digitized_")]:
+    summits = sum(Decimal(row[prefix + "weight"]) for row in rows if row[prefix + "peak_percent"])
+    assert 0 < summits == sum(Decimal(part["weight"]) for part in parts if part["series"] == series)
+
 with open("small.csv", "w", encoding="utf-8") as catalog:
     catalog.write("date,digitized\n3000 BC - AD 2000,yes\n")
 minidom.parseString(run("draw", "small.csv", "--bin", "1", "--trials", "10000").stdout)
+
+# Every other bin is a peak, and each is tried under the rival.
+with open("small.csv", "a", encoding="utf-8") as catalog:
+    catalog.writelines(f"AD {year},yes\n" * 3 for year in range(1, 2000, 2))
+drawn = run("draw", "small.csv", "--bin", "1", "--trials", "10000", "--rival", "wide.txt").stdout
+minidom.parseString(drawn)
+assert "and 988 more peaks" in drawn
