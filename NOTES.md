@@ -75,7 +75,7 @@ Rivals
   counts the listed and the undated records that it would date.
 - A valley outside the bins has the objects in as many years beyond the edge as a whole bin has.
 - The worst rival is the one with the lowest percent after rounding down, and the first of equals.
-- The summary gives the whole collection's dependent peaks and then the digitized ones, earliest first.
+- The summary gives the whole collection's dependent peaks in order, and then the digitized ones.
 
 Files and output
 - A catalog may be separated by commas, semicolons, tabs or bars. The first line suggests which, and
@@ -88,6 +88,8 @@ Files and output
 - The picture lists the 12 commonest phrases that weren't understood, and counts the rest.
 - In `peaks` and the picture's list of phrases, "c. 1750" and "C. 1750" are two phrases. One whose
   weight on a summit is too small for nine decimal places has no row.
-- A peak whose label has no room keeps its bracket, with the label as a tooltip.
+- A peak whose label has no room keeps its bracket, with the label as a tooltip. Rivals don't change
+  which labels find room, and the tooltip names the peak's worst rival.
+- A phrase's share of a peak is shown to a tenth of a percent, or as "under 0.1%".
 - `--out` never overwrites the conventions file, a rival or the catalog, even one that's given as
   `- < FILE`. It can't tell where a pipe's text came from.

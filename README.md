@@ -11,15 +11,17 @@ the digitized objects with the whole collection.
     stet build -o tmp/datehist
     tmp/datehist draw examples/collection.csv --out tmp/collection.svg
     tmp/datehist table examples/collection.csv --bin 25 --from 1600 --to 1949
+    tmp/datehist peaks examples/collection.csv
     tmp/datehist read "about 1820" "late 5th century BC" "1800s"
 
-`draw` makes the picture, `table` gives its numbers as CSV, and `read` shows how a phrase is
-understood. `draw --help` lists the options. The sample collection is made up.
+`draw` makes the picture, `table` gives its numbers as CSV, `peaks` lists the phrases that make each
+peak, and `read` shows how a phrase is understood. `draw --help` lists the options, which `table`
+and `peaks` share. The sample collection is made up.
 
 A catalog is UTF-8 CSV with a `date` column and, if you want the comparison, a `digitized` column of
-yes or no. `draw` and `table` list every phrase that they can't understand on standard error, with
-its lines and the reason, and leave it out of the histogram. That isn't a failure. The exit code is
-1 for a mistake in a file, 2 for a bad option or a file that can't be read, and 3 for lost output.
+yes or no. Every phrase in it that can't be understood is listed on standard error, with its lines
+and the reason, and left out of the histogram. That isn't a failure. The exit code is 1 for a
+mistake in a file, 2 for a bad option or a file that can't be read, and 3 for lost output.
 
 ## Phrases and conventions
 
@@ -68,10 +70,53 @@ Peaks are judged only within the years shown, so `--from` and `--to` can zoom in
 but a peak at an edge may be missed. When some weight is earlier or later than the bins, the summary
 ends by saying so, and the picture says it under its legend.
 
+### Which phrases make a peak
+
+`peaks` prints CSV with a row for every phrase that puts weight on a labeled peak's summit, under
+the usual conventions. `series` is `whole` or `digitized`, `records` counts that series' records
+with the phrase, and `weight` is what they put on the summit. The rows go by series, earliest peak,
+greatest weight and then the phrase's code points. The picture lists the three heaviest phrases of
+the whole collection's earliest 12 peaks, with their shares of each one's weight.
+
+    series,years,peak_percent,rival_percent,phrase,records,weight
+
+### Which peaks depend on the conventions
+
+The trials never doubt the conventions, so a cataloger's habit of writing "c. 1750" or "before 1800"
+can make a peak that persists. To doubt them, give `--rival FILE`, as many times as you like. A
+rival is a conventions file that's laid over those in use. Its settings and phrases replace yours,
+your other definitions are read again under its settings, and its `bins` has no effect. Here is a
+wide one to start from:
+
+    about = 50
+    about_bc = 100
+    doubtful = 25
+    before = 100
+    after = 100
+    margins = even
+
+Save it as tmp/wide.txt, and then:
+
+    tmp/datehist draw examples/collection.csv --rival tmp/wide.txt --out tmp/collection.svg
+
+Standing under this rival doesn't prove a peak real. It only widens margins, so a peak that comes
+from writing "1750" for "about 1750", or from what was collected, stands under it too.
+
+A rival changes the objects' dates, never which objects count. A dated record that it can't date is
+"kept as usual", a record that only it dates is "left out", and the summary counts both. Each rival
+gets its own trials, with the same number, seed and bins. In one of those, a labeled peak stands if
+its top bin is above both its valleys by the usual run's rise, wherever the highest bin is. A valley
+outside the bins counts only the objects within one bin's width of the edge.
+
+A peak's rival percent is the percentage of trials in which it stands under its worst rival, rounded
+down. Below `--persistence`, the peak depends on the conventions: the summary names it, and its
+bracket is dashed. The percent is in `table`, in `peaks`, and in the peak's label, as in "100%,
+rival 0%". Rivals never change a bar, core, band or `peak_percent`, or which peaks are labeled.
+
 ## What's proved, and what's tested
 
-The proofs run from the catalog's text to the numbers that `draw` and `table` are given. They cover
-runs that finish, and don't rule out a crash.
+The proofs run from the catalog's text to the numbers that `draw`, `table` and `peaks` are given.
+They cover runs that finish, and don't rule out a crash.
 
 | Proved | Where the proof stops, and tests take over |
 |-|-|
@@ -86,16 +131,21 @@ runs that finish, and don't rule out a crash.
 | The band leaves out as many trials at each end as it can, up to a twentieth, so it never dips into the core. | |
 | With short bins scaled up, a labeled peak stands above both its valleys by `--prominence`, and holds in `--persistence` of the trials, which is more than half. Those trials are counted correctly. Each peak that's found at that prominence and persists is labeled. | Finding the summits and valleys (the proofs would hold if none were found), which broader summits are tried, and that labels don't overlap. |
 | All of that holds for the digitized objects too, from the same trials. Their bar, core and band are never higher than the whole collection's. | |
-| Before `--out` is written, the system has said that it isn't the catalog or the conventions file. No other file is changed. | That the system recognizes a catalog that's redirected to standard input. |
+| A peak's phrases are just those that put weight on its summit, each with its own count of records and its own weight. They add up to exactly the weight of its bins. | Their order, and their shares in the picture. |
+| Under a rival, just the same records are dated. Each has the rival's dating if there is one, and else its usual one. | Laying a rival's file over the conventions, and the counts of records kept and left out. |
+| A rival's percent for a peak is that of its trials in which the peak stands, by the usual top, valleys and rise. In the bins, those are the trials that the usual number and seed give for the rival's datings. | That a valley outside the bins has just the objects within a bin's width of the edge. It's only proved to have no more than all those outside. |
+| A peak's rival percent is the lowest of its rivals', so adding a rival never raises it, and the peak is dependent just if that's below `--persistence`. Under a rival that changes no dating, it's at least `peak_percent`, so no peak is dependent. | That the first of equally bad rivals is the one named. Also that rivals change nothing else in the output, though the bars and peaks are worked out with no access to them. |
+| Before `--out` is written, the system has said that it isn't the catalog, the conventions file or a rival. No other file is changed. | That the system recognizes a catalog that's redirected to standard input. |
 
 Only tested, besides that second column: reading the options and the conventions file, when the
 warning about peaks at an edge is given, and all that turns the numbers into text and SVG. For
 generated collections, the tests read the table back, and measure each bar, core, band and bracket
-against its panel's own labels. The weights, the summits and the readings of BC pairs are also
-compared with slow, plain models.
+against its panel's own labels. The weights, the summits, the readings of BC pairs and the verdicts
+of rivals that give exact years are also compared with slow, plain models.
 
 Checked on each run, which would stop if one failed: that the bins and the years outside them cover
-the whole timeline in order, that a dating's years run forward, and that a summit lies between its
-valleys.
+the whole timeline in order, that a dating's years run forward, that a phrase is read in one way, and
+that a summit lies between its valleys.
 
-A million records with 1,000 trials took about 3 seconds and 42 MB on four cores.
+A million records with 1,000 trials took about 2 seconds and 50 MB on four cores. Each rival adds
+about as much time again, and no more memory.
