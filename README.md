@@ -111,7 +111,8 @@ outside the bins counts only the objects within one bin's width of the edge.
 A peak's rival percent is the percentage of trials in which it stands under its worst rival, rounded
 down. Below `--persistence`, the peak depends on the conventions: the summary names it, and its
 bracket is dashed. The percent is in `table`, in `peaks`, and in the peak's label, as in "100%,
-rival 0%". Rivals never change a bar, core, band or `peak_percent`, or which peaks are labeled.
+rival 0%". It can be above the usual percent, since standing asks less than holding does. Rivals
+never change a bar, core, band or `peak_percent`, or which peaks are labeled.
 
 ## What's proved, and what's tested
 
@@ -144,8 +145,8 @@ against its panel's own labels. The weights, the summits, the readings of BC pai
 of rivals that give exact years are also compared with slow, plain models.
 
 Checked on each run, which would stop if one failed: that the bins and the years outside them cover
-the whole timeline in order, that a dating's years run forward, that a phrase is read in one way, and
-that a summit lies between its valleys.
+the whole timeline in order, that a dating's years run forward, that a phrase is read in one way,
+and that a summit lies between its valleys.
 
 A million records with 1,000 trials took about 2 seconds and 50 MB on four cores. Each rival adds
 about as much time again, and no more memory.
