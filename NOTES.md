@@ -1,14 +1,16 @@
 # Notes
 
 ## Open questions
-- Should "50s-AD 100" be listed, as "50-AD 100" is? It may start in BC too, but the rule is about a
-  year, so it's read as AD 50–100.
+- What should a 0 in a year column mean? It's a whole number, but there is no year zero (rule 2), so
+  the record stays undated or listed, even if the other cell is a good year.
+- Should the year columns date a record whose phrase is an ambiguous BC pair? They do, as for any
+  phrase that isn't understood. The pair is still listed, and neither of its meanings is used (rule 8).
 
 ## Rules that must always hold
 1. Every dated object counts as exactly one, however vague its date and whichever years are shown.
 2. There is no year zero: AD 1 follows 1 BC, and nothing is dated to, or labeled, year 0.
-3. A phrase that can't be understood is listed, and adds nothing to the histogram. No record goes
-   missing: each is dated, undated or listed.
+3. A phrase that can't be understood is listed, and adds nothing to the histogram, though its record's
+   year columns may. No record goes missing: each is dated, undated or listed.
 4. The solid core holds only objects that can't be in any other bin. An object is in it if all the
    years that the conventions give it fit the bin, even if it's "before 1900" or "about 1820".
 5. A trial gives each object one year that it might really belong to, and the same records,
@@ -23,6 +25,9 @@
 12. A rival that changes no object's dating makes no peak dependent, and adding a rival never raises
     a rival percent.
 13. A peak's phrases add up to exactly the weight of its bins.
+14. A record whose phrase is dated keeps that dating, whatever its year columns say.
+15. Without `--begin-column` and `--end-column`, no year column has any effect.
+16. A record that's dated from the year columns keeps that dating under every rival.
 
 ## Other rules
 Phrases
@@ -32,8 +37,9 @@ Phrases
   and so is a range whose second date starts later. It's the current year unless the conventions
   give it, so give it if a picture has to come out the same next year.
 - A year below 100 needs AD or BC, and so does a doubtful one below 1000, as in "182?".
-- A first year below 100 doesn't take its era from a second date with AD in front, however they're
-  joined, so "50-AD 100" is listed as "50" is. "50-100 AD" and "AD 50-75" are read.
+- A first year or decade below 100 doesn't take its era from a second date with AD in front, however
+  they're joined, so "50-AD 100" and "50s-AD 100" are listed as "50" and "50s" are. "50-100 AD" and
+  "AD 50-75" are read.
 - A number up to 31 that may be a century or a day isn't taken for a year, so "12-13th century AD",
   "24-25 August 79 AD" and "C5 BC" are listed. "AD 14-2nd century AD" and "c. 5 BC" are read.
 - A day that its month never has is listed, as in "31 February 1820" or "1820-04-31". 29 February is
@@ -54,6 +60,14 @@ Phrases
   definition can't use another, and a phrase can't be defined twice, whatever its case and spacing.
 - Under `short_bc = shortened`, a definition of "480/479 BC" also covers "480/79 BC", unless that has
   its own. The number is written out with no commas.
+
+Year columns
+- The minus sign is "-". Leading zeros are allowed, but "+1820", "1,820" and "1820.0" aren't years.
+- Both options may name the same column.
+- With the options, the count of records dated from the columns is given even if it's 0.
+- A phrase can be in both of the summary's lists, each time with just that list's lines.
+- A phrase that a curator has defined, and that's spelled like "1820 (year columns)", has its own row
+  in `peaks`, apart from the records that the columns date.
 
 Bins
 - With no `--bin`, the width is the first of 1, 2, 5, 10, 20 and so on that takes at most 70 bins.
