@@ -99,9 +99,9 @@ pub fn looks_like_month(left: Term, link: Link, right: Term) -> Bool {
     and right is Term { is_about: false, part: none, count: some(:year(1..=12, 2)), era: none, .. }
 }
 
-// An AD in front of the second date says nothing about the first year of "50-AD 100".
+// An AD in front of the second date says nothing about the start of "50-AD 100" or "50s-AD 100".
 fn may_start_in_bc(left: Term, right: Term) -> Bool {
-  left is Term { count: some(:year(1..=99, _)), era: none, .. }
+  left is Term { count: some(:year(1..=99, _) | :decade(1..=99, _)), era: none, .. }
     and right is Term { has_leading_ad: true, count: some(_), .. }
 }
 

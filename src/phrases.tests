@@ -138,7 +138,7 @@ test "a second date with AD in front of it isn't a shortened ending" {
 
 test "a year below 100 takes no era from a date with AD in front" {
   expect said("50-AD 100") == "not understood: needs AD or BC, or more digits"
-  expect said(each("AD 50-AD 100", "50-100 AD", "AD 50-100", "50s-AD 100")) == "AD 50–100"
+  expect said(each("AD 50-AD 100", "50-100 AD", "AD 50-100")) == "AD 50–100"
   expect said("100-AD 150") == "AD 100–150"
   expect said("50 BC-AD 100") == "50 BC–AD 100"
 }
@@ -147,6 +147,24 @@ test "such a year is listed as it is alone, however it's joined" (number: Below1
   form = each("X-Y", "c. X – Y", "X/Y", "X or Y", "from X to Y", "between X and Y", "3 May X to Y")
   for end in ["AD 100", "c. A.D. {number + 1}", "AD 120s", "AD 2nd century"] {
     expect said(form.replace("X", "{number}").replace("Y", end)) == said("{number}")
+  }
+}
+
+test "nor does a decade below 100" {
+  expect said(each("50s-AD 100", "late 50s to AD 100"))
+    == "not understood: needs AD or BC, or more digits"
+  expect said(each("AD 50s-AD 100", "50s-100 AD")) == "AD 50–100"
+  expect said("150s-AD 200") == "AD 150–200"
+  expect said("1st century-AD 200") == "AD 1–200"
+  expect said("50s BC-AD 100") == "59 BC–AD 100"
+}
+
+test "such a decade is listed as it is alone, however it's joined" {
+  form = each("X-Y", "c. X – Y", "X/Y", "X or Y", "from X to Y", "between X and Y", "mid-X to Y")
+  for number in 0..100 by 10 {
+    for end in ["AD 100", "c. A.D. {number + 10}", "AD 120s", "AD 2nd century"] {
+      expect said(form.replace("X", "{number}s").replace("Y", end)) == said("{number}s")
+    }
   }
 }
 
