@@ -23,7 +23,8 @@ spec fn says_yes(cell: Str) -> Bool {
 spec fn is_record_of(record: Record, row: [Text], layout: Layout, rules: Conventions) -> Bool {
   0 <= layout.date < row.size
     and record.phrase == unicode.trim(row[layout.date])
-    and record.reading == phrases.read(record.phrase, rules)
+    and record.phrase_reading == phrases.read(record.phrase, rules)
+    and record.columns is none
     and record.is_digitized
       == (layout.digitized is some(column) and 0 <= column < row.size and says_yes(row[column]))
 }
@@ -131,11 +132,13 @@ fn read_rows(edit rows: csv.Reader, layout: Layout, rules: Conventions) -> Colle
     invariant not rows.is_exact() and rows.separator_byte() == separator
     invariant rows.remaining() == csv.after_records(body, separator, false, found.added.size)
     invariant are_first_rows(found.added, body, separator, layout, rules)
-    invariant every known, usage in found.usages { usage.reading == phrases.read(known, rules) }
+    invariant every source, usage in found.usages {
+      if source is :phrase(known) { usage.reading == phrases.read(known, rules) }
+    }
 
     // Catalogs repeat their phrases a great deal, so each is only read once.
     phrase = unicode.trim(rows.row[layout.date])
-    reading = found.usages.get(phrase)?.reading else phrases.read(phrase, rules)
+    reading = found.usages.get(:phrase(phrase))?.reading else phrases.read(phrase, rules)
     is_digitized = layout.digitized is some(column) and yes_or_no(rows.row[column], rows.line)
     found.add(rows.line, phrase, reading, is_digitized)
   }

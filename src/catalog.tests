@@ -1,4 +1,4 @@
-import ./collection { Group, Unread, Usage }
+import ./collection { Group, Source, Unread, Usage }
 import ./dating { Dating }
 
 const usual = Conventions { latest_year: 2027 }
@@ -37,10 +37,10 @@ test "records are counted by their phrase as it's written, trimmed" {
   text = "date,digitized\nc. 1750,yes\nC. 1750,no\n c. 1750 ,no\nn.d.,yes\nMing,no\n"
   about = phrases.read("about 1750", usual)
   expect read(text, usual_columns, usual).collection.usages == Map.of_pairs([
-    ("c. 1750", Usage { reading: about, records: 2, digitized: 1 }),
-    ("C. 1750", Usage { reading: about, records: 1, digitized: 0 }),
-    ("n.d.", Usage { reading: :undated, records: 1, digitized: 1 }),
-    ("Ming", Usage { reading: :unread(:unknown_form), records: 1, digitized: 0 }),
+    (Source.phrase("c. 1750"), Usage { reading: about, records: 2, digitized: 1 }),
+    (Source.phrase("C. 1750"), Usage { reading: about, records: 1, digitized: 0 }),
+    (Source.phrase("n.d."), Usage { reading: :undated, records: 1, digitized: 1 }),
+    (Source.phrase("Ming"), Usage { reading: :unread(:unknown_form), records: 1, digitized: 0 }),
   ])
 }
 

@@ -2,6 +2,7 @@
 import ./dating { Dating }
 import ./phrases { Reading }
 import ./terms { Problem }
+import ./years
 
 // The objects that share a dating.
 pub data Group { dating: Dating, objects: Size, digitized: Size } where digitized <= objects
@@ -16,7 +17,18 @@ pub fn Group.count(self, scope: Scope) -> Size {
   }
 }
 
-// The records that have one phrase, and how that phrase is read.
+// What a record's reading comes from.
+pub type Source = phrase(Text) | year_columns(Dating)
+
+// The phrase that stands for the source's records in the output.
+pub fn Source.text(self) -> Text {
+  match self {
+    :phrase(phrase) => phrase
+    :year_columns(dating) => "{years.span_text(dating.first, dating.last)} (year columns)"
+  }
+}
+
+// The records that have one source, and how that source is read.
 pub data Usage { reading: Reading, records: Size, digitized: Size }
   where digitized <= records and records > 0
 
@@ -53,27 +65,49 @@ pub spec fn total_weight(groups: [Group], scope: Scope, from: Int, until: Int) -
 pub data Unread { phrase: Text, problem: Problem, lines: List<Int> }
 
 // One record, as it was added. Only proofs keep these.
-pub data Record { line: Int, phrase: Text, reading: Reading, is_digitized: Bool }
+pub data Record {
+  line: Int,
+  phrase: Text,
+  phrase_reading: Reading,
+  columns: Dating?,  // what its year columns say
+  is_digitized: Bool,
+}
+
+pub spec fn Record.is_from_columns(self) -> Bool {
+  @phrase_reading is not :dated(_) and @columns is not none
+}
+
+pub spec fn Record.source(self) -> Source {
+  if @is_from_columns() and @columns is some(dating) {
+    :year_columns(dating)
+  } else {
+    :phrase(@phrase)
+  }
+}
+
+pub spec fn Record.reading(self) -> Reading {
+  if @is_from_columns() and @columns is some(dating) { :dated(dating) } else { @phrase_reading }
+}
 
 // The records that have this dating, and are in the scope.
 pub spec fn count_dated(added: [Record], dating: Dating, scope: Scope) -> Int {
   added.count(
-    record => record.reading == :dated(dating) and (scope == :whole or record.is_digitized)
+    record => record.reading() == :dated(dating) and (scope == :whole or record.is_digitized)
   )
 }
 
 pub spec fn count_all_dated(added: [Record], scope: Scope) -> Int {
-  added.count(record => record.reading is :dated(_) and (scope == :whole or record.is_digitized))
+  added.count(record => record.reading() is :dated(_) and (scope == :whole or record.is_digitized))
 }
 
-pub spec fn count_with_phrase(added: [Record], phrase: Str, scope: Scope) -> Int {
-  added.count(record => record.phrase == phrase and (scope == :whole or record.is_digitized))
+pub spec fn count_with_source(added: [Record], source: Source, scope: Scope) -> Int {
+  added.count(record => record.source() == source and (scope == :whole or record.is_digitized))
 }
 
 // The lines on which this phrase wasn't understood.
 pub spec fn unread_lines(added: [Record], phrase: Str) -> [Int] {
   added
-    .filter(record => record.reading is :unread(_) and record.phrase == phrase)
+    .filter(record => record.reading() is :unread(_) and record.phrase == phrase)
     .map(record => record.line)
 }
 
@@ -81,7 +115,8 @@ pub type Collection {
   pub readonly added: ProofOnly<List<Record>> = proof_only([]),
   pub readonly records: Size = 0,
   pub readonly undated: Size = 0,
-  pub readonly usages: Map<Text, Usage> = Map(),
+  pub readonly from_columns: Size = 0,  // these are among the dated
+  pub readonly usages: Map<Source, Usage> = Map(),
   by_phrase: Map<Text, Unread> = Map(),
 }
   // No record goes missing, and none is counted twice.
@@ -91,16 +126,21 @@ pub type Collection {
       + @by_phrase.values().sum(unread => unread.lines.size)
 
   claim @records == @added.size
-  claim @undated == @added.count(record => record.reading == :undated)
+  claim @undated == @added.count(record => record.reading() == :undated)
+  claim @from_columns == @added.count(record => record.is_from_columns())
 
-  // A record is counted under its own phrase, and is digitized there just if it was given so.
-  claim every phrase: Text, scope: Scope {
-    count_with_phrase(@added, phrase, scope)
-      == if @usages.get(phrase) is some(usage) { usage.count(scope) } else { 0 }
+  // A record is counted under its own source, and is digitized there just if it was given so.
+  claim every source: Source, scope: Scope {
+    count_with_source(@added, source, scope)
+      == if @usages.get(source) is some(usage) { usage.count(scope) } else { 0 }
   }
 
   claim every record in @added {
-    @usages.get(record.phrase) is some(usage) and usage.reading == record.reading
+    @usages.get(record.source()) is some(usage) and usage.reading == record.reading()
+  }
+
+  claim every source, usage in @usages {
+    if source is :year_columns(dating) { usage.reading == :dated(dating) }
   }
 
   // So a dated record is counted under its own dating.
@@ -130,31 +170,48 @@ pub fn Collection.new() -> Collection {
   Collection {}
 }
 
-pub fn Collection.add(edit self, line: Int, phrase: Str, reading: Reading, is_digitized: Bool) {
-  require if @usages.get(phrase) is some(known) { known.reading == reading }
+// `columns` is what the record's year columns say, which is used only if its phrase isn't dated.
+pub fn Collection.add(
+  edit self,
+  line: Int,
+  phrase: Str,
+  phrase_reading: Reading,
+  is_digitized: Bool,
+  columns: Dating? = none,
+) {
+  require if @usages.get(:phrase(phrase)) is some(known) { known.reading == phrase_reading }
   claim @records == old @records + 1
-  claim @added == old @added + [Record { line, phrase, reading, is_digitized }]
+  claim @added == old @added + [Record { line, phrase, phrase_reading, columns, is_digitized }]
 
   // A phrase that isn't understood is listed, and only a dated one adds to the histogram.
-  claim if reading is :unread(_) {
+  claim if phrase_reading is :unread(_) and columns is none {
     @by_phrase.get(phrase) is some(unread) and unread.lines.last() == line
   }
 
-  claim if reading is not :dated(_) {
+  claim if phrase_reading is not :dated(_) and columns is none {
     every dating: Dating, scope: Scope {
       total_dated(@usages.values(), dating, scope)
         == total_dated((old @usages).values(), dating, scope)
     }
   }
 
-  @added = proof_only(@added + [Record { line, phrase, reading, is_digitized }])
+  @added = proof_only(@added + [Record { line, phrase, phrase_reading, columns, is_digitized }])
   @records += 1
-  if edit @usages.get(phrase) is some(usage) {
+  fallback: Dating? = if phrase_reading is :dated(_) { none } else { columns }
+  (source, reading) = if fallback is some(dating) {
+    (Source.year_columns(dating), Reading.dated(dating))
+  } else {
+    (Source.phrase(phrase), phrase_reading)
+  }
+
+  if edit @usages.get(source) is some(usage) {
     usage.records += 1
     usage.digitized += Int(is_digitized)
   } else {
-    @usages[phrase] = Usage { reading, records: 1, digitized: Int(is_digitized) }
+    @usages[source] = Usage { reading, records: 1, digitized: Int(is_digitized) }
   }
+
+  if fallback is not none { @from_columns += 1 }
 
   match reading {
     :undated => @undated += 1
@@ -177,7 +234,7 @@ pub fn Collection.groups(self) -> List<Group> {
   }
 
   claim every record in @added {
-    if record.reading is :dated(dating) { result.any(group => group.dating == dating) }
+    if record.reading() is :dated(dating) { result.any(group => group.dating == dating) }
   }
 
   claim every scope: Scope {
@@ -275,11 +332,11 @@ pub fn Collection.unread(self) -> List<Unread> {
   }
 
   claim every record in @added {
-    if record.reading is :unread(_) { result.any(entry => entry.phrase == record.phrase) }
+    if record.reading() is :unread(_) { result.any(entry => entry.phrase == record.phrase) }
   }
 
   prove every record in @added {
-    if record.reading is :unread(_) {
+    if record.reading() is :unread(_) {
       not unread_lines(@added, record.phrase).is_empty()
         and @by_phrase.has(record.phrase)
         and @by_phrase.values().has(@by_phrase[record.phrase])

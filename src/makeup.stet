@@ -1,46 +1,46 @@
 // Says which phrases make a peak.
 import ./axis { Axis }
-import ./collection { Collection, Group, Scope, Usage, total_weight }
+import ./collection { Collection, Group, Scope, Source, Usage, total_weight }
 import ./dating { weight_never_drops }
 import ./histogram
 import ./peaks { Hill }
 import ./study { Series }
 
-// The weight that a phrase's records put on a summit, in billionths of an object.
-pub data Part { phrase: Text, records: Int, weight: Int }
+// The weight that a source's records put on a summit, in billionths of an object.
+pub data Part { source: Source, records: Int, weight: Int }
 
 spec fn is_part_of(part: Part, records: Collection, scope: Scope, from: Int, until: Int) -> Bool {
-  records.usages.get(part.phrase) is some(usage)
-    and part.records == collection.count_with_phrase(records.added, part.phrase, scope)
+  records.usages.get(part.source) is some(usage)
+    and part.records == collection.count_with_source(records.added, part.source, scope)
     and part.weight == usage.weight(scope, from, until) > 0
 }
 
-// Returns every phrase that puts weight on the hill's summit, the heaviest first.
+// Returns every source that puts weight on the hill's summit, the heaviest first.
 pub fn of(hill: Hill, records: Collection, scope: Scope, axis: Axis) -> List<Part> {
   spec from = axis.edges[hill.first]
   spec until = axis.edges[hill.last + 1]
 
-  // Each part has the records that have its phrase, and their weight. No other phrase has any.
+  // Each part has the records that have its source, and their weight. No other source has any.
   claim every part in result { is_part_of(part, records, scope, from, until) }
-  claim every phrase, usage in records.usages {
-    if usage.weight(scope, from, until) > 0 { result.any(part => part.phrase == phrase) }
+  claim every source, usage in records.usages {
+    if usage.weight(scope, from, until) > 0 { result.any(part => part.source == source) }
   }
 
   claim result.sum(part => part.weight)
     == records.usages.values().sum(usage => usage.weight(scope, from, until))
 
   var parts = List<Part>()
-  for phrase, usage in records.usages {
+  for source, usage in records.usages {
     invariant every part in parts { is_part_of(part, records, scope, from, until) }
     invariant every done, its_usage in records.usages {
       if not _rest.has(done) and its_usage.weight(scope, from, until) > 0 {
-        parts.any(part => part.phrase == done)
+        parts.any(part => part.source == done)
       }
     }
 
     weight = weight_between(usage, scope, axis.edges[hill.first], axis.edges[hill.last + 1])
     if weight > 0 {
-      parts.push(Part { phrase, records: usage.count(scope), weight })
+      parts.push(Part { source, records: usage.count(scope), weight })
     }
   }
 
@@ -48,8 +48,8 @@ pub fn of(hill: Hill, records: Collection, scope: Scope, axis: Axis) -> List<Par
   prove parts.sum(part => part.weight)
     == records.usages.values().sum(usage => usage.weight(scope, from, until))
 
-  // UTF-8 sorts as its code points do.
-  parts.sort_by(part => (-part.weight, part.phrase[..]))
+  // UTF-8 sorts as its code points do. A curator's phrase may be spelled as the year columns' is.
+  parts.sort_by(part => (-part.weight, part.source.text(), part.source is :year_columns(_)))
   parts
 }
 

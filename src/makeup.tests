@@ -19,8 +19,9 @@ test "each phrase has the weight that its records would have alone, on any summi
   groups = batches.map(batch => batch.group())
   for at, group in groups {
     weight = Histogram([group], scope, axis).weights[bins[0]..bins[1] + 1].sum()
-    expected = [Part { phrase: "batch {at}", records: group.count(scope), weight }]
-    expect parts.filter(part => part.phrase == "batch {at}") == expected.filter(_ => weight > 0)
+    expected = [Part { source: :phrase("batch {at}"), records: group.count(scope), weight }]
+    expect parts.filter(part => part.source.text() == "batch {at}")
+      == expected.filter(_ => weight > 0)
   }
 
   expect parts.sum(part => part.weight)
@@ -36,5 +37,24 @@ test "phrases of equal weight are in the order of their code points" {
   }
 
   expect of(summit(1, 1), records, :whole, Axis(1820, 1829, 10, :round))
-    == in_order.map(phrase => Part { phrase, records: 1, weight: one })
+    == in_order.map(phrase => Part { source: :phrase(phrase), records: 1, weight: one })
+}
+
+test "the year columns' records are a part of their own, whatever is spelled like it" {
+  (year, spelling) = (Dating { first: 1825, last: 1825 }, "1825 (year columns)")
+  var records = Collection()
+  for is_defined in each([true, false], [false, true]) {
+    if is_defined {
+      records.add(2, spelling, :dated(year), false)
+    } else {
+      records.add(2, "Edo period", :unread(:unknown_form), false, columns: year)
+    }
+  }
+
+  parts = of(summit(1, 1), records, :whole, Axis(1820, 1829, 10, :round))
+  expect parts == [
+    Part { source: :phrase(spelling), records: 1, weight: one },
+    Part { source: :year_columns(year), records: 1, weight: one },
+  ]
+  expect parts.all(part => part.source.text() == spelling)
 }

@@ -186,7 +186,7 @@ fn Page.add_makeup(edit self, records: Collection, found: Study) {
     parts = makeup.of(peak.hill, records, :whole, found.axis)
     total = parts.sum(part => part.weight)
     for part in parts.first_items(most_phrases_for_a_peak) {
-      @add_entry(part.phrase, share_text(part.weight, total))
+      @add_entry(part.source.text(), share_text(part.weight, total))
     }
   }
 

@@ -170,7 +170,7 @@ fn expect_makeup(svg: Str, records: Collection, found: Study) {
     expected.push(found.axis.label(peak.hill.first, peak.hill.last))
     weight = found.whole.bars[peak.hill.first..peak.hill.last + 1].sum(bar => bar.weight)
     for part in makeup.of(peak.hill, records, :whole, found.axis).first_items(3) {
-      expected.push("“{part.phrase}” {share_text(part.weight, weight)}")
+      expected.push("“{part.source.text()}” {share_text(part.weight, weight)}")
     }
   }
 

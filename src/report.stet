@@ -81,7 +81,7 @@ pub fn peak_table(records: Collection, found: Study, judgment: Judgment) -> Text
           summit,
           "{peak.percent()}",
           rival_cell(judgment, scope, at),
-          part.phrase,
+          part.source.text(),
           "{part.records}",
           exact(part.weight),
         ])

@@ -1,7 +1,7 @@
 // Tries the labeled peaks under rival conventions. It only reads the study, and never changes it.
 import ./axis { Axis }
 import ./catalog { Catalog }
-import ./collection { Collection, Scope, Usage }
+import ./collection { Collection, Scope, Source, Usage }
 import ./conventions { Conventions }
 import ./peaks { Persistence }
 import ./phrases { Reading }
@@ -105,6 +105,14 @@ fn outcome_of(rival: Rival, records: Collection, found: Study, settings: Setting
 
 data Redating { usages: List<Usage>, kept: Int, left_out: Int }
 
+// A rival reads only phrases, so it has no date for the records that the year columns date.
+fn reading_under(rules: Conventions, source: Source) -> Reading {
+  match source {
+    :phrase(phrase) => phrases.read(phrase, rules)
+    :year_columns(_) => :undated
+  }
+}
+
 // The usage has the same records, and a new dating just if both conventions date its phrase.
 spec fn is_redated(after: Usage, before: Usage, rival_reading: Reading) -> Bool {
   after.records == before.records
@@ -121,7 +129,10 @@ spec fn is_redated(after: Usage, before: Usage, rival_reading: Reading) -> Bool 
 fn redate(records: Collection, rules: Conventions) -> Redating {
   claim result.usages.size == records.usages.size
   claim every at, entry in records.usages.entry_list() {
-    is_redated(result.usages[at], entry.value, phrases.read(entry.key, rules))
+    match entry.key {
+      :phrase(phrase) => is_redated(result.usages[at], entry.value, phrases.read(phrase, rules))
+      :year_columns(_) => result.usages[at] == entry.value
+    }
   }
 
   claim every scope: Scope {
@@ -130,9 +141,9 @@ fn redate(records: Collection, rules: Conventions) -> Redating {
   }
 
   var usages = List<Usage>(), kept = 0, left_out = 0
-  for phrase, usage in records.usages {
+  for source, usage in records.usages {
     var reading: Reading = usage.reading
-    match (usage.reading, phrases.read(phrase, rules)) {
+    match (usage.reading, reading_under(rules, source)) {
       (:dated(_), :dated(dating)) => reading = :dated(dating)
       (:dated(_), _) => kept += usage.records
       (_, :dated(_)) => left_out += usage.records
@@ -160,7 +171,9 @@ pub proof fn more_rivals_never_raise_a_percent(
 // Wherever both conventions date a phrase, they agree.
 spec fn changes_no_dating(rules: Conventions, records: Collection) -> Bool {
   every entry in records.usages.entry_list() {
-    is_redated(entry.value, entry.value, phrases.read(entry.key, rules))
+    if entry.key is :phrase(phrase) {
+      is_redated(entry.value, entry.value, phrases.read(phrase, rules))
+    }
   }
 }
 

@@ -43,6 +43,27 @@ test "a rival changes dates, and never which objects count" {
     == [(1749, 1751, 1), (1800, 1809, 4), (1820, 1820, 8)]
 }
 
+test "a record that the year columns date is kept as usual, whatever a rival says" {
+  years = Dating { first: 1820, last: 1829 }
+  var records = Collection()
+  records.add(2, "Ming", :unread(:unknown_form), true, columns: years)
+  records.add(3, "n.d.", :undated, false, columns: years)
+  records.add(4, "Ming", :unread(:unknown_form), false)
+  rival = conventions_file.read(
+    """
+      latest_year = 1500
+      "Ming" = 1400
+      "n.d." = 1400
+      "1820–1829 (year columns)" = 1400
+      """,
+    usual,
+  )
+  redated = redate(records, rival)
+  expect redated.kept == 2 and redated.left_out == 1
+  expect collection.grouped(redated.usages)
+    == [collection.Group { dating: years, objects: 2, digitized: 1 }]
+}
+
 test "the worst rival has the lowest percent, and is the first of equals" {
   outcomes = [("a", 80, 75), ("b", 74, 75), ("c", 74, 100)].map(((rival, whole, digitized)) => {
     Outcome { rival, kept: 0, left_out: 0, whole: [100, whole], digitized: [digitized] }

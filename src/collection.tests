@@ -1,0 +1,20 @@
+const year = Dating { first: 1815, last: 1815 }
+const decade = Dating { first: 1820, last: 1829 }
+
+test "the year columns are used just if the phrase isn't dated" {
+  var found = Collection()
+  found.add(2, "1815", :dated(year), false, columns: decade)
+  found.add(3, "Edo period", :unread(:unknown_form), true, columns: decade)
+  found.add(4, "n.d.", :undated, false, columns: decade)
+  found.add(5, "Edo period", :unread(:unknown_form), true)
+  found.add(6, "n.d.", :undated, false)
+  expect found.records == 5 and found.from_columns == 2 and found.undated == 1
+  expect found.groups() == [
+    Group { dating: year, objects: 1, digitized: 0 },
+    Group { dating: decade, objects: 2, digitized: 1 },
+  ]
+  expect found.unread() == [Unread { phrase: "Edo period", problem: :unknown_form, lines: [5] }]
+}
+
+expect Source.year_columns(decade).text() == "1820–1829 (year columns)"
+expect Source.year_columns(year).text() == "1815 (year columns)"
