@@ -64,6 +64,9 @@ pub spec fn total_weight(groups: [Group], scope: Scope, from: Int, until: Int) -
 // A phrase that wasn't understood, and the lines of the records that have it.
 pub data Unread { phrase: Text, problem: Problem, lines: List<Int> }
 
+// Such records are in two lists: those that are left out, and those that the year columns date.
+pub type Listing = left_out | from_columns
+
 // One record, as it was added. Only proofs keep these.
 pub data Record {
   line: Int,
@@ -104,11 +107,27 @@ pub spec fn count_with_source(added: [Record], source: Source, scope: Scope) -> 
   added.count(record => record.source() == source and (scope == :whole or record.is_digitized))
 }
 
+pub spec fn Record.is_listed(self, listing: Listing) -> Bool {
+  @phrase_reading is :unread(_) and @is_from_columns() == (listing == :from_columns)
+}
+
 // The lines on which this phrase wasn't understood.
-pub spec fn unread_lines(added: [Record], phrase: Str) -> [Int] {
+pub spec fn unread_lines(added: [Record], listing: Listing, phrase: Str) -> [Int] {
   added
-    .filter(record => record.reading() is :unread(_) and record.phrase == phrase)
+    .filter(record => record.is_listed(listing) and record.phrase == phrase)
     .map(record => record.line)
+}
+
+// Each of the listing's records is under its own phrase.
+spec fn is_list_of(list: Map<Text, Unread>, added: [Record], listing: Listing) -> Bool {
+  (every phrase, unread in list { unread.phrase == phrase and not unread.lines.is_empty() })
+    and every phrase: Text {
+      if list.get(phrase) is some(unread) {
+        unread.lines == unread_lines(added, listing, phrase)
+      } else {
+        unread_lines(added, listing, phrase).is_empty()
+      }
+    }
 }
 
 pub type Collection {
@@ -117,13 +136,14 @@ pub type Collection {
   pub readonly undated: Size = 0,
   pub readonly from_columns: Size = 0,  // these are among the dated
   pub readonly usages: Map<Source, Usage> = Map(),
-  by_phrase: Map<Text, Unread> = Map(),
+  unread_left_out: Map<Text, Unread> = Map(),
+  unread_from_columns: Map<Text, Unread> = Map(),
 }
   // No record goes missing, and none is counted twice.
   claim @records
     == total_all_dated(@usages.values(), :whole)
       + @undated
-      + @by_phrase.values().sum(unread => unread.lines.size)
+      + @unread_left_out.values().sum(unread => unread.lines.size)
 
   claim @records == @added.size
   claim @undated == @added.count(record => record.reading() == :undated)
@@ -153,16 +173,8 @@ pub type Collection {
   }
 
   // A record that wasn't understood is listed under its own phrase.
-  claim every phrase, unread in @by_phrase {
-    unread.phrase == phrase and not unread.lines.is_empty()
-  }
-  claim every phrase: Text {
-    if @by_phrase.get(phrase) is some(unread) {
-      unread.lines == unread_lines(@added, phrase)
-    } else {
-      unread_lines(@added, phrase).is_empty()
-    }
-  }
+  claim is_list_of(@unread_left_out, @added, :left_out)
+  claim is_list_of(@unread_from_columns, @added, :from_columns)
 
 pub fn Collection.new() -> Collection {
   claim result.added.is_empty() and result.usages.is_empty()
@@ -184,8 +196,9 @@ pub fn Collection.add(
   claim @added == old @added + [Record { line, phrase, phrase_reading, columns, is_digitized }]
 
   // A phrase that isn't understood is listed, and only a dated one adds to the histogram.
-  claim if phrase_reading is :unread(_) and columns is none {
-    @by_phrase.get(phrase) is some(unread) and unread.lines.last() == line
+  claim if phrase_reading is :unread(_) {
+    @list(if columns is none { :left_out } else { :from_columns }).get(phrase) is some(unread)
+      and unread.lines.last() == line
   }
 
   claim if phrase_reading is not :dated(_) and columns is none {
@@ -213,12 +226,17 @@ pub fn Collection.add(
 
   if fallback is not none { @from_columns += 1 }
 
-  match reading {
-    :undated => @undated += 1
-    :unread(problem) => {
-      @by_phrase.get_or_insert(phrase, Unread { phrase, problem, lines: [] }).lines.push(line)
-    }
-    :dated(_) => {}
+  if reading == :undated { @undated += 1 }
+  if phrase_reading is :unread(problem) {
+    edit list = if fallback is none { @unread_left_out } else { @unread_from_columns }
+    list.get_or_insert(phrase, Unread { phrase, problem, lines: [] }).lines.push(line)
+  }
+}
+
+fn Collection.list(self, listing: Listing) -> read Map<Text, Unread> {
+  match listing {
+    :left_out => @unread_left_out
+    :from_columns => @unread_from_columns
   }
 }
 
@@ -325,23 +343,24 @@ fn add_to_group(edit by_dating: Map<Dating, Group>, dating: Dating, usage: Usage
 }
 
 // The commonest phrase comes first, since it's the one most worth mending.
-pub fn Collection.unread(self) -> List<Unread> {
-  claim is_permutation(result, @by_phrase.values())
+pub fn Collection.unread(self, listing: Listing = :left_out) -> List<Unread> {
+  claim is_permutation(result, @list(listing).values())
   claim every entry in result {
-    not entry.lines.is_empty() and entry.lines == unread_lines(@added, entry.phrase)
+    not entry.lines.is_empty() and entry.lines == unread_lines(@added, listing, entry.phrase)
   }
 
   claim every record in @added {
-    if record.reading() is :unread(_) { result.any(entry => entry.phrase == record.phrase) }
+    if record.is_listed(listing) { result.any(entry => entry.phrase == record.phrase) }
   }
 
+  list = @list(listing)
   prove every record in @added {
-    if record.reading() is :unread(_) {
-      not unread_lines(@added, record.phrase).is_empty()
-        and @by_phrase.has(record.phrase)
-        and @by_phrase.values().has(@by_phrase[record.phrase])
+    if record.is_listed(listing) {
+      not unread_lines(@added, listing, record.phrase).is_empty()
+        and list.has(record.phrase)
+        and list.values().has(list[record.phrase])
     }
   }
 
-  @by_phrase.values().sorted_by(unread => (-unread.lines.size, unread.phrase[..]))
+  list.values().sorted_by(unread => (-unread.lines.size, unread.phrase[..]))
 }

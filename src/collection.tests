@@ -16,5 +16,22 @@ test "the year columns are used just if the phrase isn't dated" {
   expect found.unread() == [Unread { phrase: "Edo period", problem: :unknown_form, lines: [5] }]
 }
 
+test "a phrase that wasn't understood is still listed, apart, if the year columns date its record" {
+  var found = Collection()
+  for at, phrase in ["Regency", "Qing", "Edo", "Qing"] {
+    found.add(2 + at, phrase, :unread(:unknown_form), false, columns: decade)
+  }
+
+  found.add(6, "Qing", :unread(:unknown_form), false)
+  found.add(7, "n.d.", :undated, false, columns: decade)
+  found.add(8, "1815", :dated(year), false, columns: decade)
+  expect found.unread(:left_out) == [Unread { phrase: "Qing", problem: :unknown_form, lines: [6] }]
+  expect found.unread(:from_columns) == [
+    Unread { phrase: "Qing", problem: :unknown_form, lines: [3, 5] },
+    Unread { phrase: "Edo", problem: :unknown_form, lines: [4] },
+    Unread { phrase: "Regency", problem: :unknown_form, lines: [2] },
+  ]
+}
+
 expect Source.year_columns(decade).text() == "1820–1829 (year columns)"
 expect Source.year_columns(year).text() == "1815 (year columns)"
