@@ -3,28 +3,40 @@ import csv
 import unicode
 import ./collection { Collection, Record }
 import ./conventions { Conventions }
-import ./phrases
+import ./dating { Dating }
+import ./phrases { Reading }
+import ./year_columns
+
+// The two year columns, by name or by position.
+pub data Ends<T> { begin: T, end: T }
 
 // With no name for the digitized column, a column with the usual name is used if there is one.
-pub data Columns { date: Text, digitized: Text? }
+pub data Columns { date: Text, digitized: Text?, years: Ends<Text>? = none }
 
-pub data Catalog { collection: Collection, has_digitized: Bool }
+pub data Catalog { collection: Collection, has_digitized: Bool, has_year_columns: Bool = false }
 
 pub data Mistake { line: Int, message: Text }
 
 // Where the columns are in each row.
-data Layout { date: Int, digitized: Int? }
+data Layout { date: Int, digitized: Int?, years: Ends<Int>? }
 
 spec fn says_yes(cell: Str) -> Bool {
   unicode.trim(cell).lower_ascii() is "yes" | "y" | "true" | "1"
 }
 
 // The record has the row's phrase, as the conventions read it, and is digitized if the row says so.
+// It has what the row's year columns say, if those were asked for.
 spec fn is_record_of(record: Record, row: [Text], layout: Layout, rules: Conventions) -> Bool {
   0 <= layout.date < row.size
     and record.phrase == unicode.trim(row[layout.date])
     and record.phrase_reading == phrases.read(record.phrase, rules)
-    and record.columns is none
+    and (if layout.years is some(at) {
+      0 <= at.begin < row.size
+        and 0 <= at.end < row.size
+        and record.columns == year_columns.read(row[at.begin], row[at.end], rules.latest_year)
+    } else {
+      record.columns is none
+    })
     and record.is_digitized
       == (layout.digitized is some(column) and 0 <= column < row.size and says_yes(row[column]))
 }
@@ -67,6 +79,7 @@ pub fn read(text: Str, columns: Columns, rules: Conventions) -> Catalog {
       csv.is_next_row(names, file, separator, false)
         and layout_of(names, columns) returns layout
         and result.has_digitized == (layout.digitized is not none)
+        and result.has_year_columns == (columns.years is not none)
         and are_all_rows(
           result.collection.added,
           csv.after_records(file, separator, false, 1),
@@ -83,6 +96,7 @@ pub fn read(text: Str, columns: Columns, rules: Conventions) -> Catalog {
     Catalog {
       collection: read_rows(edit rows, layout, rules),
       has_digitized: layout.digitized is not none,
+      has_year_columns: layout.years is not none,
     }
   } catch csv.ParseError(e) {
     fail Mistake { line: e.line, message: "{e.kind.message()}" }
@@ -108,6 +122,16 @@ fn layout_of(names: [Text], columns: Columns) -> Layout {
     }
   }
 
+  claim if succeeds {
+    if result.years is some(at) {
+      columns.years is some(wanted)
+        and is_called(names[at.begin], wanted.begin)
+        and is_called(names[at.end], wanted.end)
+    } else {
+      columns.years is none
+    }
+  }
+
   date = required_column(names, columns.date)
   digitized: Int? = if columns.digitized is some(name) {
     required_column(names, name)
@@ -115,7 +139,13 @@ fn layout_of(names: [Text], columns: Columns) -> Layout {
     find_column(names, "digitized") else find_column(names, "digitised")
   }
 
-  Layout { date, digitized }
+  years: Ends<Int>? = if columns.years is some(wanted) {
+    Ends { begin: required_column(names, wanted.begin), end: required_column(names, wanted.end) }
+  } else {
+    none
+  }
+
+  Layout { date, digitized, years }
 }
 
 fn read_rows(edit rows: csv.Reader, layout: Layout, rules: Conventions) -> Collection {
@@ -128,6 +158,7 @@ fn read_rows(edit rows: csv.Reader, layout: Layout, rules: Conventions) -> Colle
   spec separator = rows.separator_byte()
 
   var found = Collection()
+  var set_aside = Map<Text, Reading>()  // the phrases that gave way to the year columns
   while rows.next() {
     invariant not rows.is_exact() and rows.separator_byte() == separator
     invariant rows.remaining() == csv.after_records(body, separator, false, found.added.size)
@@ -136,14 +167,25 @@ fn read_rows(edit rows: csv.Reader, layout: Layout, rules: Conventions) -> Colle
       if source is :phrase(known) { usage.reading == phrases.read(known, rules) }
     }
 
+    invariant every known, its_reading in set_aside { its_reading == phrases.read(known, rules) }
+
     // Catalogs repeat their phrases a great deal, so each is only read once.
     phrase = unicode.trim(rows.row[layout.date])
-    reading = found.usages.get(:phrase(phrase))?.reading else phrases.read(phrase, rules)
+    reading = found.usages.get(:phrase(phrase))?.reading
+      else set_aside.get(phrase)
+      else phrases.read(phrase, rules)
+    columns = years_in(rows.row, layout, rules)
+    if reading is not :dated(_) and columns is not none { set_aside[phrase] = reading }
     is_digitized = layout.digitized is some(column) and yes_or_no(rows.row[column], rows.line)
-    found.add(rows.line, phrase, reading, is_digitized)
+    found.add(rows.line, phrase, reading, is_digitized, columns)
   }
 
   found
+}
+
+fn years_in(row: [Text], layout: Layout, rules: Conventions) -> Dating? {
+  at = try layout.years
+  year_columns.read(row[at.begin], row[at.end], rules.latest_year)
 }
 
 // The first line can mislead, if it's blank or a column's name has a comma or a line break in it.

@@ -1,5 +1,4 @@
 import ./collection { Group, Source, Unread, Usage }
-import ./dating { Dating }
 
 const usual = Conventions { latest_year: 2027 }
 const usual_columns = Columns { date: "date", digitized: none }
@@ -81,4 +80,31 @@ test "a mistake is reported with its line" {
     == `2: expected yes or no for digitized, but found "soon"`
   expect mistake_in("date\n\"1820") == "2: a quote isn't closed"
   expect mistake_in("date,title\n1820").starts_with("2: ")
+}
+
+const with_years = Columns { ..usual_columns, years: Ends { begin: "begin", end: "end" } }
+
+test "the year columns are found as the date column is, and used only if they're asked for" {
+  text = "END;date; Begin \n1829;Edo;1820\n1900;1815;1700\n;Edo;1820\n"
+  year = Group { dating: Dating { first: 1815, last: 1815 }, objects: 1, digitized: 0 }
+  decade = Group { dating: Dating { first: 1820, last: 1829 }, objects: 1, digitized: 0 }
+
+  asked = read(text, with_years, usual)
+  expect asked.has_year_columns and asked.collection.groups() == [year, decade]
+  expect asked.collection.unread()[0].lines == [4]
+
+  plain = read(text, usual_columns, usual)
+  expect not plain.has_year_columns and plain.collection.groups() == [year]
+  expect plain.collection.unread()[0].lines == [2, 4]
+}
+
+test "one column can give both years" {
+  columns = Columns { ..usual_columns, years: Ends { begin: "year", end: "year" } }
+  expect read("date,year\n,1820", columns, usual).collection.groups()[0].dating
+    == Dating { first: 1820, last: 1820 }
+}
+
+test "a year column that's missing is a mistake" {
+  expect mistake_in("date,end\n1820,1820", with_years) == `1: no column is called "begin"`
+  expect mistake_in("date,begin\n1820,1820", with_years) == `1: no column is called "end"`
 }
