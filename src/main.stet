@@ -5,8 +5,7 @@ import system
 import time
 import unicode
 import ./axis
-import ./catalog
-import ./collection { Collection }
+import ./catalog { Catalog }
 import ./conventions { Conventions }
 import ./conventions_file
 import ./peaks
@@ -36,6 +35,8 @@ data Options {
   title: Text = "Objects by date",  // the picture's title
   date_column: Text = "date",  // the column that has the date phrases
   digitized_column: Text?,  // the column that says yes or no, if it isn't called digitized
+  begin_column: Text?,  // the column that has the first year, for a phrase that gives no date
+  end_column: Text?,  // the column that has the last year, for such a phrase
   from: WrittenYear?,  // the first year to show, such as 1500 or 500BC
   to: WrittenYear?,  // the last year to show
   bin: axis.Width?,  // the years in each bin
@@ -45,6 +46,8 @@ data Options {
   persistence: peaks.Persistence = 75,  // the percentage of trials that a peak has to hold in
   rivals: List<cli.File>,  // other conventions to try the peaks under, laid over those in use
 }
+  where (begin_column is none) == (end_column is none),
+    "--begin-column and --end-column have to be given together"
 
 type WrittenYear = Text
   where years.from_text(it) is not none,
@@ -58,6 +61,8 @@ Options is cli.Cli {
   out as "-o --out",
   date_column as "--date-column NAME",
   digitized_column as "--digitized-column NAME",
+  begin_column as "--begin-column NAME",
+  end_column as "--end-column NAME",
   from as "--from YEAR",
   to as "--to YEAR",
   bin as "--bin YEARS",
@@ -124,7 +129,7 @@ fn run(arguments: Arguments) {
       (records, found, judgment) = analyze(file, options, rules)
       save(
         options.out,
-        picture.draw(options.title, records, found, judgment, options.settings(), rules),
+        picture.draw(options.title, records.collection, found, judgment, options.settings(), rules),
       )
     }
     :table(file, options) => {
@@ -135,7 +140,7 @@ fn run(arguments: Arguments) {
     :peaks(file, options) => {
       refuse_overwriting(options, file, arguments.conventions)
       (records, found, judgment) = analyze(file, options, rules)
-      save(options.out, report.peak_table(records, found, judgment))
+      save(options.out, report.peak_table(records.collection, found, judgment))
     }
     :read(given) => save(none, readings_text(given, rules))
     :conventions => save(none, conventions_file.write(rules))
@@ -170,11 +175,11 @@ fn analyze(
   file: cli.FileOrDash,
   options: Options,
   rules: Conventions,
-) -> (Collection, Study, Judgment) {
+) -> (Catalog, Study, Judgment) {
   given = options.rivals.map(rival => Rival { name: rival.text(), rules: laid_over(rules, rival) })
   settings = options.settings()
   records = load_catalog(file, options, rules)
-  for line in report.reading_summary(records.collection) { io.print_error(line) }
+  for line in report.reading_summary(records) { io.print_error(line) }
   found = Study(records, settings, rules) catch e {
     fail match e {
       study.NothingDated(_) => Failure.bad_contents("no record has a date that was understood")
@@ -186,7 +191,7 @@ fn analyze(
 
   judgment = rivals.judge(given, records.collection, found, settings)
   for line in report.peak_summary(found, judgment) { io.print_error(line) }
-  (records.collection, found, judgment)
+  (records, found, judgment)
 }
 
 fn Options.settings(self) -> study.Settings {
@@ -207,14 +212,25 @@ fn Options.settings(self) -> study.Settings {
   }
 }
 
-fn load_catalog(file: cli.FileOrDash, options: Options, rules: Conventions) -> catalog.Catalog {
+fn Options.columns(self) -> catalog.Columns {
+  catalog.Columns {
+    date: @date_column,
+    digitized: @digitized_column,
+    years: if @begin_column is some(begin) and @end_column is some(end) {
+      catalog.Ends { begin, end }
+    } else {
+      none
+    },
+  }
+}
+
+fn load_catalog(file: cli.FileOrDash, options: Options, rules: Conventions) -> Catalog {
   bytes = io.reader_or_stdin(file.path()).read_all() catch e {
     fail Failure.read_failed(e.unquoted())
   }
 
   text = bytes.utf8() else fail Failure.bad_contents("{file.text()}: the catalog isn't UTF-8")
-  columns = catalog.Columns { date: options.date_column, digitized: options.digitized_column }
-  catalog.read(text, columns, rules) catch e {
+  catalog.read(text, options.columns(), rules) catch e {
     fail Failure.bad_contents("{file.text()}, line {e.line}: {e.message}")
   }
 }

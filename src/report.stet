@@ -3,7 +3,8 @@
 import csv
 import printf
 import ./axis { Axis }
-import ./collection { Collection, Scope, Unread }
+import ./catalog { Catalog }
+import ./collection { Collection, Listing, Scope, Unread }
 import ./makeup
 import ./rivals { Judgment, Outcome, Verdict }
 import ./study { Series, Study }
@@ -102,16 +103,32 @@ pub fn counts(records: Collection) -> Text {
     + "{records.undated.with_commas()} undated, {unread.with_commas()} not understood"
 }
 
-// Counts the records, and lists every phrase that wasn't understood with each line that it's on.
-pub fn reading_summary(records: Collection) -> List<Text> {
-  [counts(records)] + records.unread().map(entry => unread_line(entry))
+pub fn year_columns_line(catalog: Catalog) -> Text? {
+  if not catalog.has_year_columns { return none }
+  "{catalog.collection.from_columns.with_commas()} {listing_name(:from_columns)}"
 }
 
-fn unread_line(entry: Unread) -> Text {
+table listing_name(listing: Listing) -> Str {
+  :left_out     => "not understood"
+  :from_columns => "dated from the year columns"
+}
+
+// Counts the records, and lists every phrase that wasn't understood with each line that it's on.
+pub fn reading_summary(catalog: Catalog) -> List<Text> {
+  var lines: List<Text> = [counts(catalog.collection)]
+  if year_columns_line(catalog) is some(line) { lines.push(line) }
+  for listing in Listing.all {
+    lines += catalog.collection.unread(listing).map(entry => unread_line(listing, entry))
+  }
+
+  lines
+}
+
+fn unread_line(listing: Listing, entry: Unread) -> Text {
   place = if entry.lines.size == 1 { "line" } else { "lines" }
   lines = entry.lines.map(line => "{line}").join(", ")
   phrase = printf.replace_control_chars(entry.phrase)
-  "not understood: \"{phrase}\": {entry.problem.message} ({place} {lines})"
+  "{listing_name(listing)}: \"{phrase}\": {entry.problem.message} ({place} {lines})"
 }
 
 pub fn peak_summary(found: Study, judgment: Judgment) -> List<Text> {
