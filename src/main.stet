@@ -129,7 +129,7 @@ fn run(arguments: Arguments) {
       (records, found, judgment) = analyze(file, options, rules)
       save(
         options.out,
-        picture.draw(options.title, records.collection, found, judgment, options.settings(), rules),
+        picture.draw(options.title, records, found, judgment, options.settings(), rules),
       )
     }
     :table(file, options) => {

@@ -852,6 +852,24 @@ test "an ambiguous BC pair is still listed, and only its year columns are used" 
   })
 }
 
+test "the picture counts the year columns' records, and lists only the phrases left out"
+    with scenarios {
+  catalog = "{prints}\nQing,,,no"
+  with_tool(() => {
+    drawn = run_command("draw - --bin 10 {by_years}", input: catalog)
+    expect drawn.stderr == run_command("table - --bin 10 {by_years}", input: catalog).stderr
+    expect drawn.stdout.contains(">7 records: 6 dated, 0 undated, 1 not understood. ")
+    expect drawn.stdout.contains(">5 dated from the year columns<")
+    expect drawn.stdout.contains("“1820 (year columns)”")
+      and drawn.stdout.contains("“1820–1829 (year columns)”")
+    expect drawn.stdout.contains("“Qing”")
+    expect not drawn.stdout.contains("Edo") and not drawn.stdout.contains("(made)")
+
+    plain = run_command("draw - --bin 10", input: catalog).stdout
+    expect plain.contains("“Edo period”") and not plain.contains("year columns")
+  })
+}
+
 data YearRow { row: Row, begin: samples.Near, end: samples.Near }
 
 // The model writes each usable pair of cells into the date column, and runs with no options.

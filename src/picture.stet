@@ -3,6 +3,7 @@ import markup
 import printf
 import unicode
 import ./axis { Axis }
+import ./catalog { Catalog }
 import ./collection { Collection, Unread }
 import ./comparison { Comparison }
 import ./conventions { Conventions }
@@ -33,14 +34,14 @@ type Page { parts: List<Html> = [], bottom: F64 = 0.0 }
 
 pub fn draw(
   title: Str,
-  records: Collection,
+  catalog: Catalog,
   found: Study,
   judgment: Judgment,
   settings: Settings,
   rules: Conventions,
 ) -> Text {
   var page = Page {}
-  page.add_header(title, records, found, settings)
+  page.add_header(title, catalog, found, settings)
   page.add_rivals(judgment)
   if found.has_weight_outside() { page.add_line(24.0, "{report.edge_warning}") }
   page.add_whole(found, judgment)
@@ -50,9 +51,9 @@ pub fn draw(
     page.add_percentages(compared, found.axis)
   }
 
-  page.add_makeup(records, found)
+  page.add_makeup(catalog.collection, found)
   page.add_conventions(rules)
-  page.add_unread(records.unread())
+  page.add_unread(catalog.collection.unread())
   height = px(page.bottom + 28.0)
   svg: Html = """
     <svg xmlns="http://www.w3.org/2000/svg" width="{width}" height="{height}" viewBox="0 0 {width} {height}" role="img">
@@ -82,11 +83,14 @@ fn Page.add_heading(edit self, heading: Str, note: Str) {
   )
 }
 
-fn Page.add_header(edit self, title: Str, records: Collection, found: Study, settings: Settings) {
+fn Page.add_header(edit self, title: Str, catalog: Catalog, found: Study, settings: Settings) {
   @add_line(52.0, "<tspan class=\"title\">{unicode.truncate(printable(title), 70)}</tspan>")
   method = "Objects in each {found.axis.width.with_commas()}-year bin, "
     + "with {settings.trials.with_noun("trial dating", "trial datings")} from seed {settings.seed}"
-  @add_line(24.0, "<tspan class=\"note\">{report.counts(records)}. {method}.</tspan>")
+  @add_line(24.0, "<tspan class=\"note\">{report.counts(catalog.collection)}. {method}.</tspan>")
+  if report.year_columns_line(catalog) is some(line) {
+    @add_line(20.0, "<tspan class=\"note\">{line}</tspan>")
+  }
 
   @bottom += 30.0
   @parts.push("""

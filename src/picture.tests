@@ -183,7 +183,7 @@ fn checked_picture(batches: Batches, view: View) -> Text {
   digitized = found.digitized else panic("the samples say what's digitized")
   svg = draw(
     "Title",
-    samples.collection_of(batches),
+    samples.catalog_of(batches),
     found,
     samples.no_rivals,
     view.settings(),
@@ -277,7 +277,7 @@ test "the phrases of the earliest 12 peaks are listed, and the other peaks are c
 fn picture_with(outcomes: [Outcome], batches: Batches, view: View) -> Text {
   judgment = Judgment { outcomes, persistence: view.settings().persistence }
   found = samples.study_of(batches, view)
-  draw("Title", samples.collection_of(batches), found, judgment, view.settings(), view.rules())
+  draw("Title", samples.catalog_of(batches), found, judgment, view.settings(), view.rules())
 }
 
 test "each label has its rival percent, and just the dependent peaks are dashed" {

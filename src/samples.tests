@@ -57,9 +57,12 @@ pub fn collection_of(batches: Batches) -> Collection {
   found
 }
 
+pub fn catalog_of(batches: Batches) -> Catalog {
+  Catalog { collection: collection_of(batches), has_digitized: true }
+}
+
 pub fn study_of(batches: Batches, view: View) -> Study {
-  catalog = Catalog { collection: collection_of(batches), has_digitized: true }
-  Study(catalog, view.settings(), view.rules())
+  Study(catalog_of(batches), view.settings(), view.rules())
 }
 
 pub const no_rivals = Judgment { outcomes: [], persistence: 60 }
