@@ -90,6 +90,13 @@ pub fn read(text: Str, columns: Columns, rules: Conventions) -> Catalog {
     }
   }
 
+  // Unless the year columns are asked for, each record has just its phrase's reading.
+  claim if succeeds and columns.years is none {
+    every record in result.collection.added {
+      record.reading() == phrases.read(record.phrase, rules)
+    }
+  }
+
   {
     var rows = csv.named_reader(text, separator_of(text, columns.date))
     layout = layout_of(rows.names, columns)

@@ -195,7 +195,14 @@ pub fn Collection.add(
   claim @records == old @records + 1
   claim @added == old @added + [Record { line, phrase, phrase_reading, columns, is_digitized }]
 
-  // A phrase that isn't understood is listed, and only a dated one adds to the histogram.
+  // A dated phrase keeps its dating, whatever the year columns say. Any other gives way to them.
+  claim every dating: Dating {
+    total_dated(@usages.values(), dating, :whole)
+      == total_dated((old @usages).values(), dating, :whole)
+        + Int(if phrase_reading is :dated(own) { own == dating } else { columns == dating })
+  }
+
+  // A phrase that isn't understood is listed, and by itself only a dated one adds to the histogram.
   claim if phrase_reading is :unread(_) {
     @list(if columns is none { :left_out } else { :from_columns }).get(phrase) is some(unread)
       and unread.lines.last() == line
