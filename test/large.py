@@ -15,9 +15,9 @@ def run(*arguments):
 
 
 chance = random.Random(1)
-dated = digitized = 0
+dated = digitized = from_columns = 0
 with open("large.csv", "w", encoding="utf-8") as catalog:
-    catalog.write("date,digitized\n")
+    catalog.write("date,digitized,begin,end\n")
     for record in range(1_000_000):
         year = chance.randint(100, 1900)
         phrase = chance.choice([
@@ -29,10 +29,13 @@ with open("large.csv", "w", encoding="utf-8") as catalog:
             f"reign {year}",
         ])
         is_digitized = chance.random() < 0.3
-        catalog.write(f"{phrase},{int(is_digitized)}\n")
+        end = year + record % 100 - 5  # Some of these are before the begin year.
+        catalog.write(f"{phrase},{int(is_digitized)},{year},{end}\n")
         if not phrase.startswith("reign"):
             dated += 1
             digitized += is_digitized
+        elif year <= end:
+            from_columns += 1
 
 # The printed weights add up exactly, even though some years aren't shown.
 done = run("table", "large.csv", "--from", "1000BC", "--to", "1500", "--trials", "200")
@@ -59,6 +62,19 @@ parts = list(csv.DictReader(run("peaks", *options).stdout.splitlines()))
 for series, prefix in [("whole", ""), ("digitized", "digitized_")]:
     summits = sum(Decimal(row[prefix + "weight"]) for row in rows if row[prefix + "peak_percent"])
     assert 0 < summits == sum(Decimal(part["weight"]) for part in parts if part["series"] == series)
+
+# The year columns add just the records that they can date, and the rival keeps all of those.
+options += ["--begin-column", "begin", "--end-column", "end"]
+done = run("table", *options)
+rows = list(csv.DictReader(done.stdout.splitlines()))
+assert sum(Decimal(row["weight"]) for row in rows) == dated + from_columns
+assert done.stderr.splitlines()[1] == f"{from_columns:,} dated from the year columns"
+assert done.stderr.count('dated from the year columns: "reign') == 1801
+assert f"rival wide.txt: {from_columns:,} kept as usual" in done.stderr
+parts = list(csv.DictReader(run("peaks", *options).stdout.splitlines()))
+assert any(part["phrase"].endswith(" (year columns)") for part in parts)
+summits = sum(Decimal(row["weight"]) for row in rows if row["peak_percent"])
+assert summits == sum(Decimal(part["weight"]) for part in parts if part["series"] == "whole")
 
 with open("small.csv", "w", encoding="utf-8") as catalog:
     catalog.write("date,digitized\n3000 BC - AD 2000,yes\n")
