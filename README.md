@@ -23,6 +23,27 @@ yes or no. Every phrase in it that can't be understood is listed on standard err
 and the reason, and left out of the histogram. That isn't a failure. The exit code is 1 for a
 mistake in a file, 2 for a bad option or a file that can't be read, and 3 for lost output.
 
+### Falling back on the begin and end years
+
+If the catalog also gives each object's years in two columns, name both:
+
+    tmp/datehist draw export.csv --begin-column "Object Begin Date" --end-column "Object End Date"
+
+A record whose phrase is undated or isn't understood is then spread evenly over every year from
+begin to end, both included, and counts as dated. A phrase that is dated always wins. Each cell is a
+whole number in digits, with a minus sign for BC. The record stays undated or listed if either cell
+is blank, is 0, holds anything else, is too long ago or is after `latest_year`, or if begin is after
+end.
+
+The summary and the picture count the records that are dated this way. The summary also lists their
+phrases that weren't understood, after the usual list:
+
+    4 dated from the year columns
+    dated from the year columns: "Edo period": not a known way to write a date (lines 3, 9)
+
+Among the phrases that make a peak, such a record appears as `1615–1868 (year columns)`. No rival
+changes its dating, so it's always "kept as usual".
+
 ## Phrases and conventions
 
 | Phrase | Unless you change it |
@@ -121,9 +142,11 @@ They cover runs that finish, and don't rule out a crash.
 
 | Proved | Where the proof stops, and tests take over |
 |-|-|
-| Each row of a catalog that's accepted becomes one record, with the phrase and the digitized answer from the named columns. | What a phrase means, apart from the next row, which separator is used, line numbers, and that a good catalog is accepted. |
+| Each row of a catalog that's accepted becomes one record, with the phrase, the digitized answer and any begin and end years from the named columns. | What a phrase means, apart from the next row, which separator is used, line numbers, and that a good catalog is accepted. |
 | Given a pair's two dates, `short_bc = unread` refuses an ambiguous BC pair, and no other pair is refused for that reason. With `shortened`, it gets the years and margins of its written-out form, or the same refusal. | Getting those two dates from the phrase, and the phrase's reading from that answer. Also `full`, and the curator's own phrases. |
-| Each record is counted once: under its own dating, as undated, or in the list for its own phrase. A dated record counts as digitized just if its row says so. | Printing the counts and the list. |
+| Two year cells give a dating just if they're years in digits, in order and no later than `latest_year`. It has exactly those years, and no margins. | |
+| A record whose phrase is dated keeps that dating, whatever its year columns say. Any other takes the columns' dating, if they give one. Unless the columns are named, each record has just its phrase's reading. | That the two options name them, and have to come together. |
+| Each record is counted once: under its own dating, as undated, or in the list for its own phrase. A dated record counts as digitized just if its row says so. Those that the year columns date are counted, and the second list has just those of them whose phrases weren't understood. | Printing the counts and the lists. |
 | Each dated record weighs exactly one, counting the years before and after those shown, and no other record weighs anything. A bar is the sum of its objects' shares. No share is negative, or in a bin that has none of the object's years. | How an object's weight tapers within its years. |
 | The core counts just the objects whose possible years are all in the bin, and is never taller than its bar. | |
 | No year has the number 0, and AD 1 follows 1 BC. No bin crosses the change of era. | Writing years in labels, ticks and the table. |
@@ -132,8 +155,8 @@ They cover runs that finish, and don't rule out a crash.
 | The band leaves out as many trials at each end as it can, up to a twentieth, so it never dips into the core. | |
 | With short bins scaled up, a labeled peak stands above both its valleys by `--prominence`, and holds in `--persistence` of the trials, which is more than half. Those trials are counted correctly. Each peak that's found at that prominence and persists is labeled. | Finding the summits and valleys (the proofs would hold if none were found), which broader summits are tried, and that labels don't overlap. |
 | All of that holds for the digitized objects too, from the same trials. Their bar, core and band are never higher than the whole collection's. | |
-| A peak's phrases are just those that put weight on its summit, each with its own count of records and its own weight. They add up to exactly the weight of its bins. | Their order, and their shares in the picture. |
-| Under a rival, just the same records are dated. Each has the rival's dating if there is one, and else its usual one. | Laying a rival's file over the conventions, and the counts of records kept and left out. |
+| A peak's phrases are just those that put weight on its summit, each with its own count of records and its own weight. Records that the year columns date go by their years instead. They add up to exactly the weight of its bins. | Their order, writing those years, and their shares in the picture. |
+| Under a rival, just the same records are dated. Each has the rival's dating if there is one, and else its usual one. One that the year columns date always keeps its own. | Laying a rival's file over the conventions, and the counts of records kept and left out. |
 | A rival's percent for a peak is that of its trials in which the peak stands, by the usual top, valleys and rise. In the bins, those are the trials that the usual number and seed give for the rival's datings. | That a valley outside the bins has just the objects within a bin's width of the edge. It's only proved to have no more than all those outside. |
 | A peak's rival percent is the lowest of its rivals', so adding a rival never raises it, and the peak is dependent just if that's below `--persistence`. Under a rival that changes no dating, it's at least `peak_percent`, so no peak is dependent. | That the first of equally bad rivals is the one named. Also that rivals change nothing else in the output, though the bars and peaks are worked out with no access to them. |
 | Before `--out` is written, the system has said that it isn't the catalog, the conventions file or a rival. No other file is changed. | That the system recognizes a catalog that's redirected to standard input. |
@@ -142,11 +165,13 @@ Only tested, besides that second column: reading the options and the conventions
 warning about peaks at an edge is given, and all that turns the numbers into text and SVG. For
 generated collections, the tests read the table back, and measure each bar, core, band and bracket
 against its panel's own labels. The weights, the summits, the readings of BC pairs and the verdicts
-of rivals that give exact years are also compared with slow, plain models.
+of rivals that give exact years are also compared with slow, plain models, and the year columns with
+the same years written as phrases.
 
 Checked on each run, which would stop if one failed: that the bins and the years outside them cover
 the whole timeline in order, that a dating's years run forward, that a phrase is read in one way,
 and that a summit lies between its valleys.
 
 A million records with 1,000 trials took about 2 seconds and 50 MB on four cores. Each rival adds
-about as much time again, and no more memory.
+about as much time again, and no more memory. With the year columns, a million records that all have
+different phrases and years took about 10 seconds and 550 MB.
