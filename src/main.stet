@@ -156,13 +156,7 @@ fn refuse_overwriting(options: Options, catalog_file: cli.FileOrDash, rules_file
   }
 
   if rules_file is some(file) { refuse_same(file.path(), file.text(), target) }
-  for at, rival in options.rivals {
-    invariant every done in options.rivals[..at] {
-      io.is_same_file(done.path(), target.path()) returned false
-    }
-
-    refuse_same(rival.path(), rival.text(), target)
-  }
+  for rival in options.rivals { refuse_same(rival.path(), rival.text(), target) }
 }
 
 fn refuse_same(input: Path, name: Str, target: cli.File) {
