@@ -20,8 +20,9 @@ and `peaks` share. The sample collection is made up.
 
 A catalog is UTF-8 CSV with a `date` column and, if you want the comparison, a `digitized` column of
 yes or no. Every phrase in it that can't be understood is listed on standard error, with its lines
-and the reason, and left out of the histogram. That isn't a failure. The exit code is 1 for a
-mistake in a file, 2 for a bad option or a file that can't be read, and 3 for lost output.
+and the reason, and its records are left out of the histogram unless the year columns date them. That
+isn't a failure. The exit code is 1 for a mistake in a file, 2 for a bad option or a file that can't
+be read, and 3 for lost output.
 
 ### Falling back on the begin and end years
 
