@@ -138,40 +138,48 @@ never change a bar, core, band or `peak_percent`, or which peaks are labeled.
 
 ## What's proved, and what's tested
 
-The proofs run from the catalog's text to the numbers that `draw`, `table` and `peaks` are given.
-They cover runs that finish, and don't rule out a crash.
+**What a phrase means is only tested,** apart from one rule for BC pairs. The proofs start from the
+years that a phrase was read as, so a misread phrase gives a wrong bar and a wrong core with every
+proof still true. REVIEWS.md lists phrases that are known to be misread, and `read` shows how any
+phrase is taken.
 
-| Proved | Where the proof stops, and tests take over |
+The rules in the table also rely on three things that are only tested:
+- That the options and the conventions files are read rightly, and reach the proved code.
+- That the trials are fair: they follow the weights, date each object independently, and repeat with
+  their seed in any order of the records. The band and every percent of trials rest on this.
+- All that turns the numbers into text and SVG, including the warning about peaks at an edge.
+
+The proofs cover runs that finish, and don't rule out a crash.
+
+| Proved | Only tested |
 |-|-|
-| Each row of a catalog that's accepted becomes one record, with the phrase, the digitized answer and any begin and end years from the named columns. | What a phrase means, apart from the next row, which separator is used, line numbers, and that a good catalog is accepted. |
-| Given a pair's two dates, `short_bc = unread` refuses an ambiguous BC pair, and no other pair is refused for that reason. With `shortened`, it gets the years and margins of its written-out form, or the same refusal. | Getting those two dates from the phrase, and the phrase's reading from that answer. Also `full`, and the curator's own phrases. |
-| Two year cells give a dating just if they're years in digits, in order and no later than `latest_year`. It has exactly those years, and no margins. | |
-| A record whose phrase is dated keeps that dating, whatever its year columns say. Any other takes the columns' dating, if they give one. Unless the columns are named, each record has just its phrase's reading. | That the two options name them, and have to come together. |
-| Each record is counted once: under its own dating, as undated, or in the list for its own phrase. A dated record counts as digitized just if its row says so. Those that the year columns date are counted, and the second list has just those of them whose phrases weren't understood. | Printing the counts and the lists. |
-| Each dated record weighs exactly one, counting the years before and after those shown, and no other record weighs anything. A bar is the sum of its objects' shares. No share is negative, or in a bin that has none of the object's years. | How an object's weight tapers within its years. |
-| The core counts just the objects whose possible years are all in the bin, and is never taller than its bar. | |
-| No year has the number 0, and AD 1 follows 1 BC. No bin crosses the change of era. | Writing years in labels, ticks and the table. |
-| The bins have the width and the years that were asked for, and start where the `bins` convention says. With no `--from` or `--to`, they leave no object out on that side. With no `--bin`, some width always fits. | Which width that is, and the exact point at which a `--bin` is too narrow. |
-| A trial places as many objects as there are. Each bin gets all those that must be there, and no more than might be. | That the trials follow the weights, date each object independently, and repeat with their seed in any order of the records. |
-| The band leaves out as many trials at each end as it can, up to a twentieth, so it never dips into the core. | |
-| With short bins scaled up, a labeled peak stands above both its valleys by `--prominence`, and holds in `--persistence` of the trials, which is more than half. Those trials are counted correctly. Each peak that's found at that prominence and persists is labeled. | Finding the summits and valleys (the proofs would hold if none were found), which broader summits are tried, and that labels don't overlap. |
-| All of that holds for the digitized objects too, from the same trials. Their bar, core and band are never higher than the whole collection's. | |
-| A peak's phrases are just those that put weight on its summit, each with its own count of records and its own weight. Records that the year columns date go by their years instead. They add up to exactly the weight of its bins. | Their order, writing those years, and their shares in the picture. |
-| Under a rival, just the same records are dated. Each has the rival's dating if there is one, and else its usual one. One that the year columns date always keeps its own. | Laying a rival's file over the conventions, and the counts of records kept and left out. |
-| A rival's percent for a peak is that of its trials in which the peak stands, by the usual top, valleys and rise. In the bins, those are the trials that the usual number and seed give for the rival's datings. | That a valley outside the bins has just the objects within a bin's width of the edge. It's only proved to have no more than all those outside. |
-| A peak's rival percent is the lowest of its rivals', so adding a rival never raises it, and the peak is dependent just if that's below `--persistence`. Under a rival that changes no dating, it's at least `peak_percent`, so no peak is dependent. | That the first of equally bad rivals is the one named. Also that rivals change nothing else in the output, though the bars and peaks are worked out with no access to them. |
-| Before `--out` is written, the system has said that it isn't the catalog, the conventions file or a rival. No other file is changed. | That the system recognizes a catalog that's redirected to standard input. |
+| Each row of an accepted catalog becomes one record, with the phrase, the digitized answer and any begin and end years from the named columns. A row is as CSV has it, so lines between two quotes are one row. | Choosing the separator, the line numbers, and that a good catalog is accepted. |
+| `short_bc = unread` lists every ambiguous BC pair, and no other pair for that reason. With `shortened`, the pair is treated just as its written-out form is. | Picking the two dates out of the phrase, and passing the answer on. Also `full`, and the curator's own phrases. |
+| Two year cells give a dating if, and only if, both are years in digits, in order and no later than `latest_year`. It has exactly those years, and no margins. | |
+| A record whose phrase is dated keeps that dating, whatever its year columns say. Any other record takes the columns' dating, if they give one. Unless the columns are named, they have no effect. | That the two options have to come together. |
+| Each record is counted once: as dated, as undated, or in the list under its own phrase. A dated record counts as digitized exactly when its row says so. The count and the list of records dated from the year columns have the right records. | The reason that's given for a listed phrase. |
+| Each dated record weighs exactly one, counting the years before and after those shown, and no other record weighs anything. A bar is the sum of its objects' shares. No share is negative, or in a bin that has none of the object's years. | How the weight is shared among the object's years, whether evenly or tapering. |
+| The core counts exactly the objects whose years all fit the bin, and is never taller than its bar. | |
+| No year has the number 0, and AD 1 follows 1 BC. No bin crosses the change of era. | |
+| The bins have the width that was asked for, run from the bin of `--from` to the bin of `--to`, and start where the `bins` convention says. With no `--from` or `--to`, they leave no object out on that side. With no `--bin`, some width always fits. | Which width that is, and the exact point at which a `--bin` is too narrow. |
+| A trial places as many objects as there are. Each bin gets at least as many as must be there, and no more than might be. | |
+| At each end, the band leaves out as many trials as it can, up to a twentieth. It never dips into the core. | |
+| A labeled peak stands above both its valleys by `--prominence`, with short bins scaled up. It holds in at least `--persistence` of the trials, which is more than half, and those trials are counted correctly. Each peak that's found at that prominence and persists is labeled. | Finding the summits and valleys (the proofs would hold if none were found), which broader summits are tried, and that labels don't overlap. |
+| The rules for bars, cores, bands and peaks hold for the digitized objects too, from the same trials. Their bar, core and band are never higher than the whole collection's. | |
+| A peak's phrases are exactly those that put weight on its summit, each with its own count of records and its own weight. Records that the year columns date go by their years instead. The weights add up to exactly that of the peak's bins. | The phrases' order, and their shares in the picture. |
+| A rival never changes which records are dated. Each has the rival's dating if there is one, and else its usual one. A record that the year columns date always keeps its own. | Laying a rival's file over the conventions, and the counts of records kept and left out. |
+| Each rival's percent for a peak is the share of its trials in which the peak stands, by the usual run's top, valleys and rise. Those trials have the usual number, seed and bins. | That a valley outside the bins counts only the objects within a bin's width of the edge. |
+| A peak's rival percent is that of its worst rival, so adding a rival never raises it. The peak depends on the conventions exactly when that's below `--persistence`. Under a rival that changes no dating, it's at least `peak_percent`, so no peak is dependent. | That the first of equally bad rivals is the one named, and that rivals change nothing else in the output. |
+| `--out` is written only after the system has said that it isn't the catalog, the conventions file or a rival. No other file is changed. An input that comes through a pipe, as in `cat FILE \| datehist`, isn't protected. | That a catalog given as `- < FILE` is recognized. |
 
-Only tested, besides that second column: reading the options and the conventions file, when the
-warning about peaks at an edge is given, and all that turns the numbers into text and SVG. For
-generated collections, the tests read the table back, and measure each bar, core, band and bracket
-against its panel's own labels. The weights, the summits, the readings of BC pairs and the verdicts
-of rivals that give exact years are also compared with slow, plain models, and the year columns with
-the same years written as phrases.
+For generated collections, the tests read the table back, and measure each bar, core, band and
+bracket in the picture against its panel's own labels. The weights, the summits, the readings of BC
+pairs and the verdicts of rivals that give exact years are also compared with slow, plain models,
+and the year columns with the same years written as phrases.
 
 Checked on each run, which would stop if one failed: that the bins and the years outside them cover
-the whole timeline in order, that a dating's years run forward, that a phrase is read in one way,
-and that a summit lies between its valleys.
+the whole timeline in order, that a dating's years run forward, that the same phrase isn't counted
+under two readings, and that a summit lies between its valleys.
 
 A million records with 1,000 trials took about 2 seconds and 50 MB on four cores. Each rival adds
 about as much time again, and no more memory. With the year columns, a million records that all have
