@@ -69,3 +69,73 @@ These follow the rules as written, or no rule covers them, but each could hurt a
   though "C19th" and "C5 BC" are listed.
 - **Columns called `Date` and `date` don't count as having the same name.** The run goes on with
   `date`, and doesn't say that there was a choice.
+
+## 2027-01-09, of 4b02d7a
+
+A second look at the same code, so the bugs above still stand. I tried peaks (ties, level summits,
+edges, the last bin and the ends of the timeline), conventions files, line endings and line numbers,
+full disks, and ranges that start with a full date, and I looked at four odd pictures. These showed
+nothing wrong: the summits of 1,500 random histograms against a separate model, 558 bands against
+exact binomial ones, one core against four, 2 million random phrases for a crash, and odd characters
+in the XML. Nearly 2,000 peaks, 100,000 definitions, 50,000 columns or an 11 MB phrase took under
+6 seconds each.
+
+### Bugs, worst first
+
+1. **A range of days is read as a range of years.**
+
+       datehist read "1901-05-03 to 28" "1901-05-03–28" "1912-05-12/13"
+
+   These are 3 to 28 May 1901 and 12 or 13 May 1912, so each should be its one year, or be listed as
+   "3-28 May 1901" is. NOTES.md says that a number up to 31 that may be a day isn't taken for a year.
+   The program gives 1901–1928, 1901–1928 and 1912–1913, with no warning. Under `slash = range`,
+   "2007-11-13/15", which is how ISO 8601 writes 13 to 15 November 2007, is spread over 2007–2015.
+
+2. **A conventions file whose lines end in a bare CR is ignored, with no warning,** if it starts with
+   a comment, as the printed one does.
+
+       datehist conventions | sed 's/^about = 10/about = 50/' | tr '\n' '\r' > cr.txt
+       datehist read -c cr.txt "about 1820"
+
+   That should give 1770–1870, or stop the run, as a catalog with such lines does. The program gives
+   1810–1830, and exits with 0. As a rival, such a file is named in the summary but changes nothing,
+   so every peak stands under it.
+
+3. **A slope that's cut off beside the change of era is labeled as a peak.** Take 22 records of "AD 2",
+   25 of "AD 7" and 10 of "AD 12", with `table --bin 5 --from 5`. There should be no peak. NOTES.md
+   says that the short bin AD 1–4 is judged as if it were whole, which makes it 27.5 and the highest,
+   and that a slope that's cut off isn't a peak. The program labels AD 5–9, in 100% of trials. The same
+   years in BC, with `--to 5BC`, go the same way.
+
+4. **"May 1805-12" is one year under `year_month = month`,** and so is "3 May 1805-12". The 12 can't
+   be the month, since that's May, so they should be 1805–1812 or be listed. The program gives 1805.
+
+5. **A curator's phrase isn't always found in capitals.** With `"İznik" = 1500-1600` and
+   `"Weißenfels" = 1700`, "İZNİK" and "WEISSENFELS" should have those years, since NOTES.md says that
+   case is ignored. The program lists both. It also lets "Weißenfels" and "WEISSENFELS" be defined
+   with different years.
+
+### For the owner to decide
+
+- **One arbitrary bin decides a level peak's rival percent.** 1,000 records of "late 18th century"
+  make a peak at 1767–1799. Under a rival of `late = 75-100`, they're all still in those years, and
+  the peak is taller, but it "depends on the conventions (0% of trials)". The mirror image, "early
+  18th century" under `early = 0-25`, isn't dependent. The "top bin" is 1770, which wins only by
+  rounding in a record's ninth decimal place. Even `centuries = strict`, which moves them by a year,
+  gives 32%.
+- **The bin that holds `latest_year` is judged as if all its years had passed.** With one object of
+  1700, two of 1701 and so on up to 2027, `--bin 50` labels 1950–1999 as a peak in 100% of trials,
+  though each later year has more. Only the bins at the change of era are scaled up.
+- **A broad peak is judged by one narrow bin.** With 50 records of "18th century" and one of "1820",
+  the only label is on the single object, at 100%. No trial can move the 50 out of their century.
+- **`hundreds = century` applies even beside a decade.** "1890s-1900s" is 1890–1999, with no warning.
+- **"c. 1901-05" is a range even under `year_month = month`,** while "1901-05?" is a month. Neither
+  README.md nor NOTES.md says so.
+- **A second `--conventions` silently replaces the first,** though `--rival` can be repeated.
+- **A lost summary isn't "lost output".** With `2> /dev/full`, the run exits with 0, and for `table`
+  and `peaks` that was the only list of the phrases that were left out.
+- **An inch mark stops a tab-separated catalog.** An unquoted title of `12" plate` is refused, with
+  its line, even though that column isn't used.
+- **The picture has two rough edges.** With `latest_year = 500`, for antiquities, "How dates were
+  read" shows only three phrases that are "not understood". A 68-character title in capitals runs off
+  the right side.
