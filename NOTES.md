@@ -1,10 +1,7 @@
 # Notes
 
 ## Open questions
-- What should a 0 in a year column mean? It's a whole number, but there is no year zero (rule 2), so
-  the record stays undated or listed, even if the other cell is a good year.
-- Should the year columns date a record whose phrase is an ambiguous BC pair? They do, as for any
-  phrase that isn't understood. The pair is still listed, and neither of its meanings is used (rule 8).
+None.
 
 ## Rules that must always hold
 1. Every dated object counts as exactly one, however vague its date and whichever years are shown.
@@ -18,7 +15,8 @@
 6. A peak is labeled only if it persists in more than half of the trials. "Most" is 75% by default.
 7. The digitized objects are part of the collection, so no bin has more of them than of all objects.
 8. Unless a convention or the curator's own phrase says what it means, an ambiguous BC pair, such as
-   "480-70 BC", is listed and adds nothing to the histogram. README.md says which pairs those are.
+   "480-70 BC", is listed, and neither of its meanings is used. The year columns can still date its
+   record, and the pair is listed even then. README.md says which pairs those are.
 9. Under `short_bc = shortened`, such a pair means exactly what its written-out form means.
 10. Rivals never change a bar, core, band or `peak_percent`, or which peaks are labeled.
 11. A rival changes the objects' dates, never which objects count.
