@@ -28,6 +28,32 @@ test "open ends" {
   expect said("after the 1820s") == "1830–1879, likeliest 1830"
 }
 
+test "before a day, a month or a part of a year keeps that year, if any of it is earlier" {
+  for phrase in [
+    "before 25 December 1900",
+    "before 2 January 1900",
+    "prior to May 1900",
+    "before late 1900",
+    "before the end of 1900",
+    "before the end of January 1900",
+  ] {
+    expect said(phrase) == "1851–1900, likeliest 1900"
+  }
+
+  expect said(each("before 1 January 1900", "before January 1900", "before early 1900"))
+    == "1850–1899, likeliest 1899"
+  expect said("before 15 March 44 BC") == "93–44 BC, likeliest 44 BC"
+}
+
+test "after a day, a month or a part of a year keeps that year, if any of it is later" {
+  expect said(each("after 3 January 1820", "after 1820-12-30", "post May 1820", "after early 1820"))
+    == "1820–1869, likeliest 1820"
+  expect said(each("after 31 December 1820", "after December 1820", "after the end of 1820"))
+    == "1821–1870, likeliest 1821"
+  expect said("after 15 March 44 BC") == "44 BC–AD 6, likeliest 44 BC"
+  expect said("after 3 January 2025", Conventions { latest_year: 2025 }) == "2025"
+}
+
 test "an open end that includes a period has all of it, and reaches beyond it" {
   expect said("18th century or later") == "1700–1848, likeliest 1700–1799"
   expect said("18th century or earlier") == "1651–1799, likeliest 1700–1799"
