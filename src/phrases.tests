@@ -470,6 +470,67 @@ test "a full date is read just if a leap year has that day" {
   }
 }
 
+// A way to write some of a leap year's days, which are numbered from 0. Y stands for the year.
+data Days { form: Text, first: Int, count: Int }
+
+fn days_of_a_year() -> List<Days> {
+  var found: List<Days> = [Days { form: "Y", first: 0, count: 366 }], first = 0
+  for at, month in months {
+    count = 28 + [29, 30, 31].count(day => time.Date.of(2000, at + 1, day) is not none)
+    found.push(Days { form: "{month} Y", first, count })
+    for day in 1..=count {
+      numeric = "Y-{(at + 1).zero_pad(2)}-{day.zero_pad(2)}"
+      for form in ["{day} {month} Y", "{month[..3]}. {day}th, Y", numeric] {
+        found.push(Days { form, first: first + day - 1, count: 1 })
+      }
+    }
+
+    first += count
+  }
+
+  found
+}
+
+const before_words: List<Text> = ["before ", "prior to ", "pre ", "pre-"]
+const after_words: List<Text> = ["after ", "post ", "post-"]
+
+// These leave some of a period before its early part, and some after its late part.
+const inset = Conventions {
+  ..usual,
+  early: conventions.Portion { from: 10, to: 40 },
+  late: conventions.Portion { from: 60, to: 90 },
+}
+
+test "before and after leave out a date's year just when none of it lies on that side" {
+  rules = each(usual, inset)
+  (year, era) = each(("1900", ""), ("0044", " BC"))
+  (part, from, to) = each(
+    ("", 0, 100),
+    ("early", rules.early.from, rules.early.to),
+    ("late", rules.late.from, rules.late.to),
+    ("the beginning of", rules.early.from, rules.early.to),
+    ("the middle of", rules.mid.from, rules.mid.to),
+    ("the end of", rules.late.from, rules.late.to),
+    ("the first half of", 0, 50),
+    ("the third quarter of", 50, 75),
+    ("the last third of", 67, 100),
+  )
+  for at, days in days_of_a_year() {
+    written = "{part} {days.form.replace("Y", year)}{era}"
+
+    // These are in hundredths of a day.
+    earlier = 100 * days.first + days.count * from
+    later = 100 * (366 - days.first) - days.count * to
+    for (words, meant) in [
+      (before_words, if earlier > 0 { "by" } else { "before" }),
+      (after_words, if later > 0 { "not before" } else { "after" }),
+    ] {
+      phrase = words[at % words.size] + written
+      expect (phrase, date(phrase, rules)) == (phrase, date("{meant} {year}{era}", rules))
+    }
+  }
+}
+
 test "from is read only where a range gives its end" (a: Period, b: Period) {
   rules = Conventions { ..usual, hundreds: :decade, slash: each(:alternative, :range) }
   for link in ["to", "-", "–", "/", "or"] {
