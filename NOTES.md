@@ -26,6 +26,7 @@ None.
 14. A record whose phrase is dated keeps that dating, whatever its year columns say.
 15. Without `--begin-column` and `--end-column`, no year column has any effect.
 16. A record that's dated from the year columns keeps that dating under every rival.
+17. "Before" or "after" a date never leaves out the nearest year that its words allow.
 
 ## Other rules
 Phrases
@@ -45,6 +46,9 @@ Phrases
 - "Before 1900" and "after 1900" leave out 1900. "By", "not before", "or earlier" and "or later"
   include it. They include the whole of a longer period, and reach on from its end, so "18th century
   or later" is 1700–1848.
+- "Before" or "after" a day, a month or a part of a year leaves out that year only if none of it lies
+  on that side, as in "before 1 January 1900", "before early 1900" and "after December 1820". The
+  conventions say where a part lies, so under `early = 10-40`, "before early 1900" includes 1900.
 - The end of a range may be shortened, as in "1820-25".
 - A full date counts as its year in a BC pair, so "480 to 3 May 70 BC" is ambiguous too.
 - A second date with AD in front of it is never a shortened ending, so "100-AD 50" and "AD 100-AD 50"

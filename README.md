@@ -55,6 +55,7 @@ changes its dating, so it's always "kept as usual".
 | about 1820, c. 450 BC, 1820? | 10, 25 and 5 years on each side, less likely with distance |
 | before 1900, after 1900 | the 50 years on that side, less likely with distance |
 | by 1900, 18th century or later | all those years, and 49 more on the open side, less likely with distance |
+| before 25 December 1900, after May 1820 | as "by 1900" and "not before 1820", since some of the year is on that side |
 | 1820–25, 5th–4th century BC, 1820 or 1821 | evenly from the first to the last |
 | n.d., undated, unknown, or nothing | undated |
 | 12-13th century AD, C5 BC | listed, since the first number may be a year or a century |

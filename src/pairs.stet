@@ -108,10 +108,12 @@ fn may_start_in_bc(left: Term, right: Term) -> Bool {
 // The first number of "12-13th century AD" or of "24-25 August 79 AD" isn't a year. It's sure to be
 // one only if each term has an era of its own.
 fn may_be_shortened(left: Term, right: Term) -> Bool {
-  left is Term { has_month: false, count: some(:year(number, _)), .. }
+  left is Term { month_and_day: none, count: some(:year(number, _)), .. }
     and tokens.may_be_century_or_day(number)
     and (left.era is none or right.era is none)
-    and (right.has_month or right.count is some(:ordinal(_, _)) or right.part is some(:fraction(_)))
+    and (right.month_and_day is not none
+      or right.count is some(:ordinal(_, _))
+      or right.part is some(:fraction(_)))
 }
 
 // Fills in what each term leaves to the other.

@@ -116,8 +116,10 @@ fn open_ended(term: Term, side: Opening, rules: Conventions) -> Dating {
 
   span = term.span(rules)
   match side {
+    :before if term.starts_within_year(rules) => or_earlier(span, rules)
     :before => or_earlier(one_year(Year.of(span.first - 1) else fail Problem.too_early), rules)
     :not_after => or_earlier(span, rules)
+    :after if term.ends_within_year(rules) => or_later(span, rules)
     :after => or_later(one_year(Year.of(span.last + 1) else fail Problem.too_late), rules)
     :not_before => or_later(span, rules)
   }

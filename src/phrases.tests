@@ -459,8 +459,9 @@ test "a full date is read just if a leap year has that day" {
         .replace("month", month)
         .replace("mon.", "{month[..3]}.")
       is_real = time.Date.of(2000, at + 1, day) is not none
+      meant = if start == "before " and (at, day) != (0, 1) { "by " } else { start }
       expected: Reading = if is_real {
-        read(start + "1821" + end, usual)
+        read(meant + "1821" + end, usual)
       } else {
         :unread(:unknown_form)
       }

@@ -1,6 +1,6 @@
 // A term is one date in a phrase, such as "about 1820" or "the late 5th century BC".
 import ./conventions { Conventions, Portion }
-import ./full_dates
+import ./full_dates { MonthAndDay }
 import ./tokens { Tokens }
 import ./years { Year }
 
@@ -39,7 +39,7 @@ pub data Term {
   is_doubtful: Bool,
   part: Part?,
   has_leading_ad: Bool,
-  has_month: Bool,
+  month_and_day: MonthAndDay?,
   count: Count?,
   era: Era?,
 }
@@ -53,8 +53,7 @@ pub fn read(edit tokens: Tokens) -> Term {
   part = read_part(edit tokens)
   has_leading_ad = tokens.accept(["ad"])
   full_date = full_dates.read(edit tokens)
-  has_month = full_date is not none
-  count: Count? = if full_date is some((number, digits)) {
+  count: Count? = if full_date is some((number, digits, _)) {
     :year(number, digits)
   } else {
     read_count(edit tokens)
@@ -67,7 +66,7 @@ pub fn read(edit tokens: Tokens) -> Term {
     is_doubtful: is_probable or is_queried,
     part,
     has_leading_ad,
-    has_month,
+    month_and_day: full_date.map(((_, _, rest)) => rest),
     count,
     era,
   }
@@ -141,6 +140,18 @@ pub fn Term.span(self, rules: Conventions) -> Span {
   skipped = min(rounded(size * portion.from, 100), size - 1)
   used = max(rounded(size * portion.to, 100), skipped + 1)
   Span { first: year_in_era(start + skipped, is_bc), last: year_in_era(start + used - 1, is_bc) }
+}
+
+// Whether the term is a day, a month or a part of a year, and some of that year comes before it.
+pub fn Term.starts_within_year(self, rules: Conventions) -> Bool {
+  @count is some(:year(_, _))
+    and (@portion(rules).from > 0 or (@month_and_day is some(date) and not date.starts_year()))
+}
+
+// The same, for the rest of the year after it.
+pub fn Term.ends_within_year(self, rules: Conventions) -> Bool {
+  @count is some(:year(_, _))
+    and (@portion(rules).to < 100 or (@month_and_day is some(date) and not date.ends_year()))
 }
 
 // Returns the lowest number that the term's years are written with, and how many numbers there are.
