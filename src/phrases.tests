@@ -54,6 +54,25 @@ test "after a day, a month or a part of a year keeps that year, if any of it is 
   expect said("after 3 January 2025", Conventions { latest_year: 2025 }) == "2025"
 }
 
+test "before a period's end or middle, or after its beginning or middle, keeps that part" {
+  (phrase, years_read) = each(
+    ("before the end of the 18th century", "1718–1799, likeliest 1767–1799"),
+    ("after the beginning of the 18th century", "1700–1781, likeliest 1700–1732"),
+    ("before the middle of the 18th century", "1684–1766, likeliest 1733–1766"),
+    ("after mid-18th century", "1733–1815, likeliest 1733–1766"),
+    ("before the end of the 1820s", "1778–1829, likeliest 1827–1829"),
+    ("before the end of the 5th century BC", "481–400 BC, likeliest 432–400 BC"),
+  )
+  expect said(phrase) == years_read
+}
+
+test "before or after any other part of a period leaves that part out" {
+  expect said("before late 18th century") == "1717–1766, likeliest 1766"
+  expect said("after early 18th century") == "1733–1782, likeliest 1733"
+  expect said("before the beginning of the 18th century") == "1650–1699, likeliest 1699"
+  expect said("after the end of the 18th century") == "1800–1849, likeliest 1800"
+}
+
 test "an open end that includes a period has all of it, and reaches beyond it" {
   expect said("18th century or later") == "1700–1848, likeliest 1700–1799"
   expect said("18th century or earlier") == "1651–1799, likeliest 1700–1799"
