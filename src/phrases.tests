@@ -551,6 +551,59 @@ test "before and after leave out a date's year just when none of it lies on that
   }
 }
 
+test "before and after reach the point of a period that they name" (period: Period) {
+  rules = Conventions {
+    latest_year: years.latest,
+    hundreds: :decade,
+    centuries: each(:round, :strict),
+  }
+
+  name = Period { ..period, is_late: false }.words()
+  whole = date(name, rules)
+  halfway = whole.first + whole.year_count() / 2
+  for word in before_words {
+    expect date("{word}the end of the {name}", rules).last == whole.last
+    expect date("{word}the middle of the {name}", rules).last >= halfway
+    expect date("{word}the beginning of the {name}", rules).last == whole.first - 1
+  }
+
+  for word in after_words {
+    expect date("{word}the beginning of the {name}", rules).first == whole.first
+    expect date("{word}the middle of the {name}", rules).first <= halfway
+    expect date("{word}the end of the {name}", rules).first == whole.last + 1
+  }
+}
+
+test "before and after keep just the parts of a period that name such a point" (period: Period) {
+  rules = Conventions { ..each(usual, inset), latest_year: years.latest, hundreds: :decade }
+  name = Period { ..period, is_late: false }.words()
+  for (part, is_kept_before, is_kept_after) in [
+    ("the beginning of the ", false, true),
+    ("the middle of the ", true, true),
+    ("mid-", true, true),
+    ("the end of the ", true, false),
+    ("early ", false, false),
+    ("late ", false, false),
+    ("the second third of the ", false, false),
+  ] {
+    written = part + name
+    plain = date(written, rules)
+    earlier = date("before {written}", rules)
+    later = date("after {written}", rules)
+    if is_kept_before {
+      expect earlier == date("by {written}", rules)
+    } else if period.length != :year {
+      expect earlier.last == plain.first - 1
+    }
+
+    if is_kept_after {
+      expect later == date("not before {written}", rules)
+    } else if period.length != :year {
+      expect later.first == plain.last + 1
+    }
+  }
+}
+
 test "from is read only where a range gives its end" (a: Period, b: Period) {
   rules = Conventions { ..usual, hundreds: :decade, slash: each(:alternative, :range) }
   for link in ["to", "-", "–", "/", "or"] {
