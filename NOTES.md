@@ -49,6 +49,9 @@ Phrases
 - "Before" or "after" a day, a month or a part of a year leaves out that year only if none of it lies
   on that side, as in "before 1 January 1900", "before early 1900" and "after December 1820". The
   conventions say where a part lies, so under `early = 10-40`, "before early 1900" includes 1900.
+- "Before" any period's end or middle reads as "by" does, and "after" its beginning or middle as "not
+  before" does. "Mid" is the middle too, and the beginning and the end have the years of `early` and
+  `late`. Any other part of a decade or more is left out, as in "before late 18th century".
 - The end of a range may be shortened, as in "1820-25".
 - A full date counts as its year in a BC pair, so "480 to 3 May 70 BC" is ambiguous too.
 - A second date with AD in front of it is never a shortened ending, so "100-AD 50" and "AD 100-AD 50"

@@ -56,6 +56,7 @@ changes its dating, so it's always "kept as usual".
 | before 1900, after 1900 | the 50 years on that side, less likely with distance |
 | by 1900, 18th century or later | all those years, and 49 more on the open side, less likely with distance |
 | before 25 December 1900, after May 1820 | as "by 1900" and "not before 1820", since some of the year is on that side |
+| before the end of, after the beginning of the 18th century | as "by" and "not before" them: 1718–1799, 1700–1781. So is before or after the middle |
 | 1820–25, 5th–4th century BC, 1820 or 1821 | evenly from the first to the last |
 | n.d., undated, unknown, or nothing | undated |
 | 12-13th century AD, C5 BC | listed, since the first number may be a year or a century |

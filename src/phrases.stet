@@ -114,12 +114,15 @@ fn open_ended(term: Term, side: Opening, rules: Conventions) -> Dating {
   // No convention says where "before about 1900" ends.
   if term.is_about or term.is_doubtful { fail Problem.unknown_form }
 
+  // Some of "the end of the 18th century" is before its end, and some of 1900 is before May 1900.
   span = term.span(rules)
   match side {
-    :before if term.starts_within_year(rules) => or_earlier(span, rules)
+    :before if term.part is some(:mid | :end) or term.starts_within_year(rules) =>
+      or_earlier(span, rules)
     :before => or_earlier(one_year(Year.of(span.first - 1) else fail Problem.too_early), rules)
     :not_after => or_earlier(span, rules)
-    :after if term.ends_within_year(rules) => or_later(span, rules)
+    :after if term.part is some(:beginning | :mid) or term.ends_within_year(rules) =>
+      or_later(span, rules)
     :after => or_later(one_year(Year.of(span.last + 1) else fail Problem.too_late), rules)
     :not_before => or_later(span, rules)
   }

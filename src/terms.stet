@@ -31,7 +31,9 @@ pub type Count =
   | decade(number: Int, digits: Int)
   | ordinal(number: Int, unit: Unit?)
 
-pub type Part = early | mid | late | fraction(Portion)
+// The beginning and the end have the years of the early and late parts, but as limits they're
+// points.
+pub type Part = beginning | early | mid | late | end | fraction(Portion)
 
 // A term as it was written, which may have left any of these out.
 pub data Term {
@@ -73,12 +75,16 @@ pub fn read(edit tokens: Tokens) -> Term {
 }
 
 fn read_part(edit tokens: Tokens) -> Part? {
-  part: Part = if tokens.accept(["early", "beginning"]) {
+  part: Part = if tokens.accept(["beginning"]) {
+    :beginning
+  } else if tokens.accept(["early"]) {
     :early
   } else if tokens.accept(["mid", "middle"]) {
     :mid
-  } else if tokens.accept(["late", "end"]) {
+  } else if tokens.accept(["late"]) {
     :late
+  } else if tokens.accept(["end"]) {
+    :end
   } else {
     :fraction(try read_fraction(edit tokens))
   }
@@ -182,9 +188,9 @@ fn Term.numbers(self, rules: Conventions) -> (Int, Int) {
 fn Term.portion(self, rules: Conventions) -> Portion {
   match @part {
     none => Portion { from: 0, to: 100 }
-    some(:early) => rules.early
+    some(:beginning | :early) => rules.early
     some(:mid) => rules.mid
-    some(:late) => rules.late
+    some(:late | :end) => rules.late
     some(:fraction(portion)) => portion
   }
 }
