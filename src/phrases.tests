@@ -277,6 +277,31 @@ test "the number of a century or a day isn't taken for a year" {
   expect read(phrase, usual) is :unread(_)
 }
 
+test "a range of days isn't taken for a range of years" {
+  phrase = each(
+    "1901-05-03 to 28",
+    "1901-05-03–31",
+    "1912-05-12/13",
+    "1901-05-03 or 04",
+    "c. 1901-05-03 to 8",
+    "2007-11-13/15",
+  )
+  rules = each(usual, Conventions { ..usual, slash: :range, year_month: :range })
+  expect said(phrase, rules) == "not understood: the second number may not be a year"
+}
+
+test "any other second number is a year" {
+  expect said("1901-05-03 to 32") == "1901–1932"
+  expect said(each("1901-05-03 to 1928", "3 May 1901-28")) == "1901–1928"
+  expect said("1901-05-03/1901-05-28") == "1901"
+  expect said("3 February 1720/21") == "1720–1721"
+  expect said(each("2007-11-13/2015", "2007/15"), Conventions { ..usual, slash: :range })
+    == "2007–2015"
+  expect said("0044-03-15 BC to 14 AD") == "44 BC–AD 14"
+  expect said("AD 0014-08-19 to AD 31") == "AD 14–31"
+  expect said("0323-06-10 to 30 BC") == "323–30 BC"
+}
+
 test "a small number is a year where it can't be anything else" {
   expect said("30 BC-2nd century AD") == "30 BC–AD 199"
   expect said(each("AD 14-2nd century AD", "14 CE-2nd century CE")) == "AD 14–199"
