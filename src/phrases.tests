@@ -629,6 +629,68 @@ test "before and after keep just the parts of a period that name such a point" (
   }
 }
 
+// Every way to join the dates A and B.
+const joins: List<Text> = [
+  "A-B", "A – B", "A to B", "A-to-B", "A/B", "A or B", "between A and B", "from A to B", "from A-B",
+  "from A/B", "from A or B",
+]
+
+type FourDigits = Int where 1000 <= it <= 2027
+
+test "a number after year-month-day is listed just if it may be a day" (
+  year: FourDigits,
+  generated: Conventions,
+) {
+  rules = Conventions { ..generated, latest_year: years.latest, named: Map() }
+  (start, end) =
+    each(("", "N"), ("c. ", "[N]"), ("", "c. N"), ("", "N?"), ("AD ", "N"), ("", "N CE"))
+  for join in joins {
+    for number in 0..=33 {
+      for digits in ["{number}", number.zero_pad(2)] {
+        form = join.replace("B", end.replace("N", digits))
+        phrase = form.replace("A", "{start}{year}-05-03")
+        expected = if number <= 31 {
+          "not understood: the second number may not be a year"
+        } else {
+          said(form.replace("A", "{start}3 May {year}"), rules)
+        }
+
+        expect (phrase, said(phrase, rules)) == (phrase, expected)
+      }
+    }
+  }
+}
+
+type Day = Int where 1 <= it <= 31
+
+test "two days of one month are never spread beyond their year" (
+  year: FourDigits,
+  first: Day,
+  second: Day,
+  generated: Conventions,
+) {
+  rules = Conventions { ..generated, latest_year: years.latest, named: Map() }
+  (a, b) = (first.zero_pad(2), second.zero_pad(2))
+  for join in joins {
+    for (start, end) in [
+      ("{year}-05-{a}", "{b}"),
+      ("{year}-05-{a}", "05-{b}"),
+      ("{year}-05-{a}", "{second}th"),
+      ("{year}-05-{a}", "{second} May"),
+      ("{year} May {first}", "{second}"),
+      ("{first}", "{second} May {year}"),
+      ("{first}", "{year}-05-{b}"),
+      ("{first} May", "{second} May {year}"),
+      ("May {first}", "{second}, {year}"),
+    ] {
+      phrase = join.replace("A", start).replace("B", end)
+      if read(phrase, rules) is :dated(found) {
+        expect (phrase, found) == (phrase, Dating { first: year, last: year })
+      }
+    }
+  }
+}
+
 test "from is read only where a range gives its end" (a: Period, b: Period) {
   rules = Conventions { ..usual, hundreds: :decade, slash: each(:alternative, :range) }
   for link in ["to", "-", "–", "/", "or"] {
