@@ -1,7 +1,9 @@
 # Notes
 
 ## Open questions
-None.
+- Should "0323-06-10 to 30 BC" be listed, as "1901-05-03 to 28" is? The 30 may be a day (rule 18), but
+  with BC it isn't a bare number, and rules 8 and 9 say what some such pairs mean. So it's read as any
+  BC pair is, here as 323–30 BC.
 
 ## Rules that must always hold
 1. Every dated object counts as exactly one, however vague its date and whichever years are shown.
@@ -27,6 +29,7 @@ None.
 15. Without `--begin-column` and `--end-column`, no year column has any effect.
 16. A record that's dated from the year columns keeps that dating under every rival.
 17. "Before" or "after" a date never leaves out the nearest year that its words allow.
+18. A day is never taken for a year.
 
 ## Other rules
 Phrases
@@ -41,6 +44,9 @@ Phrases
   "AD 50-75" are read.
 - A number up to 31 that may be a century or a day isn't taken for a year, so "12-13th century AD",
   "24-25 August 79 AD" and "C5 BC" are listed. "AD 14-2nd century AD" and "c. 5 BC" are read.
+- After a date that's written year-month-day, a bare number up to 31 is listed, under any conventions.
+  So is one with "about", a question mark or the whole phrase's AD, as in "1901-05-03 to 28 AD".
+  "1901-05-03 to 32", "3 February 1720/21" and "0044-03-15 BC to 14 AD" are read.
 - A day that its month never has is listed, as in "31 February 1820" or "1820-04-31". 29 February is
   read in any year, since calendars differ.
 - "Before 1900" and "after 1900" leave out 1900. "By", "not before", "or earlier" and "or later"

@@ -60,6 +60,7 @@ changes its dating, so it's always "kept as usual".
 | 1820–25, 5th–4th century BC, 1820 or 1821 | evenly from the first to the last |
 | n.d., undated, unknown, or nothing | undated |
 | 12-13th century AD, C5 BC | listed, since the first number may be a year or a century |
+| 1901-05-03 to 28, 1912-05-12/13 | listed, since the second number may be a year or a day |
 | 1800s, 1805-12, 1820/30, 480-70 BC | ambiguous, so listed until a convention says what they mean |
 
 A pair of BC years or decades, however they're joined, is ambiguous if the first has three or more

@@ -18,8 +18,8 @@ pub table Month | days: Int {
   december      | 31
 }
 
-// What a full date gives besides its year.
-pub data MonthAndDay { month: Month, day: Int? }
+// What a full date gives besides its year, which it follows in "1820-05-03".
+pub data MonthAndDay { month: Month, day: Int?, follows_year: Bool = false }
 
 pub fn MonthAndDay.starts_year(self) -> Bool { @month == :january and @day is none | some(1) }
 
@@ -48,7 +48,7 @@ fn numeric_month_and_day(words: Tokens) -> MonthAndDay? {
       and words.is_word("-", 3)
       and words.peek(4) is some(:number(day, 2))
       and Month.all[month - 1].has(day) {
-    return MonthAndDay { month: Month.all[month - 1], day }
+    return MonthAndDay { month: Month.all[month - 1], day, follows_year: true }
   }
 
   none

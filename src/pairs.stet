@@ -1,5 +1,6 @@
 // Two terms that are joined, as in "1820-25" or "late 17th or early 18th century".
 import ./conventions { Conventions }
+import ./full_dates { MonthAndDay }
 import ./terms { Problem, Span, Term }
 import ./tokens { Tokens }
 import ./years
@@ -97,6 +98,16 @@ pub fn looks_like_month(left: Term, link: Link, right: Term) -> Bool {
   link == :hyphen
     and left is Term { is_about: false, part: none, count: some(:year(_, 4)), era: none, .. }
     and right is Term { is_about: false, part: none, count: some(:year(1..=12, 2)), era: none, .. }
+}
+
+// The second number of "1901-05-03 to 28" may be a day. It's taken for a year only if it has an era
+// of its own, or is BC. The AD of "1901-05-03 to 28 AD" is the whole phrase's.
+pub fn may_end_in_day(left: Term, right: Term) -> Bool {
+  has_own_era = right.has_leading_ad or (left.era is not none and right.era is not none)
+  left.month_and_day is some(MonthAndDay { follows_year: true, .. })
+    and right is Term { part: none, month_and_day: none, count: some(:year(0..=31, _)), .. }
+    and not has_own_era
+    and right.era != :bc
 }
 
 // An AD in front of the second date says nothing about the start of "50-AD 100" or "50s-AD 100".

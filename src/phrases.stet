@@ -71,12 +71,12 @@ pub fn date(phrase: Str, rules: Conventions) -> Dating {
   }
 
   link = pairs.read_link(edit words, is_between) else fail Problem.unknown_form
+  right = terms.read(edit words)
+  require_end(words)
+  if pairs.may_end_in_day(left, right) { fail Problem.may_be_day }
 
   // Like "from 1820", "from 1820/21" may be open-ended.
   if is_from and link.is_choice(rules) { fail Problem.unknown_form }
-
-  right = terms.read(edit words)
-  require_end(words)
 
   // So may "from 1805-12", if that's a month.
   if is_from and rules.year_month == :month and pairs.looks_like_month(left, link, right) {

@@ -674,6 +674,7 @@ test "two days of one month are never spread beyond their year" (
   for join in joins {
     for (start, end) in [
       ("{year}-05-{a}", "{b}"),
+      ("{year}-05-{a}", "{year}-05-{b}"),
       ("{year}-05-{a}", "05-{b}"),
       ("{year}-05-{a}", "{second}th"),
       ("{year}-05-{a}", "{second} May"),

@@ -12,6 +12,7 @@ pub table Problem   | message: Str {
   decade_or_century | "could be a decade or a century"
   month_or_range    | "could be a month or a range of years"
   may_not_be_year   | "the first number may not be a year"
+  may_be_day        | "the second number may not be a year"
   short_or_full     | "the second date could be shortened or in full"
   backward          | "doesn't run from earlier to later"
   separate_dates    | "gives two separate dates"
