@@ -54,6 +54,11 @@ test "a phrase that's defined with brackets has a meaning of its own" {
     == ["1810–1830, likeliest 1820", "1820", "undated", "1368–1644"]
 }
 
+test "the curator's own phrase wins, even with a bracket between its digits" {
+  expect said("1795(96)", `"1795(96)" = 1795-1796`) == "1795–1796"
+  expect said("[18]20", `"[18]20" = 1820s`) == "1820–1829"
+}
+
 test "the curator's own phrase wins over short_bc" {
   file = "short_bc = {each(ShortBc.all).name}\n\"332-30 BC\" = 332 BC-30 BC"
   expect said("332-30 BC", file) == "332–30 BC"

@@ -311,6 +311,19 @@ test "a small number is a year where it can't be anything else" {
   expect said("c32 BC") == "57–7 BC, likeliest 32 BC"
 }
 
+test "digits with only square brackets between them are one number" {
+  expect ["Dec. [1]795", "[18]20", "1820-[18]25", "182[5?]", "18[2]0s"].map(phrase => said(phrase))
+    == ["1795", "1820", "1820–1825", "1820–1830, likeliest 1825", "1820–1829"]
+  expect said("Dec. 3 [1795]") == "1795"
+  expect said("[1820]-[1825]") == "1820–1825"
+}
+
+test "a round bracket between two digits may mark an alternative, so the phrase is listed" {
+  expect said(each("Dec. (1)795", "48(7) BC", "1795(96)"))
+    == "not understood: not a known way to write a date"
+  expect said("1820(?)") == "1815–1825, likeliest 1820"
+}
+
 test "dates stop at the ends of time" {
   expect said("21st century") == "2000–2027"
   expect said("after 2000") == "2001–2027, likeliest 2001"
