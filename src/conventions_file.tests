@@ -79,6 +79,14 @@ test "a shortened pair has the curator's meaning for its written-out form" {
   expect said(short, "{other}\n{defined}") == said(short, other)
 }
 
+test "so does a shortened pair with supplied digits" {
+  first = each("480", "[4]80", "4[8]0")
+  (short, long) =
+    each(("[79]", "[479]"), ("[7]9", "[47]9"), ("7[9]", "47[9]"), ("[7][9]", "[47][9]"))
+  defined = each("480/479 BC", "{first}/{long} BC")
+  expect said("{first}/{short} BC", "short_bc = shortened\n\"{defined}\" = 500 BC") == "500 BC"
+}
+
 test "a definition is read under its file's short_bc" {
   ptolemaic = `"Ptolemaic" = 332-30 BC`
   expect mistake_in("about = 5\n{ptolemaic}")

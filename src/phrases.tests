@@ -420,6 +420,36 @@ test "case and brackets are ignored, whatever the curator has defined" (
   }
 }
 
+test "a bracket between any two digits changes nothing if it's square, and lists the phrase if not" (
+  generated: Conventions,
+) {
+  rules = Conventions { ..generated, latest_year: 2027, named: Map() }
+  for phrase in understood + [
+    "Dec. 1795",
+    "25 December 1900 or later",
+    "May 12, 1820",
+    "1901-05-03 to 28",
+    "12,000-11,500 BC",
+    "480s-70s BC",
+    "C15 BC",
+    "after 1820s",
+  ] {
+    for at in 1..phrase.size {
+      if not (phrase[at - 1].is_digit() and phrase[at].is_digit()) { continue }
+
+      (start, end) = (phrase[..at], phrase[at..])
+      for written in ["[{start}]{end}", "{start}[{end}]", "[{start}][{end}]", "({start}[]{end})"] {
+        expect (written, read(written, rules)) == (written, read(phrase, rules))
+      }
+
+      for brackets in ["(", ")", ")(", "](", ")[", "[(["] {
+        written = "{start}{brackets}{end}"
+        expect (written, read(written, rules)) == (written, :unread(:unknown_form))
+      }
+    }
+  }
+}
+
 test "each margin follows its own convention" {
   rules = Conventions {
     ..usual,
