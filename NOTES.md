@@ -29,12 +29,15 @@
 15. Without `--begin-column` and `--end-column`, no year column has any effect.
 16. A record that's dated from the year columns keeps that dating under every rival.
 17. "Before" or "after" a date never leaves out the nearest year that its words allow.
-18. A day is never taken for a year.
+18. A day, or a piece of a year's digits, is never taken for a year.
 
 ## Other rules
 Phrases
 - The default conventions, which README.md gives, are the ones that the owner has settled on.
-- Every word has to be understood, so "1750, restored 1920" is listed. Case and brackets are ignored.
+- Every word has to be understood, so "1750, restored 1920" is listed. Case is ignored.
+- Digits with only square brackets between them are one number, as in "[18]20". A round bracket between
+  two digits lists the phrase, unless the curator has defined it, with or without its brackets. Other
+  brackets are ignored.
 - Dates stop at `latest_year`. One whose likeliest years are all later is listed, as "before 2100" is,
   and so is a range whose second date starts later. It's the current year unless the conventions
   give it, so give it if a picture has to come out the same next year.

@@ -49,7 +49,7 @@ changes its dating, so it's always "kept as usual".
 
 | Phrase | Unless you change it |
 |-|-|
-| 1820, 3 May 1820, 1820-05-03, 44 BC, AD 79 | that year |
+| 1820, [18]20, 3 May 1820, 1820-05-03, 44 BC, AD 79 | that year |
 | 1820s, 17th century, 3rd millennium BC | 1820–1829, 1600–1699, 2999–2000 BC |
 | early, mid, late 17th century | 1600–1632, 1633–1666, 1667–1699. Halves, thirds and quarters work too |
 | about 1820, c. 450 BC, 1820? | 10, 25 and 5 years on each side, less likely with distance |
@@ -61,6 +61,7 @@ changes its dating, so it's always "kept as usual".
 | n.d., undated, unknown, or nothing | undated |
 | 12-13th century AD, C5 BC | listed, since the first number may be a year or a century |
 | 1901-05-03 to 28, 1912-05-12/13 | listed, since the second number may be a year or a day |
+| 1795(96), 48(7) BC | listed, since the round brackets may mark an alternative |
 | 1800s, 1805-12, 1820/30, 480-70 BC | ambiguous, so listed until a convention says what they mean |
 
 A pair of BC years or decades, however they're joined, is ambiguous if the first has three or more

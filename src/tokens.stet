@@ -14,6 +14,7 @@ const ordinal_words: List<Text> = [
 ]
 
 const digit = ascii_set("0123456789")
+const bracket = ascii_set_where(byte => is_bracket(Char(byte)))
 const letter_or_dot = ascii_set("abcdefghijklmnopqrstuvwxyz.")
 
 pub fn may_be_century_or_day(number: Int) -> Bool { 1 <= number <= 31 }
@@ -25,7 +26,10 @@ pub fn Tokens.new(phrase: Str) -> Tokens {
     .replace("twenty-first", "21st")
     .replace("twenty first", "21st")
     .replace("’", "'")
-  var items = List<Token>(), rest = text.trim_suffix(".")
+
+  // A phrase whose numbers are in doubt is kept as one word, which nothing understands.
+  joined = with_whole_numbers(text) else return Tokens { items: [:word(text)] }
+  var items = List<Token>(), rest = joined.trim_suffix(".")
   while rest.decode_char(0) is some((first, size)) {
     var used = size
     if first is '0'..='9' {
@@ -43,6 +47,22 @@ pub fn Tokens.new(phrase: Str) -> Tokens {
   }
 
   Tokens { items }
+}
+
+// Drops the square brackets between two digits, as in "[18]20". Returns none if there's a round
+// one, which may mark an alternative, as in "1795(96)".
+fn with_whole_numbers(text: Str) -> Text? {
+  var joined = "", rest = text
+  while rest.find_in(bracket) is some(start) {
+    end = rest.skip(start, bracket)
+    is_in_number = rest.get(start - 1) is some('0'..='9') and rest.get(end) is some('0'..='9')
+    if is_in_number and rest[start..end].bytes.any(mark => mark is '(' | ')') { return none }
+
+    joined.add(if is_in_number { rest[..start] } else { rest[..end] })
+    rest = rest[end..]
+  }
+
+  joined + rest
 }
 
 // "C5" may be the 5th century, so it's kept as one word, and isn't taken for "c. 5".
@@ -69,11 +89,14 @@ pub fn without_brackets(phrase: Str) -> Text {
   plain
 }
 
-// Returns the phrase with `digits` in place of its last run of digits, if it has one.
+// Returns the phrase with its last number, if it has one, written out as `digits`. Just the missing
+// ones are added, so any brackets stay where they are.
 pub fn with_last_number(phrase: Str, digits: Str) -> Text? {
   end = (try phrase.bytes.find_last_where(byte => byte.is_digit())) + 1
-  start = (phrase.bytes[..end].find_last_where(byte => not byte.is_digit()) else -1) + 1
-  "{phrase[..start]}{digits}{phrase[end..]}"
+  outside = phrase.bytes[..end].find_last_where(byte => byte is not '0'..='9' | '[' | ']') else -1
+  start = phrase.skip(outside + 1, bracket)
+  missing = try digits.strip_suffix(without_brackets(phrase[start..end]))
+  "{phrase[..start]}{missing}{phrase[start..]}"
 }
 
 fn plain_mark(mark: Char) -> Text {
