@@ -632,6 +632,33 @@ test "a bad rival stops the run as a bad conventions file does" with scenarios {
   })
 }
 
+test "a bare CR in a conventions file or a rival stops the run, as in a catalog" with scenarios {
+  command = each("read c.1820 -c", "peaks pottery.csv --rival")
+  (file, line) = each(("# Ours\rabout = 50\r", 1), ("margins = even\n# Wider\rabout = 50\n", 2))
+  with_tool(() => {
+    write_file("ours.txt", file)
+    expect run_command("{command} ours.txt") == CommandResult {
+      exit_code: 1,
+      stderr: "datehist: ours.txt, line {line}: a CR isn't followed by an LF\n",
+    }
+  })
+}
+
+test "a conventions file's lines may end in CR LF" with scenarios {
+  catalog = "date\nbefore 25 December 1900\nbefore 1900\nDec. [1]895\n[18]20\n1901-05-03 to 28\n"
+  with_tool(() => {
+    write_file("ours.txt", "# Ours\r\nbefore = 2\r\nmargins = even\r\n")
+    done = run_command("table - --bin 100 -c ours.txt", input: catalog)
+    expect done.exit_code == 0 and done.stdout == """
+      years,first,last,weight,certain,low,high,peak_percent
+      1800–1899,1800,1899,3.5,3,3,4,100
+      1900–1999,1900,1999,0.5,0,0,1,
+
+      """
+    expect done.stderr.contains(`"1901-05-03 to 28": the second number may not be a year (line 6)`)
+  })
+}
+
 test "--out never overwrites a rival" with scenarios {
   command = "{each("table", "draw", "peaks")} pottery.csv --rival first.txt --rival wide.txt"
   name = each("first.txt", "wide.txt")
