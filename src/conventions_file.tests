@@ -125,6 +125,46 @@ test "what is written reads back the same" (generated: Conventions) {
   expect read(write(rules), usual) == rules
 }
 
+// All that Unicode takes for the end of a line, and some mixtures.
+const line_ends: List<Text> = [
+  "\n",
+  "\r\n",
+  "\r",
+  "\n\r",
+  "\r\r\n",
+  "\u{b}",
+  "\u{c}",
+  "\u{85}",
+  "\u{2028}",
+  "\u{2029}",
+]
+
+test "however its lines end, a file has all of its settings or is refused" {
+  choices = ["# Ours", "about = 50", `"Ming" = 1368-1644`, `"Qing" = 1644-1912`, ""]
+  lines = [each(choices), each(choices), each(choices)]
+  meant = read(lines.join("\n"), usual) catch _ { return }  // Something is given twice.
+  for first_end in line_ends {
+    for second_end in line_ends {
+      file = lines[0] + first_end + lines[1] + second_end + lines[2]
+      if mistake_in(file) == "none" {
+        expect (file, read(file, usual)) == (file, meant)
+      } else {
+        expect not [first_end, second_end].all(end => end is "\n" | "\r\n")
+      }
+    }
+  }
+}
+
+test "a bare CR is refused with its line, wherever it is" {
+  file = "# Ours\n\nabout = 50\n\"Ming\" = 1368-1644\n# That's all"
+  for at in 0..=file.size {
+    (start, end) = (file[..at], file[at..])
+    refusal = "{start.count("\n") + 1}: a CR isn't followed by an LF"
+    expect mistake_in("{start}\r{end}") == if end.starts_with("\n") { "none" } else { refusal }
+    expect mistake_in("{start}\r\r{end}") == refusal
+  }
+}
+
 test "a file that's laid over another replaces what it names, and inherits the rest" {
   ours = """
     about = 4
