@@ -30,6 +30,7 @@
 16. A record that's dated from the year columns keeps that dating under every rival.
 17. "Before" or "after" a date never leaves out the nearest year that its words allow.
 18. A day, or a piece of a year's digits, is never taken for a year.
+19. No setting is silently lost because of how its file's lines end.
 
 ## Other rules
 Phrases
@@ -109,6 +110,9 @@ Files and output
 - A catalog may be separated by commas, semicolons, tabs or bars. The first line suggests which, and
   if that gives no date column, the others are tried. A blank line isn't a record. Two columns with
   the same name stop the run, even if neither is used.
+- The lines of a conventions file or a rival end in LF or CR LF. A CR with no LF after it stops the
+  run, wherever it is, as in a catalog. So does a form feed, a vertical tab, U+0085, U+2028 or U+2029
+  that's inside a comment or a setting's value and has an "=" after it on the line.
 - Digitized is yes, y, true or 1, and not digitized is no, n, false, 0 or blank. Anything else stops
   the run, and so does a catalog with no dated record.
 - In the table, BC years are negative, and `peak_percent` is filled in on a labeled peak's bins.

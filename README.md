@@ -77,7 +77,8 @@ warning. Give each exception a phrase of your own, which wins, as in `"332-30 BC
 definition whose date is ambiguous under its file's `short_bc` stops the run.
 
 To change the conventions, print them and edit the file, which explains each one. You can add
-phrases of your own there too.
+phrases of your own there too. Save it with LF or CR LF at the ends of its lines, since a bare CR
+stops the run.
 
     tmp/datehist conventions > tmp/ours.txt
     echo '"Victorian" = 1837-1901' >> tmp/ours.txt

@@ -41,11 +41,19 @@ const phrase_help = """
 // Returns `base` with the changes that the file makes. The definitions that it inherits are read
 // again, under its settings.
 pub fn read(text: Str, base: Conventions) -> Conventions {
+  if line_of_bare_cr(text) is some(line) {
+    fail Mistake { line, message: "a CR isn't followed by an LF" }
+  }
+
   // One definition can't use another, so `rules` has none.
   var rules = Conventions { ..base, named: Map() }
   var seen = Set<Text>(), definitions = List<(Int, Text, Text)>()
   for index, whole_line in text.trim_prefix("\u{feff}").lines() {
     line = unicode.trim(whole_line)
+    if hides_setting(line) {
+      fail Mistake { line: index + 1, message: "a line ends in something other than LF or CR LF" }
+    }
+
     if line.is_empty() or line.starts_with("#") { continue }
 
     {
@@ -78,6 +86,19 @@ pub fn read(text: Str, base: Conventions) -> Conventions {
   }
 
   Conventions { ..rules, named }
+}
+
+fn line_of_bare_cr(text: Str) -> Int? {
+  plain = text.replace("\r\n", "\n")
+  plain[..try plain.find('\r')].count("\n") + 1
+}
+
+// An editor may start a new line at one of Unicode's other line ends. What looks like a setting
+// there would be taken for the rest of the comment or the setting before it.
+fn hides_setting(line: Str) -> Bool {
+  start = if line.starts_with("#") { 0 } else { line.find('=') else return false }
+  end = line.find_last('=') else return false
+  line[start..end].chars.any(mark => mark is '\u{b}' | '\u{c}' | '\u{85}' | '\u{2028}' | '\u{2029}')
 }
 
 fn complaint(take message: Text) -> Complaint { Complaint { message } }

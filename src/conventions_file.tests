@@ -155,6 +155,13 @@ test "however its lines end, a file has all of its settings or is refused" {
   }
 }
 
+test "another kind of line end is refused only if a setting may be lost behind it" {
+  expect mistake_in("\n# Ours\u{2028}about = 50")
+    == "2: a line ends in something other than LF or CR LF"
+  expect said("Edo period", "\u{c}\n# Ours\u{2028}alone\n\"Edo\u{b}period\" = 1615-1868\u{85}")
+    == "1615–1868"
+}
+
 test "a bare CR is refused with its line, wherever it is" {
   file = "# Ours\n\nabout = 50\n\"Ming\" = 1368-1644\n# That's all"
   for at in 0..=file.size {
