@@ -56,7 +56,8 @@ changes its dating, so it's always "kept as usual".
 | before 1900, after 1900 | the 50 years on that side, less likely with distance |
 | by 1900, 18th century or later | all those years, and 49 more on the open side, less likely with distance |
 | before 25 December 1900, after May 1820 | as "by 1900" and "not before 1820", since some of the year is on that side |
-| before the end of, after the beginning of the 18th century | as "by" and "not before" them: 1718–1799, 1700–1781. So is before or after the middle |
+| before the end or middle of the 18th century | as "by" that part, so 1718–1799 for the end |
+| after the beginning or middle of the 18th century | as "not before" that part, so 1700–1781 for the beginning |
 | 1820–25, 5th–4th century BC, 1820 or 1821 | evenly from the first to the last |
 | n.d., undated, unknown, or nothing | undated |
 | 12-13th century AD, C5 BC | listed, since the first number may be a year or a century |
@@ -180,7 +181,9 @@ The proofs cover runs that finish, and don't rule out a crash.
 For generated collections, the tests read the table back, and measure each bar, core, band and
 bracket in the picture against its panel's own labels. The weights, the summits, the readings of BC
 pairs and the verdicts of rivals that give exact years are also compared with slow, plain models,
-and the year columns with the same years written as phrases.
+and the year columns with the same years written as phrases. "Before" and "after" are tested on every
+day and month of a year and on the parts of generated periods. Pairs of days, brackets between digits
+and the line ends of a conventions file are tested in their many forms too. None of those is proved.
 
 Checked on each run, which would stop if one failed: that the bins and the years outside them cover
 the whole timeline in order, that a dating's years run forward, that the same phrase isn't counted

@@ -1,5 +1,8 @@
 # Reviews
 
+Since these reviews, bugs 1, 2 and 4 of the first and bugs 1 and 2 of the second have been fixed. The
+others still stand.
+
 ## 2027-01-09, of db6d512
 
 Tried on the built program: about 350 phrases, with and without conventions of one's own; odd, cut
