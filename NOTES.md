@@ -1,10 +1,5 @@
 # Notes
 
-## Open questions
-- Should "0323-06-10 to 30 BC" be listed, as "1901-05-03 to 28" is? The 30 may be a day (rule 18), but
-  with BC it isn't a bare number, and rules 8 and 9 say what some such pairs mean. So it's read as any
-  BC pair is, here as 323–30 BC.
-
 ## Rules that must always hold
 1. Every dated object counts as exactly one, however vague its date and whichever years are shown.
 2. There is no year zero: AD 1 follows 1 BC, and nothing is dated to, or labeled, year 0.

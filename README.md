@@ -142,12 +142,49 @@ bracket is dashed. The percent is in `table`, in `peaks`, and in the peak's labe
 rival 0%". It can be above the usual percent, since standing asks less than holding does. Rivals
 never change a bar, core, band or `peak_percent`, or which peaks are labeled.
 
+## Known limits
+
+These five bugs still stand:
+- A phrase of your own that has brackets in it isn't found inside more brackets. If you define
+  "1820 (?)", then "[1820 (?)]" is still read in the usual way.
+- A phrase of your own isn't always found in capitals. "İZNİK" doesn't match "İznik", and
+  "WEISSENFELS" doesn't match "Weißenfels".
+- Under `year_month = month`, "between 1805-12" is read as the single year 1805.
+- Under that setting, "May 1805-12" and "3 May 1805-12" are read as 1805 too.
+- A slope that `--from` or `--to` cuts off beside the change of era can be labeled as a peak, as
+  AD 5–9 can with `--bin 5 --from 5`.
+
+These can give a wrong date with no warning. A phrase of your own mends any one of them.
+- One `short_bc` covers the whole catalog. Under `shortened`, "332-30 BC" ends in 330 BC, and under
+  `full`, "480-70 BC" ends in 70 BC.
+- "500-90 BC" and "1200-150 BC" are always read in full, even if they meant 490 BC and 1150 BC.
+- "0323-06-10 to 30 BC" is a pair of BC years, 323–30 BC, though the 30 could be a day.
+- "2-300 AD" starts in AD 2, and not in 200. The "C" of "C19th century" is taken for "circa".
+- Under `hundreds = century`, "1890s-1900s" runs to 1999.
+- "c. 1901-05" is a range of years, even under `year_month = month`.
+
+These can make a whole run wrong or incomplete, also with no warning:
+- Two stray quotes, such as ditto marks, make one record of all the lines from one to the other.
+- Year cells that can't be used, such as a 0, get no mention. The record just stays undated or listed.
+- If one column is called `Date` and another `date`, only `date` is read.
+- A second `--conventions` replaces the first.
+- If standard error can't be written, the list of phrases that were left out is lost, and the exit
+  code is still 0.
+
+These can give a misleading peak:
+- The bin that has `latest_year` is judged as if all its years had passed, so a collection that's
+  still growing can show a peak just before it.
+- A broad, level peak is judged by one of its bins. So 50 records of "18th century" may get no label,
+  while a single "1820" beside them does.
+- That one bin decides the peak's rival percent too. A peak of "late 18th century" is said to depend
+  on the conventions under `late = 75-100`, though every object stays within its years.
+
 ## What's proved, and what's tested
 
 **What a phrase means is only tested,** apart from one rule for BC pairs. The proofs start from the
 years that a phrase was read as, so a misread phrase gives a wrong bar and a wrong core with every
-proof still true. REVIEWS.md lists phrases that are known to be misread, and `read` shows how any
-phrase is taken.
+proof still true. The known limits above include the phrases that are known to be misread, and `read`
+shows how any phrase is taken.
 
 The rules in the table also rely on three things that are only tested:
 - That the options and the conventions files are read rightly, and reach the proved code.
