@@ -79,7 +79,8 @@ definition whose date is ambiguous under its file's `short_bc` stops the run.
 
 To change the conventions, print them and edit the file, which explains each one. You can add
 phrases of your own there too. Save it with LF or CR LF at the ends of its lines, since a bare CR
-stops the run.
+stops the run. `latest_year` is the current year unless the file gives it, so give it if a picture
+has to come out the same next year.
 
     tmp/datehist conventions > tmp/ours.txt
     echo '"Victorian" = 1837-1901' >> tmp/ours.txt
