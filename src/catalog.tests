@@ -1,6 +1,6 @@
 import ./collection { Group, Source, Unread, Usage }
+import ./samples { usual }
 
-const usual = Conventions { latest_year: 2027 }
 const usual_columns = Columns { date: "date", digitized: none }
 
 fn mistake_in(text: Str, columns: Columns = usual_columns) -> Text {

@@ -1,4 +1,4 @@
-const usual = Conventions { latest_year: 2027 }
+import ./samples { usual }
 
 fn said(phrase: Str, file: Str) -> Text { phrases.read(phrase, read(file, usual)).describe() }
 

@@ -1,6 +1,5 @@
 import time
-
-const usual = Conventions { latest_year: 2027 }
+import ./samples { usual }
 
 fn said(phrase: Str, rules: Conventions = usual) -> Text { read(phrase, rules).describe() }
 

@@ -2,9 +2,7 @@ import ./axis
 import ./catalog { Columns }
 import ./conventions_file
 import ./dating { Dating }
-import ./samples { Batch, Batches, View }
-
-const usual = Conventions { latest_year: 2027 }
+import ./samples { Batch, Batches, View, usual }
 
 // A rival that gives the first batches these dates, and can't date the rest.
 fn moving(name: Str, datings: [Dating]) -> Rival {

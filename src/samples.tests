@@ -1,4 +1,5 @@
-// Small collections for generated tests. They lie around the change of era, so that they overlap.
+// The conventions that tests start from, and small collections for generated tests. Those lie
+// around the change of era, so that they overlap.
 import ./axis { Axis }
 import ./catalog { Catalog }
 import ./collection { Collection, Group }
@@ -6,6 +7,8 @@ import ./conventions { Conventions, Start }
 import ./dating { Dating }
 import ./rivals { Judgment }
 import ./study { Settings, Study }
+
+pub const usual = Conventions { latest_year: 2027 }
 
 pub type Near = Int where -40 <= it <= 40
 pub type Few = Int where 0 <= it <= 12
@@ -41,7 +44,7 @@ pub fn View.settings(self) -> Settings {
   }
 }
 
-pub fn View.rules(self) -> Conventions { Conventions { latest_year: 2027, bins: @start } }
+pub fn View.rules(self) -> Conventions { Conventions { ..usual, bins: @start } }
 
 pub type Batches = List<Batch> where it.any(batch => batch.digitized + batch.others > 0)
 

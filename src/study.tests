@@ -1,7 +1,5 @@
 import ./catalog { Columns }
-import ./samples { Batch, View }
-
-const usual = Conventions { latest_year: 2027 }
+import ./samples { Batch, View, usual }
 
 // Studies a catalog that has each phrase so many times, in bins of ten years.
 fn studied(batches: [(Str, Int)], from: Year? = none) -> Study {

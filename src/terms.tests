@@ -1,4 +1,4 @@
-const usual = Conventions { latest_year: 2027 }
+import ./samples { usual }
 
 fn years_of(text: Str, rules: Conventions = usual) -> Text {
   var words = Tokens(text)
