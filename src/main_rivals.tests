@@ -1,10 +1,11 @@
 // The commands with --rival.
 import csv
 import server/scenarios { CommandResult, run_command, write_file }
-import ./main { peaks_header, with_tool }
+import ./main { with_tool }
+import ./main_peaks { peaks_header }
 
 const narrow = "about = 4\nlatest_year = 2025\n"
-pub const wide = "about = 200\nmargins = even\n"
+const wide = "about = 200\nmargins = even\n"
 
 const two_peaks = "date,digitized\n"
   + "1815,no\n".repeat(3)

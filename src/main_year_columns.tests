@@ -1,6 +1,7 @@
 // The commands with --begin-column and --end-column.
 import server/scenarios { CommandResult, run_command, write_file }
-import ./main { Row, peaks_header, with_tool }
+import ./main { Row, with_tool }
+import ./main_peaks { peaks_header }
 import ./samples
 
 const by_years = "--begin-column begin --end-column end"
