@@ -1,7 +1,6 @@
-// These tests run the real main on a simulated machine.
-import csv
+// These tests run the real main on a simulated machine, as those in main_*.tests do. Here are the
+// commands that need no catalog, the conventions file, --out and the exit codes.
 import server/scenarios { CommandResult, read_file, run_command, write_file }
-import ./samples { View }
 
 const pottery = """
   title,date,digitized
@@ -59,49 +58,40 @@ test "the curator prints the conventions, edits them and passes them back" with 
   })
 }
 
-test "an ambiguous BC pair adds nothing to the histogram until short_bc is set" with scenarios {
-  catalog = "id,date\n1,475 BC\n2,480-70 BC\n3,480-470 BC\n4,1820-04-31\n"
-  header = "years,first,last,weight,certain,low,high,peak_percent\n"
+test "dates stop at the current year, unless the conventions give another" with scenarios {
   with_tool(() => {
-    listed = run_command("table - --bin 100", input: catalog)
-    expect listed.exit_code == 0 and listed.stdout == header + "499–400 BC,-499,-400,2,2,2,2,100\n"
-    expect listed.stderr.contains(
-      `not understood: "480-70 BC": the second date could be shortened or in full (line 3)`
-    )
-
-    printed = run_command("conventions").stdout
-    write_file("ours", printed.replace("\nshort_bc = unread\n", "\nshort_bc = shortened\n"))
-    expect run_command("table - -c ours --bin 100", input: catalog).stdout
-      == header + "499–400 BC,-499,-400,3,3,3,3,100\n"
+    now = time.date(Clock.now()).year
+    expect run_command("read 'after 2020'").stdout == "after 2020  2021–{now}, likeliest 2021\n"
+    write_file("ours", "latest_year = 2022")
+    expect run_command("read -c ours 'after 2020'").stdout
+      == "after 2020  2021–2022, likeliest 2021\n"
   })
 }
 
-test "table prints the bins, and lists what wasn't understood" with scenarios {
+test "a conventions file's lines may end in CR LF" with scenarios {
+  catalog = "date\nbefore 25 December 1900\nbefore 1900\nDec. [1]895\n[18]20\n1901-05-03 to 28\n"
   with_tool(() => {
-    expect run_command("table pottery.csv --bin 10 --to 1835") == CommandResult {
-      stdout: """
-        years,first,last,weight,certain,low,high,peak_percent,digitized_weight,digitized_certain,digitized_low,digitized_high,digitized_peak_percent
-        1810–1819,1810,1819,0.166666666,0,0,1,,0,0,0,0,
-        1820–1829,1820,1829,1.333333334,1,1,2,,1,1,1,1,100
-        1830–1839,1830,1839,0.333333333,0,0,1,,0,0,0,0,
-        later,1840,,0.166666667,0,0,1,,0,0,0,0,
-
-        """,
-      stderr: "{pottery_summary}{edge_line}\n",
-    }
-  })
-}
-
-test "the table has no year zero" with scenarios {
-  with_tool(() => {
-    expect run_command("table - --from 1BC", input: "date\n2 BC - AD 2\n").stdout == """
+    write_file("ours.txt", "# Ours\r\nbefore = 2\r\nmargins = even\r\n")
+    done = run_command("table - --bin 100 -c ours.txt", input: catalog)
+    expect done.exit_code == 0 and done.stdout == """
       years,first,last,weight,certain,low,high,peak_percent
-      earlier,,-2,0.25,0,0,1,
-      1 BC,-1,-1,0.25,0,0,1,
-      AD 1,1,1,0.25,0,0,1,
-      AD 2,2,2,0.25,0,0,1,
+      1800–1899,1800,1899,3.5,3,3,4,100
+      1900–1999,1900,1999,0.5,0,0,1,
 
       """
+    expect done.stderr.contains(`"1901-05-03 to 28": the second number may not be a year (line 6)`)
+  })
+}
+
+test "a bare CR in a conventions file or a rival stops the run, as in a catalog" with scenarios {
+  command = each("read c.1820 -c", "peaks pottery.csv --rival")
+  (file, line) = each(("# Ours\rabout = 50\r", 1), ("margins = even\n# Wider\rabout = 50\n", 2))
+  with_tool(() => {
+    write_file("ours.txt", file)
+    expect run_command("{command} ours.txt") == CommandResult {
+      exit_code: 1,
+      stderr: "datehist: ours.txt, line {line}: a CR isn't followed by an LF\n",
+    }
   })
 }
 
@@ -118,6 +108,19 @@ test "--out saves, but never over an input" with scenarios {
     expect run_command("{command} - -c ours -o ./ours", input: pottery)
       == CommandResult { exit_code: 2, stderr: "datehist: --out would overwrite ours\n" }
     expect read_file("ours") == "about = 3"
+  })
+}
+
+test "--out never overwrites a rival" with scenarios {
+  command = "{each("table", "draw", "peaks")} pottery.csv --rival first.txt --rival wide.txt"
+  name = each("first.txt", "wide.txt")
+  wide = "about = 200\nmargins = even\n"
+  with_tool(() => {
+    write_file("first.txt", wide)
+    write_file("wide.txt", wide)
+    expect run_command("{command} --out ./{name}")
+      == CommandResult { exit_code: 2, stderr: "datehist: --out would overwrite {name}\n" }
+    expect read_file(name) == wide
   })
 }
 
@@ -141,197 +144,5 @@ test "each kind of failure has its exit code" with scenarios {
 
         """,
     }
-  })
-}
-
-test "the order of the records doesn't change the trials, and the seed does" with scenarios {
-  rows: List<Text> = List.filled_by(60, at => "about {1800 + at % 7},{at % 2}")
-  forward = "date,digitized\n{rows.join("\n")}"
-  backward = "date,digitized\n{rows.reversed().join("\n")}"
-  with_tool(() => {
-    first = run_command("table - --trials 5", input: forward)
-    expect first.exit_code == 0
-    expect run_command("table - --trials 5", input: backward) == first
-    expect run_command("table - --trials 5 --seed 2", input: forward).stdout != first.stdout
-  })
-}
-
-test "a phrase can't send control characters to the terminal" with scenarios {
-  with_tool(() => {
-    summary = run_command("table -", input: "date\n1820\n\"Ming\u{1b}[2J\nQing\"").stderr
-    expect summary.lines().size == 3 and not summary.contains("\u{1b}")
-  })
-}
-
-test "bins and centuries each follow their own convention" with scenarios {
-  (bins, centuries, rows) = each(
-    ("round", "round", "1700–1799: 1"),
-    ("round", "strict", "1700–1799: 0.99, 1800–1899: 0.01"),
-    ("strict", "round", "1601–1700: 0.01, 1701–1800: 0.99"),
-    ("strict", "strict", "1701–1800: 1"),
-  )
-  with_tool(() => {
-    write_file("ours", "bins = {bins}\ncenturies = {centuries}")
-    printed = run_command("table - -c ours --bin 100", input: "date\n18th century").stdout
-    cells = csv.rows(printed, ',')[1..]
-    expect cells.map(row => "{row[0]}: {row[3]}").join(", ") == rows
-  })
-}
-
-test "the column options choose the columns" with scenarios {
-  catalog = "date,digitized,made,online\n1750,no,1820,yes"
-  with_tool(() => {
-    expect run_command("table -", input: catalog).stdout
-      .ends_with("\n1750,1750,1750,1,1,1,1,100,0,0,0,0,\n")
-    expect run_command(
-      "table - --date-column made --digitized-column online",
-      input: catalog,
-    ).stdout.ends_with("\n1820,1820,1820,1,1,1,1,100,1,1,1,1,100\n")
-  })
-}
-
-test "dates stop at the current year, unless the conventions give another" with scenarios {
-  with_tool(() => {
-    now = time.date(Clock.now()).year
-    expect run_command("read 'after 2020'").stdout == "after 2020  2021–{now}, likeliest 2021\n"
-    write_file("ours", "latest_year = 2022")
-    expect run_command("read -c ours 'after 2020'").stdout
-      == "after 2020  2021–2022, likeliest 2021\n"
-  })
-}
-
-// Each phrase with its first and last year as they're written, or with zeros if it isn't dated.
-pub table Sample | phrase: Str     | first: Int | last: Int {
-  year           | "AD 5"          | 5          | 5
-  same_year      | "5 CE"          | 5          | 5
-  decade         | "20s BC"        | -29        | -20
-  across         | "3 BC - AD 12"  | -3         | 12
-  century        | "first century" | 1          | 99
-  year_zero      | "AD 0"          | 0          | 0
-  reign          | "Augustus"      | 0          | 0
-  undated        | "n.d."          | 0          | 0
-}
-
-pub data Row { sample: Sample, is_digitized: Bool }
-
-fn Sample.years(self) -> List<Int> {
-  List.filled_by(@last - @first + 1, at => @first + at).filter(number => number != 0)
-}
-
-// Expects the cells for a weight and a core, for the years written from `first` to `last`.
-fn expect_bin(cells: [Text], rows: [Row], first: Int, last: Int) {
-  var weight = 0.0, certain = 0
-  for row in rows {
-    possible = row.sample.years()
-    inside = possible.count(number => first <= number <= last)
-    if inside == 0 { continue }
-    weight += F64(inside) / F64(possible.size)
-    if inside == possible.size { certain += 1 }
-  }
-
-  expect cells[0].to_float() is some(printed) and (printed - weight).abs() <= 1e-9 * F64(rows.size)
-  expect cells[1].to_int() == certain
-}
-
-test "the table and the summary match a model that counts years" (others: List<Row>, view: View)
-    with scenarios {
-  rows = others + [Row { sample: :across, is_digitized: false }]
-  catalog = rows.map(row => "{row.sample.phrase},{row.is_digitized}\n").join("")
-  shown = "--from={years.number(min(view.a, view.b))} --to={years.number(max(view.a, view.b))}"
-  with_tool(() => {
-    write_file("ours", "bins = {view.start.name}")
-    done = run_command(
-      "table - -c ours {shown} --bin {view.width + 1} --trials 3",
-      input: "date,digitized\n{catalog}",
-    )
-    expect done.exit_code == 0
-
-    for cells in csv.rows(done.stdout, ',')[1..] {
-      first = cells[1].to_int() else years.number(years.earliest)
-      last = cells[2].to_int() else years.latest
-      expect first != 0 and last != 0
-      expect_bin(cells[3..], rows, first, last)
-      expect_bin(cells[8..], rows.filter(row => row.is_digitized), first, last)
-    }
-
-    is_any_outside = rows.any(row => row.sample.years().any(number => {
-      number < years.number(view.axis().edges[1])
-        or number >= years.number(view.axis().edges[view.axis().last_bin() + 1])
-    }))
-
-    expect done.stderr.ends_with("\n{edge_line}\n") == is_any_outside
-
-    dated = rows.count(row => row.sample.first != 0)
-    undated = rows.count(row => row.sample == :undated)
-    expect done.stderr.contains(
-      ": {dated} dated, {undated} undated, {rows.size - dated - undated} not understood\n"
-    )
-    for sample in [Sample.year_zero, :reign] {
-      lines =
-        List.filled_by(rows.size, at => at + 2).filter(line => rows[line - 2].sample == sample)
-      listed =
-        done.stderr.lines().filter(line => line.starts_with("not understood: \"{sample.phrase}\""))
-      expect listed.size == min(lines.size, 1)
-      expect listed.all(entry => entry.ends_with(" {lines.map(line => "{line}").join(", ")})"))
-    }
-  })
-}
-
-test "the order of the records doesn't change the picture, even where they tie" with scenarios {
-  // The first three have the same possible years, with different weights, and the rest are unread.
-  rows: List<Text> = ["1810-1830", "about 1820", "1815-1825?", "Ming", "Qing"]
-  forward = "date\n" + "{rows.join("\n")}\n".repeat(20)
-  backward = "date\n" + "{rows.reversed().join("\n")}\n".repeat(20)
-  with_tool(() => {
-    first = run_command("draw - --trials 5", input: forward)
-    expect first.exit_code == 0
-    expect run_command("draw - --trials 5", input: backward).stdout == first.stdout
-  })
-}
-
-test "years that end before the records start are empty" with scenarios {
-  with_tool(() => {
-    expect run_command("table - --to 1700", input: "date\n1820").stdout
-      .ends_with("percent\n1700,1700,1700,0,0,0,0,\nlater,1701,,1,1,1,1,\n")
-  })
-}
-
-test "a bare CR in a conventions file or a rival stops the run, as in a catalog" with scenarios {
-  command = each("read c.1820 -c", "peaks pottery.csv --rival")
-  (file, line) = each(("# Ours\rabout = 50\r", 1), ("margins = even\n# Wider\rabout = 50\n", 2))
-  with_tool(() => {
-    write_file("ours.txt", file)
-    expect run_command("{command} ours.txt") == CommandResult {
-      exit_code: 1,
-      stderr: "datehist: ours.txt, line {line}: a CR isn't followed by an LF\n",
-    }
-  })
-}
-
-test "a conventions file's lines may end in CR LF" with scenarios {
-  catalog = "date\nbefore 25 December 1900\nbefore 1900\nDec. [1]895\n[18]20\n1901-05-03 to 28\n"
-  with_tool(() => {
-    write_file("ours.txt", "# Ours\r\nbefore = 2\r\nmargins = even\r\n")
-    done = run_command("table - --bin 100 -c ours.txt", input: catalog)
-    expect done.exit_code == 0 and done.stdout == """
-      years,first,last,weight,certain,low,high,peak_percent
-      1800–1899,1800,1899,3.5,3,3,4,100
-      1900–1999,1900,1999,0.5,0,0,1,
-
-      """
-    expect done.stderr.contains(`"1901-05-03 to 28": the second number may not be a year (line 6)`)
-  })
-}
-
-test "--out never overwrites a rival" with scenarios {
-  command = "{each("table", "draw", "peaks")} pottery.csv --rival first.txt --rival wide.txt"
-  name = each("first.txt", "wide.txt")
-  wide = "about = 200\nmargins = even\n"
-  with_tool(() => {
-    write_file("first.txt", wide)
-    write_file("wide.txt", wide)
-    expect run_command("{command} --out ./{name}")
-      == CommandResult { exit_code: 2, stderr: "datehist: --out would overwrite {name}\n" }
-    expect read_file(name) == wide
   })
 }

@@ -49,3 +49,15 @@ test "the picture lists the commonest unread phrases, and the summary lists them
     for phrase in odd { expect drawn.stderr.contains("\"{phrase}\"") }
   })
 }
+
+test "the order of the records doesn't change the picture, even where they tie" with scenarios {
+  // The first three have the same possible years, with different weights, and the rest are unread.
+  rows: List<Text> = ["1810-1830", "about 1820", "1815-1825?", "Ming", "Qing"]
+  forward = "date\n" + "{rows.join("\n")}\n".repeat(20)
+  backward = "date\n" + "{rows.reversed().join("\n")}\n".repeat(20)
+  with_tool(() => {
+    first = run_command("draw - --trials 5", input: forward)
+    expect first.exit_code == 0
+    expect run_command("draw - --trials 5", input: backward).stdout == first.stdout
+  })
+}

@@ -1,7 +1,8 @@
 // The commands with --begin-column and --end-column.
 import server/scenarios { CommandResult, run_command, write_file }
-import ./main { Row, with_tool }
+import ./main { with_tool }
 import ./main_peaks { peaks_header }
+import ./main_table { Row }
 import ./samples
 
 const by_years = "--begin-column begin --end-column end"
