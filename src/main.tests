@@ -69,17 +69,10 @@ test "dates stop at the current year, unless the conventions give another" with 
 }
 
 test "a conventions file's lines may end in CR LF" with scenarios {
-  catalog = "date\nbefore 25 December 1900\nbefore 1900\nDec. [1]895\n[18]20\n1901-05-03 to 28\n"
   with_tool(() => {
     write_file("ours.txt", "# Ours\r\nbefore = 2\r\nmargins = even\r\n")
-    done = run_command("table - --bin 100 -c ours.txt", input: catalog)
-    expect done.exit_code == 0 and done.stdout == """
-      years,first,last,weight,certain,low,high,peak_percent
-      1800–1899,1800,1899,3.5,3,3,4,100
-      1900–1999,1900,1999,0.5,0,0,1,
-
-      """
-    expect done.stderr.contains(`"1901-05-03 to 28": the second number may not be a year (line 6)`)
+    expect run_command("read -c ours.txt 'before 1900'")
+      == CommandResult { stdout: "before 1900  1898–1899\n" }
   })
 }
 

@@ -5,6 +5,8 @@ import ./main { edge_line, pottery_summary, with_tool }
 import ./samples { View }
 import ./years
 
+const header = "years,first,last,weight,certain,low,high,peak_percent\n"
+
 test "table prints the bins, and lists what wasn't understood" with scenarios {
   with_tool(() => {
     expect run_command("table pottery.csv --bin 10 --to 1835") == CommandResult {
@@ -30,7 +32,6 @@ test "a phrase can't send control characters to the terminal" with scenarios {
 
 test "an ambiguous BC pair adds nothing to the histogram until short_bc is set" with scenarios {
   catalog = "id,date\n1,475 BC\n2,480-70 BC\n3,480-470 BC\n4,1820-04-31\n"
-  header = "years,first,last,weight,certain,low,high,peak_percent\n"
   with_tool(() => {
     listed = run_command("table - --bin 100", input: catalog)
     expect listed.exit_code == 0 and listed.stdout == header + "499–400 BC,-499,-400,2,2,2,2,100\n"
@@ -42,6 +43,35 @@ test "an ambiguous BC pair adds nothing to the histogram until short_bc is set" 
     write_file("ours", printed.replace("\nshort_bc = unread\n", "\nshort_bc = shortened\n"))
     expect run_command("table - -c ours --bin 100", input: catalog).stdout
       == header + "499–400 BC,-499,-400,3,3,3,3,100\n"
+  })
+}
+
+test "before a day of a year puts weight in that year, and before the year doesn't" with scenarios {
+  catalog = "date\nbefore 25 December 1900\nbefore 1900\n1895\n1820\n"
+  with_tool(() => {
+    write_file("ours.txt", "before = 2\nmargins = even\n")
+    done = run_command("table - --bin 100 -c ours.txt", input: catalog)
+    expect done.exit_code == 0 and done.stdout == """
+      years,first,last,weight,certain,low,high,peak_percent
+      1800–1899,1800,1899,3.5,3,3,4,100
+      1900–1999,1900,1999,0.5,0,0,1,
+
+      """
+  })
+}
+
+test "a year with supplied digits is counted in its own century" with scenarios {
+  with_tool(() => {
+    done = run_command("table - --bin 100", input: "date\nDec. [1]895\n[18]20\n")
+    expect done.exit_code == 0 and done.stdout == header + "1800–1899,1800,1899,2,2,2,2,100\n"
+  })
+}
+
+test "a range of days is listed, and adds nothing to the histogram" with scenarios {
+  with_tool(() => {
+    done = run_command("table - --bin 100", input: "date\n1820\n1901-05-03 to 28\n")
+    expect done.exit_code == 0 and done.stdout == header + "1800–1899,1800,1899,1,1,1,1,100\n"
+    expect done.stderr.contains(`"1901-05-03 to 28": the second number may not be a year (line 3)`)
   })
 }
 
