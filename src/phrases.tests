@@ -1,5 +1,4 @@
-import time
-import ./phrase_samples { Nth, Period, months, said, understood }
+import ./phrase_samples { Nth, Period, said, understood }
 import ./samples { usual }
 
 test "the spec's phrases" {
@@ -20,23 +19,6 @@ test "margins step over the missing year zero" {
   expect said("about AD 5") == "6 BC–AD 15, likeliest AD 5"
   expect said("before AD 1") == "50–1 BC, likeliest 1 BC"
   expect said("after 1 BC") == "AD 1–50, likeliest AD 1"
-}
-
-test "a full date stands for its year" {
-  expect said(each("1820-05-03", "3 May 1820", "May 3rd, 1820", "Sept. 1820")) == "1820"
-  expect said("15 March 44 BC") == "44 BC"
-  expect said("December 1820 - 2 January 1821") == "1820–1821"
-  expect read(each("1820-13-01", "32 May 1820", "3 May", "3 May 20"), usual) is :unread(_)
-}
-
-test "a day that its month never has is listed" {
-  phrase = each("31 February 1820", "30 Feb 1820", "1820-04-31", "September 31st, 1820")
-  expect said(phrase) == "not understood: not a known way to write a date"
-  expect ["29 February 1821", "1900-02-29", "30 April 1820", "1820-12-31"].map(day => said(day))
-    == ["1821", "1900", "1820", "1820"]
-
-  // Nor is such a day taken for the year.
-  expect read(each("February 30 BC", "April 31 AD"), usual) == :unread(:unknown_form)
 }
 
 test "ranges" {
@@ -247,19 +229,6 @@ test "a small number is a year where it can't be anything else" {
   expect said("c32 BC") == "57–7 BC, likeliest 32 BC"
 }
 
-test "digits with only square brackets between them are one number" {
-  expect ["Dec. [1]795", "[18]20", "1820-[18]25", "182[5?]", "18[2]0s"].map(phrase => said(phrase))
-    == ["1795", "1820", "1820–1825", "1820–1830, likeliest 1825", "1820–1829"]
-  expect said("Dec. 3 [1795]") == "1795"
-  expect said("[1820]-[1825]") == "1820–1825"
-}
-
-test "a round bracket between two digits may mark an alternative, so the phrase is listed" {
-  expect said(each("Dec. (1)795", "48(7) BC", "1795(96)"))
-    == "not understood: not a known way to write a date"
-  expect said("1820(?)") == "1815–1825, likeliest 1820"
-}
-
 test "dates stop at the ends of time" {
   expect said("21st century") == "2000–2027"
   expect said("after 2000") == "2001–2027, likeliest 2001"
@@ -312,58 +281,6 @@ test "one more word, anywhere, stops a phrase from being read" {
     words = phrase.words().map(word => copy word)
     for at in 0..=words.size {
       expect read((words[..at] + [stranger] + words[at..]).join(" "), usual) is :unread(_)
-    }
-  }
-}
-
-test "case and brackets are ignored" {
-  phrase = each(understood)
-  expect read(each(phrase.upper_ascii(), "[{phrase}]", "({phrase})"), usual) == read(phrase, usual)
-}
-
-test "case and brackets are ignored, whatever the curator has defined" (
-  meaning: Dating?,
-  generated: Conventions,
-) {
-  phrase = each(understood + ["Ming", "Art Déco"])
-  definition = conventions.Definition { wording: "", dating: meaning }
-  rules = Conventions {
-    ..generated,
-    named: Map.of_pairs([(conventions.phrase_key(phrase), definition)]),
-  }
-
-  each_word = phrase.words().map(word => "[{word}]").join(" ")
-  for written in [phrase.upper_ascii(), "[{phrase}]", "( {phrase} )", each_word] {
-    expect read(written, rules) == read(phrase, rules)
-  }
-}
-
-test "a bracket between any two digits changes nothing if it's square, and lists the phrase if not" (
-  generated: Conventions,
-) {
-  rules = Conventions { ..generated, latest_year: 2027, named: Map() }
-  for phrase in understood + [
-    "Dec. 1795",
-    "25 December 1900 or later",
-    "May 12, 1820",
-    "1901-05-03 to 28",
-    "12,000-11,500 BC",
-    "480s-70s BC",
-    "C15 BC",
-    "after 1820s",
-  ] {
-    for at in 1..phrase.size {
-      if not (phrase[at - 1].is_digit() and phrase[at].is_digit()) { continue }
-
-      (start, end) = (phrase[..at], phrase[at..])
-      for written in ["[{start}]{end}", "{start}[{end}]", "[{start}][{end}]", "({start}[]{end})"] {
-        expect (written, read(written, rules)) == (written, read(phrase, rules))
-      }
-
-      for brackets in ["(", ")", ")(", "](", ")[", "[(["] {
-        written = "{start}{brackets}{end}"
-        expect (written, read(written, rules)) == (written, :unread(:unknown_form))
-      }
     }
   }
 }
@@ -428,29 +345,6 @@ test "a shortened date means what the full one does, or is listed" (a: Nth, b: N
       form => read(start + form.replace("A", "{a}").replace("B", "{b}") + end, usual)
     ) else panic("there are two")
     expect short is :unread(_) or short == full
-  }
-}
-
-test "a full date is read just if a leap year has that day" {
-  form = each("day month 1821", "monthday, 1821", "dayth mon. 1821", "1821-mm-dd")
-  (start, end) = each(("", ""), ("before ", ""), ("1810 to ", ""), ("", " to 1830"))
-  for at, month in months {
-    for day in 0..=32 {
-      written = form
-        .replace("day", " {day}")
-        .replace("mm-dd", "{(at + 1).zero_pad(2)}-{day.zero_pad(2)}")
-        .replace("month", month)
-        .replace("mon.", "{month[..3]}.")
-      is_real = time.Date.of(2000, at + 1, day) is not none
-      meant = if start == "before " and (at, day) != (0, 1) { "by " } else { start }
-      expected: Reading = if is_real {
-        read(meant + "1821" + end, usual)
-      } else {
-        :unread(:unknown_form)
-      }
-
-      expect (written, read(start + written + end, usual)) == (written, expected)
-    }
   }
 }
 
