@@ -47,3 +47,9 @@ pub fn Period.words(self) -> Text {
 
   "{if @is_late { "late " } else { "" }}{count} {if @is_bc { "BC" } else { "AD" }}"
 }
+
+// Every way to join the dates A and B.
+pub const joins: List<Text> = [
+  "A-B", "A – B", "A to B", "A-to-B", "A/B", "A or B", "between A and B", "from A to B", "from A-B",
+  "from A/B", "from A or B",
+]

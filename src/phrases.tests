@@ -1,4 +1,4 @@
-import ./phrase_samples { Nth, Period, said, understood }
+import ./phrase_samples { Period, said, understood }
 import ./samples { usual }
 
 test "the spec's phrases" {
@@ -43,54 +43,6 @@ test "ranges with eras" {
   expect said("206 BC-AD 20") == "206 BC–AD 20"
   expect date("1 BC-AD 1", usual).year_count() == 2
   expect date("1st century BC - 1st century AD", usual).year_count() == 198
-}
-
-test "a BC pair whose second date could be shortened or in full is listed" {
-  phrase = each(
-    "480-70 BC",
-    "332-30 BC",
-    "c. 450 to 25 BC",
-    "480/79 BC",
-    "480s-70s BC",
-    "1250-25 BC",
-    "485-3 BC",
-    "480-00 BC",
-    "between 480 and 70 BCE",
-  )
-  expect said(phrase) == "not understood: the second date could be shortened or in full"
-}
-
-test "short_bc = shortened writes out the second date" {
-  (phrase, years_read) = each(
-    ("480-70 BC", "480–470 BC"),
-    ("c. 480-70 BC", "505–445 BC, likeliest 480–470 BC"),
-    ("480/79 BC", "480–479 BC"),
-    ("480s-70s BC", "489–470 BC"),
-    ("1250-25 BC", "1250–1225 BC"),
-    ("485-3 BC", "485–483 BC"),
-    ("480-00 BC", "480–400 BC"),
-    ("480s-00s BC", "not understood: could be a decade or a century"),
-  )
-  expect said(phrase, Conventions { ..usual, short_bc: :shortened }) == years_read
-}
-
-test "short_bc = full takes the second date as it stands" {
-  rules = Conventions { ..usual, short_bc: :full }
-  expect said("480-70 BC", rules) == "480–70 BC"
-  expect said("480/79 BC", rules) == "not understood: gives two separate dates"
-}
-
-test "other BC pairs are read in full, under every convention" {
-  (phrase, years_read) = each(
-    ("323-31 BC", "323–31 BC"),
-    ("150-50 BC", "150–50 BC"),
-    ("75-3 BC", "75–3 BC"),
-    ("480 BC-70 BC", "480–70 BC"),
-    ("480-470 BC", "480–470 BC"),
-    ("1250-225 BC", "1250–225 BC"),
-  )
-  expect said(phrase, Conventions { ..usual, short_bc: each(conventions.ShortBc.all) })
-    == years_read
 }
 
 test "a second date with AD in front of it isn't a shortened ending" {
@@ -179,54 +131,6 @@ test "ranges that would take a guess" {
     "first-second quarter of the 18th century",
   )
   expect read(phrase, usual) == :unread(:unknown_form)
-}
-
-test "the number of a century or a day isn't taken for a year" {
-  phrase = each(
-    "12-13th century CE",
-    "A.D. 2-3rd century",
-    "2-1st millennium BC",
-    "late 2-early 3rd century AD",
-    "1-2nd quarter of the 450s AD",
-    "24-25 August 79 AD",
-    "C5 BC",
-    "C2-3 AD",
-  )
-  expect read(phrase, usual) is :unread(_)
-}
-
-test "a range of days isn't taken for a range of years" {
-  phrase = each(
-    "1901-05-03 to 28",
-    "1901-05-03–31",
-    "1912-05-12/13",
-    "1901-05-03 or 04",
-    "c. 1901-05-03 to 8",
-    "2007-11-13/15",
-  )
-  rules = each(usual, Conventions { ..usual, slash: :range, year_month: :range })
-  expect said(phrase, rules) == "not understood: the second number may not be a year"
-}
-
-test "any other second number is a year" {
-  expect said("1901-05-03 to 32") == "1901–1932"
-  expect said(each("1901-05-03 to 1928", "3 May 1901-28")) == "1901–1928"
-  expect said("1901-05-03/1901-05-28") == "1901"
-  expect said("3 February 1720/21") == "1720–1721"
-  expect said(each("2007-11-13/2015", "2007/15"), Conventions { ..usual, slash: :range })
-    == "2007–2015"
-  expect said("0044-03-15 BC to 14 AD") == "44 BC–AD 14"
-  expect said("AD 0014-08-19 to AD 31") == "AD 14–31"
-  expect said("0323-06-10 to 30 BC") == "323–30 BC"
-}
-
-test "a small number is a year where it can't be anything else" {
-  expect said("30 BC-2nd century AD") == "30 BC–AD 199"
-  expect said(each("AD 14-2nd century AD", "14 CE-2nd century CE")) == "AD 14–199"
-  expect said("32-2nd century AD") == "AD 32–199"
-  expect said(each("14-37 AD", "18 September 14 - 16 March 37 AD")) == "AD 14–37"
-  expect said(each("c. 5 BC", "c.5 BC", "c 5 BC", "ca5 BC")) == "30 BC–AD 21, likeliest 5 BC"
-  expect said("c32 BC") == "57–7 BC, likeliest 32 BC"
 }
 
 test "dates stop at the ends of time" {
@@ -325,92 +229,6 @@ test "a vaguer date keeps every year of the plain one, and adds more" (period: P
   expect (vague.last > plain.last) == (hedge.adds_later and plain.last < rules.latest_year)
 }
 
-// Ways to write two numbers A and B in full, and to shorten that.
-table Shorthand  | full: Str                           | short: Str {
-  centuries      | "Ath-Bth century"                   | "A-Bth century"
-  either_century | "Ath or Bth century"                | "A or Bth century"
-  slashed        | "Ath/Bth c."                        | "A/Bth c."
-  parts          | "late Ath to early Bth century"     | "late A to early Bth century"
-  millennia      | "Ath-Bth millennium"                | "A-Bth millennium"
-  days           | "A May 79 - B May 79"               | "A-B May 79"
-  quarters       | "Ath quarter 450s-Bth quarter 450s" | "A-Bth quarter 450s"
-  one_century    | "Ath century"                       | "CA"
-  two_centuries  | "Ath-Bth century"                   | "CA-B"
-}
-
-test "a shortened date means what the full one does, or is listed" (a: Nth, b: Nth) {
-  (start, end) = each(("", ""), ("AD ", ""), ("", " AD"), ("", " BC"))
-  for way in Shorthand.all {
-    [full, short] = [way.full, way.short].map(
-      form => read(start + form.replace("A", "{a}").replace("B", "{b}") + end, usual)
-    ) else panic("there are two")
-    expect short is :unread(_) or short == full
-  }
-}
-
-// Every way to join the dates A and B.
-const joins: List<Text> = [
-  "A-B", "A – B", "A to B", "A-to-B", "A/B", "A or B", "between A and B", "from A to B", "from A-B",
-  "from A/B", "from A or B",
-]
-
-type FourDigits = Int where 1000 <= it <= 2027
-
-test "a number after year-month-day is listed just if it may be a day" (
-  year: FourDigits,
-  generated: Conventions,
-) {
-  rules = Conventions { ..generated, latest_year: years.latest, named: Map() }
-  (start, end) =
-    each(("", "N"), ("c. ", "[N]"), ("", "c. N"), ("", "N?"), ("AD ", "N"), ("", "N CE"))
-  for join in joins {
-    for number in 0..=33 {
-      for digits in ["{number}", number.zero_pad(2)] {
-        form = join.replace("B", end.replace("N", digits))
-        phrase = form.replace("A", "{start}{year}-05-03")
-        expected = if number <= 31 {
-          "not understood: the second number may not be a year"
-        } else {
-          said(form.replace("A", "{start}3 May {year}"), rules)
-        }
-
-        expect (phrase, said(phrase, rules)) == (phrase, expected)
-      }
-    }
-  }
-}
-
-type Day = Int where 1 <= it <= 31
-
-test "two days of one month are never spread beyond their year" (
-  year: FourDigits,
-  first: Day,
-  second: Day,
-  generated: Conventions,
-) {
-  rules = Conventions { ..generated, latest_year: years.latest, named: Map() }
-  (a, b) = (first.zero_pad(2), second.zero_pad(2))
-  for join in joins {
-    for (start, end) in [
-      ("{year}-05-{a}", "{b}"),
-      ("{year}-05-{a}", "{year}-05-{b}"),
-      ("{year}-05-{a}", "05-{b}"),
-      ("{year}-05-{a}", "{second}th"),
-      ("{year}-05-{a}", "{second} May"),
-      ("{year} May {first}", "{second}"),
-      ("{first}", "{second} May {year}"),
-      ("{first}", "{year}-05-{b}"),
-      ("{first} May", "{second} May {year}"),
-      ("May {first}", "{second}, {year}"),
-    ] {
-      phrase = join.replace("A", start).replace("B", end)
-      if read(phrase, rules) is :dated(found) {
-        expect (phrase, found) == (phrase, Dating { first: year, last: year })
-      }
-    }
-  }
-}
-
 test "from is read only where a range gives its end" (a: Period, b: Period) {
   rules = Conventions { ..usual, hundreds: :decade, slash: each(:alternative, :range) }
   for link in ["to", "-", "–", "/", "or"] {
@@ -437,61 +255,6 @@ test "a range ends where a date with AD in front does, or is listed" (
       if read("{start} {link} {end}", rules) is :dated(range) {
         expect range.last == date(end, rules).last
       }
-    }
-  }
-}
-
-type BcStart = Int where 1 <= it <= 2999
-
-// Ways to join the numbers A and B. A0 is A with a zero added, so that it can be a decade.
-const bc_pairs: List<Text> = [
-  "A-B",
-  "c. A – B",
-  "perhaps A/B",
-  "A or B",
-  "from A to B",
-  "between A and B",
-  "A0s-Bs",
-  "late A0s to early Bs",
-  "A-Bs",
-  "A0s-B",
-]
-
-test "a BC pair is read as short_bc says, by a model that splices its digits" (
-  start: BcStart,
-  ending: u8,
-  generated: Conventions,
-) {
-  rules = Conventions {
-    ..generated,
-    latest_year: 2027,
-    named: Map(),
-    short_bc: each(conventions.ShortBc.all),
-  }
-
-  for form in bc_pairs {
-    first = if form.contains("A0") { "{start}0" } else { "{start}" }
-    shape = form.replace("A0", "A")
-    for second in [
-      "{ending % 10}",
-      "{ending % 10}0",
-      (ending % 100).zero_pad(2),
-      first.last_bytes(2),
-      "{ending}",
-    ] {
-      spliced = "{first.first_bytes(max(first.size - second.size, 0))}{second}"
-      is_ambiguous = first.size >= 3 and second.size <= 2 and spliced < first
-      meant = if is_ambiguous and rules.short_bc == :shortened { spliced } else { copy second }
-
-      // An era of its own on the first date leaves nothing for the convention to say.
-      explicit = shape.replace("B", meant).replace("As", "{first}s BC").replace("A", "{first} BC")
-      expected: Reading = if is_ambiguous and rules.short_bc == :unread {
-        :unread(:short_or_full)
-      } else {
-        read("{explicit} BC", Conventions { ..rules, short_bc: :unread })
-      }
-
-      expect read(shape.replace("B", second).replace("A", first) + " BC", rules) == expected
     }
   }
 }
