@@ -1,5 +1,5 @@
 // Ranges and alternatives. pairs_bc.tests and pairs_days.tests have two kinds that are ambiguous.
-import ./phrase_samples { Period, said }
+import ./phrase_samples { Period, links, plain_joins, said }
 import ./phrases { date, read }
 import ./samples { usual }
 
@@ -79,13 +79,13 @@ test "from followed by a month is listed, as from 1805 is" {
 
 test "from is read only where a range gives its end" (a: Period, b: Period) {
   rules = Conventions { ..usual, hundreds: :decade, slash: each(:alternative, :range) }
-  for link in ["to", "-", "–", "/", "or"] {
-    is_range = link != "or" and (link != "/" or rules.slash == :range)
+  for link in links {
+    is_range = link != " or " and (link.trim() != "/" or rules.slash == :range)
 
     // Alternatives have to meet, which a period and itself always do.
     for end in [a, b] {
       plain = if is_range { "{a.words()} to {end.words()}" } else { "from {a.words()}" }
-      expect read("from {a.words()} {link} {end.words()}", rules) == read(plain, rules)
+      expect read("from {a.words()}{link}{end.words()}", rules) == read(plain, rules)
     }
   }
 }
@@ -105,8 +105,8 @@ test "a range ends where a date with AD in front does, or is listed" (
   rules = Conventions { ..usual, hundreds: :decade, slash: :range }
   start = each(first.words(), first.words().trim_suffix(" AD"))
   for end in ["AD {number}", "c. A.D. {number}", "late AD {number}0s"] {
-    for link in ["to", "-", "–", "/"] {
-      if read("{start} {link} {end}", rules) is :dated(range) {
+    for link in links.filter(link => link != " or ") {
+      if read("{start}{link}{end}", rules) is :dated(range) {
         expect range.last == date(end, rules).last
       }
     }
@@ -121,9 +121,12 @@ test "a year below 100 takes no era from a date with AD in front" {
 }
 
 test "such a year is listed as it is alone, however it's joined" (number: Below100) {
-  form = each("X-Y", "c. X – Y", "X/Y", "X or Y", "from X to Y", "between X and Y", "3 May X to Y")
-  for end in ["AD 100", "c. A.D. {number + 1}", "AD 120s", "AD 2nd century"] {
-    expect said(form.replace("X", "{number}").replace("Y", end)) == said("{number}")
+  start = "{each("", "c. ", "3 May ")}{number}"
+  for join in plain_joins {
+    for end in ["AD 100", "c. A.D. {number + 1}", "AD 120s", "AD 2nd century"] {
+      phrase = join.of(start, end)
+      expect (phrase, said(phrase)) == (phrase, said("{number}"))
+    }
   }
 }
 
@@ -137,10 +140,10 @@ test "nor does a decade below 100" {
 }
 
 test "such a decade is listed as it is alone, however it's joined" {
-  form = each("X-Y", "c. X – Y", "X/Y", "X or Y", "from X to Y", "between X and Y", "mid-X to Y")
+  (join, hedge) = (each(plain_joins), each("", "c. ", "mid-"))
   for number in 0..100 by 10 {
     for end in ["AD 100", "c. A.D. {number + 10}", "AD 120s", "AD 2nd century"] {
-      expect said(form.replace("X", "{number}s").replace("Y", end)) == said("{number}s")
+      expect said(join.of("{hedge}{number}s", end)) == said("{number}s")
     }
   }
 }

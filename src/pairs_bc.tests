@@ -1,6 +1,6 @@
 // BC pairs whose second date may be shortened, such as "480-70 BC".
 import ./conventions { Conventions }
-import ./phrase_samples { said }
+import ./phrase_samples { plain_joins, said }
 import ./phrases { Reading, read }
 import ./samples { usual }
 
@@ -54,19 +54,19 @@ test "other BC pairs are read in full, under every convention" {
 
 type BcStart = Int where 1 <= it <= 2999
 
-// Ways to join the numbers A and B. A0 is A with a zero added, so that it can be a decade.
-const bc_pairs: List<Text> = [
-  "A-B",
-  "c. A – B",
-  "perhaps A/B",
-  "A or B",
-  "from A to B",
-  "between A and B",
-  "A0s-Bs",
-  "late A0s to early Bs",
-  "A-Bs",
-  "A0s-B",
+// Ways to write the numbers A and B as dates. A0 is A with a zero added, so that it can be a
+// decade.
+const bc_dates: List<(Text, Text)> = [
+  ("A", "B"),
+  ("c. A", "B"),
+  ("perhaps A", "B"),
+  ("A0s", "Bs"),
+  ("late A0s", "early Bs"),
+  ("A", "Bs"),
+  ("A0s", "B"),
 ]
+
+const bc_pairs: List<Text> = plain_joins.flat_map(join => bc_dates.map(((a, b)) => join.of(a, b)))
 
 test "a BC pair is read as short_bc says, by a model that splices its digits" (
   start: BcStart,

@@ -89,12 +89,12 @@ test "a number after year-month-day is listed just if it may be a day" (
   for join in joins {
     for number in 0..=33 {
       for digits in ["{number}", number.zero_pad(2)] {
-        form = join.replace("B", end.replace("N", digits))
-        phrase = form.replace("A", "{start}{year}-05-03")
+        second = end.replace("N", digits)
+        phrase = join.of("{start}{year}-05-03", second)
         expected = if number <= 31 {
           "not understood: the second number may not be a year"
         } else {
-          said(form.replace("A", "{start}3 May {year}"), rules)
+          said(join.of("{start}3 May {year}", second), rules)
         }
 
         expect (phrase, said(phrase, rules)) == (phrase, expected)
@@ -126,7 +126,7 @@ test "two days of one month are never spread beyond their year" (
       ("{first} May", "{second} May {year}"),
       ("May {first}", "{second}, {year}"),
     ] {
-      phrase = join.replace("A", start).replace("B", end)
+      phrase = join.of(start, end)
       if read(phrase, rules) is :dated(found) {
         expect (phrase, found) == (phrase, Dating { first: year, last: year })
       }

@@ -48,8 +48,17 @@ pub fn Period.words(self) -> Text {
   "{if @is_late { "late " } else { "" }}{count} {if @is_bc { "BC" } else { "AD" }}"
 }
 
-// Every way to join the dates A and B.
-pub const joins: List<Text> = [
-  "A-B", "A – B", "A to B", "A-to-B", "A/B", "A or B", "between A and B", "from A to B", "from A-B",
-  "from A/B", "from A or B",
-]
+pub const links: List<Text> = ["-", " - ", " – ", " to ", "-to-", "/", " / ", " or "]
+
+// The words that come before two dates, and those between them.
+pub data Join { lead: Text, link: Text }
+
+pub fn Join.of(self, first: Str, second: Str) -> Text { "{@lead}{first}{@link}{second}" }
+
+// Every way to join two dates.
+pub const joins: List<Join> = [Join { lead: "between ", link: " and " }]
+  + links.flat_map(link => [Join { lead: "", link }, Join { lead: "from ", link }])
+
+// These leave out "from" before alternatives, which is a reason of its own to list a phrase.
+pub const plain_joins: List<Join> =
+  joins.filter(join => join.lead != "from " or join.link.trim() is not "/" | "or")
