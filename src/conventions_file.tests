@@ -79,7 +79,7 @@ test "a shortened pair has the curator's meaning for its written-out form" {
   expect said(short, "{other}\n{defined}") == said(short, other)
 }
 
-test "so does a shortened pair with supplied digits" {
+test "a shortened pair with supplied digits has the curator's meaning for its written-out form" {
   first = each("480", "[4]80", "4[8]0")
   (short, long) =
     each(("[79]", "[479]"), ("[7]9", "[47]9"), ("7[9]", "47[9]"), ("[7][9]", "[47][9]"))
@@ -155,7 +155,7 @@ test "however its lines end, a file has all of its settings or is refused" {
   }
 }
 
-test "another kind of line end is refused only if a setting may be lost behind it" {
+test "a form feed or another rare line end is refused only if a setting may be lost behind it" {
   expect mistake_in("\n# Ours\u{2028}about = 50")
     == "2: a line ends in something other than LF or CR LF"
   expect said("Edo period", "\u{c}\n# Ours\u{2028}alone\n\"Edo\u{b}period\" = 1615-1868\u{85}")

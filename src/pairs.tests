@@ -120,7 +120,7 @@ test "a year below 100 takes no era from a date with AD in front" {
   expect said("50 BC-AD 100") == "50 BC–AD 100"
 }
 
-test "such a year is listed as it is alone, however it's joined" (number: Below100) {
+test "a year below 100 before a date with AD in front is listed as it is alone" (number: Below100) {
   start = "{each("", "c. ", "3 May ")}{number}"
   for join in plain_joins {
     for end in ["AD 100", "c. A.D. {number + 1}", "AD 120s", "AD 2nd century"] {
@@ -130,7 +130,7 @@ test "such a year is listed as it is alone, however it's joined" (number: Below1
   }
 }
 
-test "nor does a decade below 100" {
+test "a decade below 100 takes no era from a date with AD in front" {
   expect said(each("50s-AD 100", "late 50s to AD 100"))
     == "not understood: needs AD or BC, or more digits"
   expect said(each("AD 50s-AD 100", "50s-100 AD")) == "AD 50–100"
@@ -139,7 +139,7 @@ test "nor does a decade below 100" {
   expect said("50s BC-AD 100") == "59 BC–AD 100"
 }
 
-test "such a decade is listed as it is alone, however it's joined" {
+test "a decade below 100 before a date with AD in front is listed as it is alone" {
   (join, hedge) = (each(plain_joins), each("", "c. ", "mid-"))
   for number in 0..100 by 10 {
     for end in ["AD 100", "c. A.D. {number + 10}", "AD 120s", "AD 2nd century"] {

@@ -39,7 +39,7 @@ test "short_bc = full takes the second date as it stands" {
   expect said("480/79 BC", rules) == "not understood: gives two separate dates"
 }
 
-test "other BC pairs are read in full, under every convention" {
+test "a BC pair that isn't ambiguous is read in full, under every convention" {
   (phrase, years_read) = each(
     ("323-31 BC", "323–31 BC"),
     ("150-50 BC", "150–50 BC"),

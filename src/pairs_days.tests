@@ -65,7 +65,7 @@ test "a range of days isn't taken for a range of years" {
   expect said(phrase, rules) == "not understood: the second number may not be a year"
 }
 
-test "any other second number is a year" {
+test "a second number that can't be a day of a year-month-day date is a year" {
   expect said("1901-05-03 to 32") == "1901–1932"
   expect said(each("1901-05-03 to 1928", "3 May 1901-28")) == "1901–1928"
   expect said("1901-05-03/1901-05-28") == "1901"

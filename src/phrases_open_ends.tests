@@ -122,7 +122,7 @@ test "before a period's end or middle, or after its beginning or middle, keeps t
   expect said(phrase) == years_read
 }
 
-test "before or after any other part of a period leaves that part out" {
+test "before a late part or a beginning, or after an early part or an end, leaves it out" {
   expect said("before late 18th century") == "1717–1766, likeliest 1766"
   expect said("after early 18th century") == "1733–1782, likeliest 1733"
   expect said("before the beginning of the 18th century") == "1650–1699, likeliest 1699"
@@ -152,7 +152,9 @@ test "before and after reach the point of a period that they name" (period: Peri
   }
 }
 
-test "before and after keep just the parts of a period that name such a point" (period: Period) {
+test "before keeps just a period's middle and end, and after its beginning and middle" (
+  period: Period,
+) {
   rules = Conventions { ..each(usual, inset), latest_year: years.latest, hundreds: :decade }
   name = Period { ..period, is_late: false }.words()
   for (part, is_kept_before, is_kept_after) in [

@@ -29,7 +29,7 @@ test "a hill is labeled as a whole if the trials don't agree on its top" {
   expect studied([("1750-1799", 100), ("1755", 3), ("1785", 3)]).labels() == ["1750–1799"]
 }
 
-test "many firm dates make one that does" {
+test "many firm dates among vague ones make a peak that persists" {
   expect studied([("1600-1899", 300), ("1755", 30)]).labels() == ["1750–1759"]
 }
 

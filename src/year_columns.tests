@@ -37,7 +37,7 @@ test "a cell that isn't a whole number in digits dates nothing" {
   expect said(cell, "2000") is none and said("-2000", cell) is none
 }
 
-test "nor do years that are too long ago, too late or out of order" {
+test "years that are too long ago, too late or out of order date nothing" {
   expect said(each("-10000000", "-9223372036854775808", "-99999999999999999999"), "1820") is none
   expect said("1820", each("2026", "9999", "10000000", "99999999999999999999")) is none
   expect said("1821", "1820") is none and said("-425", "-450") is none and said("1", "-1") is none
