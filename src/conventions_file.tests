@@ -87,6 +87,33 @@ test "a shortened pair with supplied digits has the curator's meaning for its wr
   expect said("{first}/{short} BC", "short_bc = shortened\n\"{defined}\" = 500 BC") == "500 BC"
 }
 
+test "a shortened pair finds its written-out form even if only the curator can read that" {
+  file = "short_bc = shortened\n\"between from 480 and 470 BC\" = 500 BC"
+  expect said("between from 480 and 70 BC", file) == "500 BC"
+  expect said(each("between from 480 and 60 BC", "between from 1820 and 1830"), file)
+    == "not understood: not a known way to write a date"
+}
+
+test "a definition of a written-out pair leaves other pairs as they're usually read" {
+  (phrase, expected) = each(
+    ("480/79 BC", "481–478 BC"),
+    ("[480/79 BC]", "481–478 BC"),
+    ("480/7[9] BC", "481–478 BC"),
+    ("480-79 BC", "480–479 BC"),
+    ("1901-05-03 to 28 AD", "not understood: the second number may not be a year"),
+    ("from 1901-05-03/28", "not understood: the second number may not be a year"),
+    ("0044-03-15 BC to 14 AD", "44 BC–AD 14"),
+    ("0323-06-10 to 30 BC", "323–30 BC"),
+    ("12-13th century AD", "not understood: the first number may not be a year"),
+    ("24-25 August 79 AD", "not understood: the first number may not be a year"),
+    ("AD 14-2nd century AD", "AD 14–199"),
+    ("C5 BC", "not understood: not a known way to write a date"),
+    ("50 BC-30", "not understood: needs AD or BC, or more digits"),
+    ("1898 to 02", "not understood: doesn't run from earlier to later"),
+  )
+  expect said(phrase, "short_bc = shortened\n\"480/479 BC\" = 481 BC-478 BC\n") == expected
+}
+
 test "a definition is read under its file's short_bc" {
   ptolemaic = `"Ptolemaic" = 332-30 BC`
   expect mistake_in("about = 5\n{ptolemaic}")

@@ -41,6 +41,32 @@ test "read shows what each phrase stands for" with scenarios {
   })
 }
 
+test "read takes one of each form of phrase, in one run" with scenarios {
+  expected = """
+    about 1820                1810–1830, likeliest 1820
+    late seventeenth century  1667–1699
+    3rd millennium BC         2999–2000 BC
+    about AD 5                6 BC–AD 15, likeliest AD 5
+    18th century or later     1700–1848, likeliest 1700–1799
+    mid to late 1820s         1823–1829
+    1820s-30s                 1820–1839
+    between 1820 and 1830?    1815–1835, likeliest 1820–1830
+    after 2000                2001–2025, likeliest 2001
+    n.d.                      undated
+    1820 or 1850              not understood: gives two separate dates
+    AD 0                      not understood: there is no year zero
+    1800s                     not understood: could be a decade or a century
+    1805-12                   not understood: could be a month or a range of years
+    2026                      not understood: later than the latest year
+
+    """
+  quoted = expected.lines().map(line => "'{line.cut_text("  ").0}'").join(" ")
+  with_tool(() => {
+    write_file("ours.txt", "latest_year = 2025\n")
+    expect run_command("read -c ours.txt {quoted}") == CommandResult { stdout: expected }
+  })
+}
+
 test "the curator prints the conventions, edits them and passes them back" with scenarios {
   with_tool(() => {
     write_file("ours", run_command("conventions").stdout.replace("about = 10", "about = 3"))
@@ -55,6 +81,72 @@ test "the curator prints the conventions, edits them and passes them back" with 
 
     expect run_command("read -c theirs c.1820")
       == CommandResult { exit_code: 2, stderr: "datehist: theirs: no such file or folder\n" }
+  })
+}
+
+test "conventions prints the curator's settings and phrases among the usual ones" with scenarios {
+  with_tool(() => {
+    write_file(
+      "ours.txt",
+      "# Ours\r\n\"Victorian\" = 1837-1901\r\nAbout=5\r\nlate = 75 - 100\r\nlatest_year = 2025\r\n",
+    )
+    expect run_command("conventions -c ours.txt") == CommandResult {
+      stdout: """
+        # Years on each side of "about 1820".
+        about = 5
+
+        # Years on each side of "about 450 BC".
+        about_bc = 25
+
+        # Years on each side of "1820?" or "probably 1820".
+        doubtful = 5
+
+        # Years that "before 1900" reaches back.
+        before = 50
+
+        # Years that "after 1900" reaches forward.
+        after = 50
+
+        # Whether those years get less likely with distance: tapered or even.
+        margins = tapered
+
+        # The early part of a century or a decade, in percent of its length.
+        early = 0-33
+
+        # The middle part.
+        mid = 33-67
+
+        # The late part.
+        late = 75-100
+
+        # The 18th century is 1700-1799 (round) or 1701-1800 (strict).
+        centuries = round
+
+        # A ten-year bin is 1820-1829 (round) or 1821-1830 (strict).
+        bins = round
+
+        # What "1800s" means: century, decade or unread.
+        hundreds = unread
+
+        # What "1805-12" means: range, month or unread.
+        year_month = unread
+
+        # What "480-70 BC" means: shortened (to 470 BC), full (to 70 BC) or unread.
+        short_bc = unread
+
+        # What "1820/30" means: alternative or range.
+        slash = alternative
+
+        # Nothing was made after this year.
+        latest_year = 2025
+
+        # Phrases of your own go in quotes, and stand for a date or for undated, as in:
+        # "Victorian" = 1837-1901
+        # "not recorded" = undated
+        "victorian" = 1837-1901
+
+        """,
+    }
   })
 }
 
@@ -88,6 +180,16 @@ test "a bare CR in a conventions file or a rival stops the run, as in a catalog"
   })
 }
 
+test "a setting that's hidden behind a rare line end in a rival stops the run" with scenarios {
+  with_tool(() => {
+    write_file("wide.txt", "# Wider\u{2028}about = 50\n")
+    expect run_command("table - --rival wide.txt", input: "date\nabout 1820\n") == CommandResult {
+      exit_code: 1,
+      stderr: "datehist: wide.txt, line 1: a line ends in something other than LF or CR LF\n",
+    }
+  })
+}
+
 test "--out saves, but never over an input" with scenarios {
   command = each("table", "draw", "peaks")
   with_tool(() => {
@@ -114,6 +216,13 @@ test "--out never overwrites a rival" with scenarios {
     expect run_command("{command} --out ./{name}")
       == CommandResult { exit_code: 2, stderr: "datehist: --out would overwrite {name}\n" }
     expect read_file(name) == wide
+  })
+}
+
+test "a picture that can't be saved isn't printed instead" with scenarios {
+  with_tool(() => {
+    done = run_command("draw - --out nowhere/c.svg", input: "date\nabout 1820\n")
+    expect done.exit_code == 3 and done.stdout == "" and done.stderr.contains("nowhere")
   })
 }
 

@@ -100,6 +100,23 @@ test "the table has no year zero" with scenarios {
   })
 }
 
+test "the short bins at the change of era have just their own years, in both series"
+    with scenarios {
+  catalog = "Date;Digitised\n12 BC;yes\n3 BC;no\n3 BC;\n5 BC-AD 5;Y\nAD 7;0\n"
+    + "AD 15;true\nAD 15;false\n".repeat(3)
+  with_tool(() => {
+    done = run_command("table - --bin 10", input: catalog)
+    expect done.exit_code == 0 and done.stdout == """
+      years,first,last,weight,certain,low,high,peak_percent,digitized_weight,digitized_certain,digitized_low,digitized_high,digitized_peak_percent
+      19–10 BC,-19,-10,1,1,1,1,,1,1,1,1,
+      9–1 BC,-9,-1,2.5,2,2,3,,0.5,0,0,1,
+      AD 1–9,1,9,1.5,1,1,2,,0.5,0,0,1,
+      AD 10–19,10,19,6,6,6,6,100,3,3,3,3,100
+
+      """
+  })
+}
+
 test "years that end before the records start are empty" with scenarios {
   with_tool(() => {
     expect run_command("table - --to 1700", input: "date\n1820").stdout
@@ -119,6 +136,25 @@ test "bins and centuries each follow their own convention" with scenarios {
     printed = run_command("table - -c ours --bin 100", input: "date\n18th century").stdout
     cells = csv.rows(printed, ',')[1..]
     expect cells.map(row => "{row[0]}: {row[3]}").join(", ") == rows
+  })
+}
+
+test "--from is rounded outward to a strict bin, and peaks are judged on those bins"
+    with scenarios {
+  catalog = "date\n1600\n" + "18th century\n".repeat(9) + "1800\n" + "1901\n".repeat(3)
+  with_tool(() => {
+    write_file("ours.txt", "bins = strict\ncenturies = strict\nlatest_year = 2025\n")
+    done = run_command("table - -c ours.txt --bin 100 --from 1650 --prominence 31", input: catalog)
+    expect done.exit_code == 0 and done.stdout == """
+      years,first,last,weight,certain,low,high,peak_percent
+      earlier,,1600,1,1,1,1,
+      1601–1700,1601,1700,0,0,0,0,
+      1701–1800,1701,1800,10,10,10,10,100
+      1801–1900,1801,1900,0,0,0,0,
+      1901–2000,1901,2000,3,3,3,3,
+
+      """
+    expect done.stderr.ends_with("\n{edge_line}\n")
   })
 }
 

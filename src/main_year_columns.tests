@@ -210,3 +210,36 @@ test "a rival doesn't move a record that the year columns date" with scenarios {
     expect done.stderr.ends_with("\nrival other.txt: 3 kept as usual, 0 left out\n")
   })
 }
+
+test "a rival moves the phrases' records and not the year columns', in both series" with scenarios {
+  catalog = """
+    date,digitized,begin,end
+    Kiln,yes,1700,1700
+    Kiln,yes,1700,1700
+    Kiln,yes,1700,1700
+    Kiln,no,,
+    Edo,no,,
+    Edo,yes,1860,1869
+    Edo,yes,1860,1869
+    n.d.,no,1860,1869
+    1865,no,,
+    """
+  with_tool(() => {
+    write_file("ours.txt", "\"Kiln\" = 1825\n")
+    write_file("moved.txt", "\"Kiln\" = 1845\n\"Edo\" = 1825\n")
+    done = run_command("peaks - --bin 10 -c ours.txt --rival moved.txt {by_years}", input: catalog)
+    expect done.exit_code == 0 and done.stdout == peaks_header + """
+      whole,1820–1829,100,0,Kiln,4,4
+      whole,1860–1869,100,100,1860–1869 (year columns),3,3
+      whole,1860–1869,100,100,1865,1,1
+      digitized,1820–1829,100,0,Kiln,3,3
+      digitized,1860–1869,100,100,1860–1869 (year columns),2,2
+
+      """
+    expect done.stderr.lines().last_items(3) == [
+      "rival moved.txt: 3 kept as usual, 1 left out",
+      "whole collection: 1820–1829 depends on the conventions (0% of trials under moved.txt)",
+      "digitized: 1820–1829 depends on the conventions (0% of trials under moved.txt)",
+    ]
+  })
+}

@@ -44,6 +44,23 @@ test "ranges that would take a guess" {
   expect read(phrase, usual) == :unread(:unknown_form)
 }
 
+test "a pair with two faults is listed for the one that's looked for first" {
+  (phrase, reason) = each(
+    ("between from 1901-05-03 and 28", Problem.unknown_form),  // The 28 may also be a day.
+    ("from 1901-05-03/28", Problem.may_be_day),  // "From" also comes before alternatives.
+    ("from 480/79 BC", Problem.unknown_form),  // The 79 may also be shortened.
+    ("1901-05-03-12", Problem.may_be_day),  // The 12 may also be a month.
+    ("1901-05-03 to 0", Problem.may_be_day),  // It also runs backward.
+    ("1898-02", Problem.month_or_range),  // So does this.
+    ("12-AD 13th century", Problem.needs_era),  // The 12 may also be a century.
+    ("12 BC-13th century", Problem.may_not_be_year),  // The century also has no era.
+    ("2030-2029", Problem.too_late),  // It also runs backward.
+    ("99999999-5 BC", Problem.short_or_full),  // It's also too long ago.
+    ("9223372036854775807-99", Problem.too_late),  // Its ending is too large to write out.
+  )
+  expect read(phrase, usual) == :unread(reason)
+}
+
 test "alternatives are read if they meet" {
   expect said(each("1820 or 1821", "1820/21", "1820/1")) == "1820–1821"
   expect said(each("1820s or 1825", "1825 or 1820s")) == "1820–1829"
