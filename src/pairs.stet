@@ -7,6 +7,10 @@ import ./years
 
 pub type Link = hyphen | range | slash | alternative
 
+// A pair as it was written. It may start with "between" or "from", and `Pair.span` refuses both at
+// once.
+pub data Pair { has_between: Bool, has_from: Bool, left: Term, link: Link, right: Term }
+
 pub fn read_link(edit words: Tokens, is_after_between: Bool) -> Link? {
   if is_after_between and words.accept(["and"]) { return :range }
   if words.accept(["- to -", "to", "–"]) { return :range }
@@ -16,7 +20,7 @@ pub fn read_link(edit words: Tokens, is_after_between: Bool) -> Link? {
 }
 
 // Whether the terms are alternatives, and not the ends of a range.
-pub fn Link.is_choice(self, rules: Conventions) -> Bool {
+fn Link.is_choice(self, rules: Conventions) -> Bool {
   self == :alternative or (self == :slash and rules.slash == :alternative)
 }
 
@@ -33,15 +37,34 @@ pub spec fn may_be_short_for(left: Term, right: Term, full: Int) -> Bool {
       or (digits == 2 and full / 100 == start / 100 and full % 100 == ending))
 }
 
-// Returns the years that the two terms cover together.
-pub fn span(left: Term, link: Link, written_right: Term, rules: Conventions) -> Span {
+// The words don't go together, whatever the dates are.
+spec fn is_badly_joined(pair: Pair, rules: Conventions) -> Bool {
+  pair.has_from
+    and (pair.has_between
+      or pair.link == :alternative
+      or (pair.link == :slash and rules.slash == :alternative))
+}
+
+// Returns the years that the two terms cover together. This is where a pair is refused. It may have
+// several faults, and the curator is told of the first, so the order of these checks decides the
+// reason: "from 1901-05-03/28" is listed for its 28, and "from 480/79 BC" for its "from".
+pub fn Pair.span(self, rules: Conventions) -> Span {
   // A BC pair that has two meanings is given neither, unless a convention chooses. No other pair is
   // listed for that reason.
-  claim (fails Problem.short_or_full)
-    == (rules.short_bc == :unread and any full: Int { may_be_short_for(left, written_right, full) })
+  spec is_ambiguous = rules.short_bc == :unread
+    and any full: Int { may_be_short_for(@left, @right, full) }
+  claim if is_ambiguous { fails }
+  claim (fails Problem.short_or_full) == (is_ambiguous and not is_badly_joined(self, rules))
 
-  var right = written_right
-  if written_out_bc(left, right) is some(count) {
+  if @has_between and @has_from { fail Problem.unknown_form }
+  if may_end_in_day(@left, @right) { fail Problem.may_be_day }
+
+  // Like "from 1820", "from 1820/21" may be open-ended.
+  if @has_from and @link.is_choice(rules) { fail Problem.unknown_form }
+
+  left = @left
+  var right = @right
+  if @written_out_bc() is some(count) {
     match rules.short_bc {
       :unread => fail Problem.short_or_full
       :shortened => right.count = count
@@ -49,9 +72,10 @@ pub fn span(left: Term, link: Link, written_right: Term, rules: Conventions) -> 
     }
   }
 
-  if looks_like_month(left, link, right) {
+  if looks_like_month(left, @link, right) {
     match rules.year_month {
       :unread => fail Problem.month_or_range
+      :month if @has_from => fail Problem.unknown_form  // "From 1805-12" may be open-ended too.
       :month => return left.span(rules)
       :range => {}
     }
@@ -66,7 +90,7 @@ pub fn span(left: Term, link: Link, written_right: Term, rules: Conventions) -> 
   if max(start.first, end.first) > rules.latest_year { fail Problem.too_late }
   if start.first > end.last { fail Problem.backward }
 
-  if not link.is_choice(rules) { return Span { first: start.first, last: end.last } }
+  if not @link.is_choice(rules) { return Span { first: start.first, last: end.last } }
 
   // Nothing says that the years between two alternatives are possible.
   if end.first > start.last + 1 { fail Problem.separate_dates }
@@ -74,9 +98,12 @@ pub fn span(left: Term, link: Link, written_right: Term, rules: Conventions) -> 
 }
 
 // Returns what the second date stands for if it's shortened, for a BC pair in which it may be.
-pub fn written_out_bc(left: Term, right: Term) -> terms.Count? {
-  claim if result is some(:year(full, _) | :decade(full, _)) { may_be_short_for(left, right, full) }
+pub fn Pair.written_out_bc(self) -> terms.Count? {
+  claim if result is some(:year(full, _) | :decade(full, _)) {
+    may_be_short_for(@left, @right, full)
+  }
 
+  (left, right) = (@left, @right)
   if left.era is not none or right.era != :bc { return none }
   some(:year(start, start_digits) | :decade(start, start_digits)) = left.count else return none
   some(:year(ending, digits) | :decade(ending, digits)) = right.count else return none
@@ -94,7 +121,7 @@ pub fn written_out_bc(left: Term, right: Term) -> terms.Count? {
 }
 
 // "1805-12" is a range to a cataloger, and December 1805 to a database.
-pub fn looks_like_month(left: Term, link: Link, right: Term) -> Bool {
+fn looks_like_month(left: Term, link: Link, right: Term) -> Bool {
   link == :hyphen
     and left is Term { is_about: false, part: none, count: some(:year(_, 4)), era: none, .. }
     and right is Term { is_about: false, part: none, count: some(:year(1..=12, 2)), era: none, .. }
@@ -102,7 +129,7 @@ pub fn looks_like_month(left: Term, link: Link, right: Term) -> Bool {
 
 // The second number of "1901-05-03 to 28" may be a day. It's taken for a year only if it has an era
 // of its own, or is BC. The AD of "1901-05-03 to 28 AD" is the whole phrase's.
-pub fn may_end_in_day(left: Term, right: Term) -> Bool {
+fn may_end_in_day(left: Term, right: Term) -> Bool {
   has_own_era = right.has_leading_ad or (left.era is not none and right.era is not none)
   left.month_and_day is some(MonthAndDay { follows_year: true, .. })
     and right is Term { part: none, month_and_day: none, count: some(:year(0..=31, _)), .. }

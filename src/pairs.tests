@@ -1,6 +1,6 @@
 // Ranges and alternatives. pairs_bc.tests and pairs_days.tests have two kinds that are ambiguous.
-import ./phrase_samples { Period, links, plain_joins, said }
-import ./phrases { date, read }
+import ./phrase_samples { Period, date, links, plain_joins, said }
+import ./phrases { read }
 import ./samples { usual }
 
 test "ranges" {

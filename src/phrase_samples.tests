@@ -1,10 +1,20 @@
 // What the tests of phrases share: a way to ask how one is read, and the pieces to build them from.
 import ./conventions { Conventions }
+import ./dating { Dating }
 import ./phrases
 import ./samples { usual }
 
 pub fn said(phrase: Str, rules: Conventions = usual) -> Text {
   phrases.read(phrase, rules).describe()
+}
+
+// Fails with the reason if the phrase is listed.
+pub fn date(phrase: Str, rules: Conventions) -> Dating {
+  match phrases.read(phrase, rules) {
+    :dated(found) => found
+    :unread(problem) => fail problem
+    :undated => panic("{phrase} is undated")
+  }
 }
 
 // One of each form of phrase.

@@ -1,21 +1,35 @@
 // Reads a date phrase. Every word has to be understood, or the phrase isn't read at all.
 import ./conventions { Conventions, Definition }
 import ./dating { Dating, Margin }
-import ./pairs
+import ./pairs { Pair }
 import ./terms { Problem, Span, Term }
 import ./tokens { Tokens }
 import ./years { Year }
 
 pub type Reading = dated(Dating) | undated | unread(Problem)
 
+// A phrase that has been taken apart. No convention has been applied to it yet.
+type Form = single(Term) | open_ended(Term, Opening) | pair(Pair)
+
+type Opening = before | not_after | after | not_before
+
 pub fn read(phrase: Str, rules: Conventions) -> Reading {
-  defined = definition_of(phrase, rules) else definition_of_written_out(phrase, rules)
-  if defined is some(definition) {
-    return if definition.dating is some(found) { :dated(found) } else { :undated }
+  if definition_of(phrase, rules) is some(definition) { return as_defined(definition) }
+  if says_no_date(phrase) { return :undated }
+
+  var words = Tokens(phrase)
+  form = read_form(edit words) else return :unread(:unknown_form)
+  if not words.is_done() { return :unread(:unknown_form) }
+
+  if form is :pair(pair) and definition_of_written_out(phrase, pair, rules) is some(definition) {
+    return as_defined(definition)
   }
 
-  if says_no_date(phrase) { return :undated }
-  :dated(date(phrase, rules)) catch problem { :unread(problem) }
+  :dated(date(form, rules)) catch problem { :unread(problem) }
+}
+
+fn as_defined(definition: Definition) -> Reading {
+  if definition.dating is some(found) { :dated(found) } else { :undated }
 }
 
 fn definition_of(phrase: Str, rules: Conventions) -> Definition? {
@@ -24,18 +38,10 @@ fn definition_of(phrase: Str, rules: Conventions) -> Definition? {
 }
 
 // A shortened "480/79 BC" means what "480/479 BC" does, even if the curator has defined that.
-fn definition_of_written_out(phrase: Str, rules: Conventions) -> Definition? {
+fn definition_of_written_out(phrase: Str, pair: Pair, rules: Conventions) -> Definition? {
   if rules.short_bc != :shortened or rules.named.is_empty() { return none }
 
-  var words = Tokens(phrase)
-  is_between = words.accept(["between"])
-  _ = words.accept(["from"])
-  left = terms.read(edit words)
-  _ = try pairs.read_link(edit words, is_between)
-  right = terms.read(edit words)
-  if not words.is_done() { return none }
-  some(:year(full, digits) | :decade(full, digits)) =
-    pairs.written_out_bc(left, right) else return none
+  some(:year(full, digits) | :decade(full, digits)) = pair.written_out_bc() else return none
   definition_of(try tokens.with_last_number(phrase, full.zero_pad(digits)), rules)
 }
 
@@ -45,57 +51,21 @@ fn says_no_date(phrase: Str) -> Bool {
   words.is_done()
 }
 
-type Opening = before | not_after | after | not_before
-
-pub fn date(phrase: Str, rules: Conventions) -> Dating {
-  claim if succeeds { result.last <= rules.latest_year }
-
-  var words = Tokens(phrase)
+fn read_form(edit words: Tokens) -> Form? {
   if read_leading_opening(edit words) is some(side) {
-    term = terms.read(edit words)
-    require_end(words)
-    return open_ended(term, side, rules)
+    return :open_ended(terms.read(edit words), side)
   }
 
-  is_between = words.accept(["between"])
-  is_from = not is_between and words.accept(["from"])
-  is_range = is_between or is_from
+  has_between = words.accept(["between"])
+  has_from = words.accept(["from"])
   left = terms.read(edit words)
-  if not is_range and read_trailing_opening(edit words) is some(side) {
-    require_end(words)
-    return open_ended(left, side, rules)
+  if not has_between and not has_from {
+    if read_trailing_opening(edit words) is some(side) { return :open_ended(left, side) }
+    if words.is_done() { return :single(left) }
   }
 
-  if not is_range and words.is_done() {
-    return widened(left.span(rules), margin(left, rules), margin(left, rules), rules)
-  }
-
-  link = pairs.read_link(edit words, is_between) else fail Problem.unknown_form
-  right = terms.read(edit words)
-  require_end(words)
-  if pairs.may_end_in_day(left, right) { fail Problem.may_be_day }
-
-  // Like "from 1820", "from 1820/21" may be open-ended.
-  if is_from and link.is_choice(rules) { fail Problem.unknown_form }
-
-  // So may "from 1805-12", if that's a month.
-  if is_from and rules.year_month == :month and pairs.looks_like_month(left, link, right) {
-    fail Problem.unknown_form
-  }
-
-  joined(left, link, right, rules)
-}
-
-fn require_end(words: Tokens) {
-  if not words.is_done() { fail Problem.unknown_form }
-}
-
-// A leading "about" covers both ends of a range, and so does doubt, wherever it's written.
-fn joined(left: Term, link: pairs.Link, right: Term, rules: Conventions) -> Dating {
-  is_doubtful = left.is_doubtful or right.is_doubtful
-  start = Term { ..left, is_doubtful, era: left.era else right.era }
-  end = Term { ..right, is_doubtful, is_about: left.is_about or right.is_about }
-  widened(pairs.span(left, link, right, rules), margin(start, rules), margin(end, rules), rules)
+  link = try pairs.read_link(edit words, has_between)
+  :pair(Pair { has_between, has_from, left, link, right: terms.read(edit words) })
 }
 
 fn read_leading_opening(edit words: Tokens) -> Opening? {
@@ -108,6 +78,25 @@ fn read_leading_opening(edit words: Tokens) -> Opening? {
 fn read_trailing_opening(edit words: Tokens) -> Opening? {
   if words.accept(["or earlier", "or before"]) { return :not_after }
   if words.accept(["or later", "or after"]) { :not_before } else { none }
+}
+
+fn date(form: Form, rules: Conventions) -> Dating {
+  claim if succeeds { result.last <= rules.latest_year }
+
+  match form {
+    :single(term) => widened(term.span(rules), margin(term, rules), margin(term, rules), rules)
+    :open_ended(term, side) => open_ended(term, side, rules)
+    :pair(pair) => joined(pair, rules)
+  }
+}
+
+// A leading "about" covers both ends of a range, and so does doubt, wherever it's written.
+fn joined(pair: Pair, rules: Conventions) -> Dating {
+  (left, right) = (pair.left, pair.right)
+  is_doubtful = left.is_doubtful or right.is_doubtful
+  start = Term { ..left, is_doubtful, era: left.era else right.era }
+  end = Term { ..right, is_doubtful, is_about: left.is_about or right.is_about }
+  widened(pair.span(rules), margin(start, rules), margin(end, rules), rules)
 }
 
 fn open_ended(term: Term, side: Opening, rules: Conventions) -> Dating {
@@ -169,22 +158,16 @@ pub fn Reading.describe(self) -> Text {
 
 // Under `short_bc = shortened`, an ambiguous pair has the years and margins of its written-out
 // form, or is listed for the same reason.
-pub proof fn shortened_is_written_out(
-  left: Term,
-  link: pairs.Link,
-  short: Term,
-  long: Term,
-  rules: Conventions,
-) {
+pub proof fn shortened_is_written_out(short: Pair, long: Pair, rules: Conventions) {
   require rules.short_bc == :shortened
-  require long == Term { ..short, count: long.count }
-  require (short.count, long.count) is (some(:year(_, _)), some(:year(full, digits)))
+  require long == Pair { ..short, right: Term { ..short.right, count: long.right.count } }
+  require (short.right.count, long.right.count) is (some(:year(_, _)), some(:year(full, digits)))
       | (some(:decade(_, _)), some(:decade(full, digits)))
     and digits >= 3
-    and pairs.may_be_short_for(left, short, full)
-  claim joined_reading(left, link, short, rules) == joined_reading(left, link, long, rules)
+    and pairs.may_be_short_for(short.left, short.right, full)
+  claim joined_reading(short, rules) == joined_reading(long, rules)
 }
 
-spec fn joined_reading(left: Term, link: pairs.Link, right: Term, rules: Conventions) -> Reading {
-  :dated(joined(left, link, right, rules)) catch problem { :unread(problem) }
+spec fn joined_reading(pair: Pair, rules: Conventions) -> Reading {
+  :dated(joined(pair, rules)) catch problem { :unread(problem) }
 }

@@ -56,8 +56,8 @@ table Hedge  | before: Str  | after: Str   | adds_earlier: Bool | adds_later: Bo
 test "a vaguer date keeps every year of the plain one, and adds more" (period: Period) {
   hedge = each(Hedge.all)
   rules = Conventions { ..usual, hundreds: :decade, margins: each(:tapered, :even) }
-  plain = date(period.words(), rules) catch :too_late { return }
-  vague = date("{hedge.before} {period.words()} {hedge.after}", rules)
+  plain = phrase_samples.date(period.words(), rules) catch :too_late { return }
+  vague = phrase_samples.date("{hedge.before} {period.words()} {hedge.after}", rules)
   expect vague.first <= plain.first and plain.last <= vague.last
   expect (vague.first < plain.first) == hedge.adds_earlier
   expect (vague.last > plain.last) == (hedge.adds_later and plain.last < rules.latest_year)

@@ -1,8 +1,7 @@
 // Dates that are open at one end, such as "before 1900" and "18th century or later".
 import time
 import ./conventions { Conventions }
-import ./phrase_samples { Period, months, said }
-import ./phrases { date }
+import ./phrase_samples { Period, date, months, said }
 import ./samples { usual }
 import ./years
 
