@@ -69,7 +69,7 @@ fn Month.has(self, day: Int) -> Bool { 1 <= day <= @days }
 // Returns a number that's a day in some month, and so isn't taken for the year.
 fn day_of(token: Token?) -> Int? {
   some(:number(day, _) | :ordinal(day)) = token else return none
-  if 1 <= day <= 31 { day } else { none }
+  if tokens.may_be_day(day) { day } else { none }
 }
 
 fn month_of(token: Token?) -> Month? {

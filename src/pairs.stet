@@ -82,7 +82,7 @@ pub fn Pair.span(self, rules: Conventions) -> Span {
   }
 
   if may_start_in_bc(left, right) { fail Problem.needs_era }
-  if may_be_shortened(left, right) { fail Problem.may_not_be_year }
+  if may_start_with_day_or_century(left, right) { fail Problem.may_not_be_year }
 
   (full_left, full_right) = completed(left, right)
   start = full_left.span(rules)
@@ -103,21 +103,31 @@ pub fn Pair.written_out_bc(self) -> terms.Count? {
     may_be_short_for(@left, @right, full)
   }
 
-  (left, right) = (@left, @right)
-  if left.era is not none or right.era != :bc { return none }
+  if @left.era is not none or @right.era != :bc { return none }
+
+  // BC numbers count down, so a later year has a smaller one.
+  splice = try splice_ending(@left, @right)
+  if splice.number < splice.start { splice.count } else { none }
+}
+
+// For "1820-25", `start` is 1820, `number` is 1825, and `count` is that as a year.
+data Splice { start: Int, number: Int, count: terms.Count }
+
+// Puts the second date's one or two digits in place of the first's last ones. Returns none if they
+// can't be a shortened ending, or make a number that's too large to hold.
+fn splice_ending(left: Term, right: Term) -> Splice? {
   some(:year(start, start_digits) | :decade(start, start_digits)) = left.count else return none
   some(:year(ending, digits) | :decade(ending, digits)) = right.count else return none
-  if digits is not 1 | 2 or start_digits < 3 { return none }
+  if digits is not 1 | 2 or start_digits < 3 or ending < 0 { return none }
 
-  // BC numbers count down, so a shortened ending is less than the digits that it replaces.
-  replaced = start % 10.pow(digits)
-  if not (0 <= ending < replaced) { return none }
-  number = start - replaced + ending
-  if right.count is some(:year(_, _)) {
+  number = try (start - start % 10.pow(digits)).checked_add(ending)
+  count: terms.Count = if right.count is some(:year(_, _)) {
     :year(number, start_digits)
   } else {
     :decade(number, start_digits)
   }
+
+  Splice { start, number, count }
 }
 
 // "1805-12" is a range to a cataloger, and December 1805 to a database.
@@ -128,11 +138,14 @@ fn looks_like_month(left: Term, link: Link, right: Term) -> Bool {
 }
 
 // The second number of "1901-05-03 to 28" may be a day. It's taken for a year only if it has an era
-// of its own, or is BC. The AD of "1901-05-03 to 28 AD" is the whole phrase's.
+// of its own, or is BC. The AD of "1901-05-03 to 28 AD" is the whole phrase's. A 0 is no day, but
+// it's no year either, so it gets the same reason. As a shortened ending, it would be called
+// backward.
 fn may_end_in_day(left: Term, right: Term) -> Bool {
   has_own_era = right.has_leading_ad or (left.era is not none and right.era is not none)
   left.month_and_day is some(MonthAndDay { follows_year: true, .. })
-    and right is Term { part: none, month_and_day: none, count: some(:year(0..=31, _)), .. }
+    and right is Term { part: none, month_and_day: none, count: some(:year(number, _)), .. }
+    and (tokens.may_be_day(number) or number == 0)
     and not has_own_era
     and right.era != :bc
 }
@@ -145,9 +158,9 @@ fn may_start_in_bc(left: Term, right: Term) -> Bool {
 
 // The first number of "12-13th century AD" or of "24-25 August 79 AD" isn't a year. It's sure to be
 // one only if each term has an era of its own.
-fn may_be_shortened(left: Term, right: Term) -> Bool {
+fn may_start_with_day_or_century(left: Term, right: Term) -> Bool {
   left is Term { month_and_day: none, count: some(:year(number, _)), .. }
-    and tokens.may_be_century_or_day(number)
+    and tokens.may_be_day(number)
     and (left.era is none or right.era is none)
     and (right.month_and_day is not none
       or right.count is some(:ordinal(_, _))
@@ -185,21 +198,13 @@ fn completed_left_count(left: Term, right: Term) -> terms.Count? {
 
 // The second term of "1820-25" or of "1820s-30s" starts with the digits of the first.
 fn completed_right_count(left: Term, right: Term) -> terms.Count? {
-  // Nobody shortens 150 to "AD 50".
-  if right.has_leading_ad { return right.count }
+  // Nobody shortens 150 to "AD 50", and it's for `short_bc` to say whether a BC date is shortened.
+  if right.has_leading_ad or right.era == :bc { return right.count }
 
-  some(:year(start, start_digits) | :decade(start, start_digits)) =
-    left.count else return right.count
-  some(:year(ending, digits) | :decade(ending, digits)) = right.count else return right.count
-  if digits > 2 or start_digits < 3 or start > years.max_number or right.era == :bc {
-    return right.count
-  }
+  splice = splice_ending(left, right) else return right.count
 
-  number = start - start % 10.pow(digits) + ending
-  if number <= start { fail Problem.backward }
-  if right.count is some(:year(_, _)) {
-    :year(number, start_digits)
-  } else {
-    :decade(number, start_digits)
-  }
+  // A first date that's off the timeline is listed as too late, and not as backward.
+  if splice.start > years.max_number { return right.count }
+  if splice.number <= splice.start { fail Problem.backward }
+  splice.count
 }

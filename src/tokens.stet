@@ -17,7 +17,8 @@ const digit = ascii_set("0123456789")
 const bracket = ascii_set_where(byte => is_bracket(Char(byte)))
 const letter_or_dot = ascii_set("abcdefghijklmnopqrstuvwxyz.")
 
-pub fn may_be_century_or_day(number: Int) -> Bool { 1 <= number <= 31 }
+// Whether some month has this day. The number of any century so far is in the same range.
+pub fn may_be_day(number: Int) -> Bool { 1 <= number <= 31 }
 
 pub type Tokens { items: List<Token>, at: Size = 0 }
 
@@ -70,7 +71,7 @@ fn size_of_word(text: Str) -> Int {
   end = text.skip(0, letter_or_dot)
   if text[..end] == "c"
       and split_number(text[end..]) is (:number(number, _), size)
-      and may_be_century_or_day(number) {
+      and may_be_day(number) {
     return end + size
   }
 
