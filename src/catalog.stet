@@ -11,7 +11,7 @@ import ./year_columns
 pub data Ends<T> { begin: T, end: T }
 
 // With no name for the digitized column, a column with the usual name is used if there is one.
-pub data Columns { date: Text, digitized: Text?, years: Ends<Text>? = none }
+pub data ColumnNames { date: Text, digitized: Text?, years: Ends<Text>? = none }
 
 pub data Catalog { collection: Collection, has_digitized: Bool, has_year_columns: Bool = false }
 
@@ -33,9 +33,10 @@ spec fn is_record_of(record: Record, row: [Text], layout: Layout, rules: Convent
     and (if layout.years is some(at) {
       0 <= at.begin < row.size
         and 0 <= at.end < row.size
-        and record.columns == year_columns.read(row[at.begin], row[at.end], rules.latest_year)
+        and record.columns_dating
+          == year_columns.read(row[at.begin], row[at.end], rules.latest_year)
     } else {
-      record.columns is none
+      record.columns_dating is none
     })
     and record.is_digitized
       == (layout.digitized is some(column) and 0 <= column < row.size and says_yes(row[column]))
@@ -69,7 +70,7 @@ spec fn are_all_rows(
     and csv.skip_to_record(csv.after_records(body, separator, false, added.size), false).is_empty()
 }
 
-pub fn read(text: Str, columns: Columns, rules: Conventions) -> Catalog {
+pub fn read(text: Str, columns: ColumnNames, rules: Conventions) -> Catalog {
   spec separator = separator_of(text, columns.date)
   spec file = csv.without_bom(text, true)
 
@@ -114,12 +115,12 @@ spec fn is_called(name: Str, wanted: Str) -> Bool {
   name == wanted or unicode.equals_no_case(unicode.trim(name), wanted)
 }
 
-spec fn is_digitized_name(name: Str, columns: Columns) -> Bool {
+spec fn is_digitized_name(name: Str, columns: ColumnNames) -> Bool {
   if columns.digitized is some(wanted) { return is_called(name, wanted) }
   is_called(name, "digitized") or is_called(name, "digitised")
 }
 
-fn layout_of(names: [Text], columns: Columns) -> Layout {
+fn layout_of(names: [Text], columns: ColumnNames) -> Layout {
   claim if succeeds { is_called(names[result.date], columns.date) }
   claim if succeeds {
     if result.digitized is some(column) {
@@ -181,10 +182,10 @@ fn read_rows(edit rows: csv.Reader, layout: Layout, rules: Conventions) -> Colle
     reading = found.usages.get(:phrase(phrase))?.reading
       else set_aside.get(phrase)
       else phrases.read(phrase, rules)
-    columns = years_in(rows.row, layout, rules)
-    if reading is not :dated(_) and columns is not none { set_aside[phrase] = reading }
+    columns_dating = years_in(rows.row, layout, rules)
+    if reading is not :dated(_) and columns_dating is not none { set_aside[phrase] = reading }
     is_digitized = layout.digitized is some(column) and yes_or_no(rows.row[column], rows.line)
-    found.add(rows.line, phrase, reading, is_digitized, columns)
+    found.add(rows.line, phrase, reading, is_digitized, columns_dating)
   }
 
   found

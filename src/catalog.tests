@@ -1,9 +1,9 @@
 import ./collection { Group, Source, Unread, Usage }
 import ./samples { usual }
 
-const usual_columns = Columns { date: "date", digitized: none }
+const usual_columns = ColumnNames { date: "date", digitized: none }
 
-fn mistake_in(text: Str, columns: Columns = usual_columns) -> Text {
+fn mistake_in(text: Str, columns: ColumnNames = usual_columns) -> Text {
   _ = read(text, columns, usual) catch e { return "{e.line}: {e.message}" }
   "none"
 }
@@ -45,7 +45,7 @@ test "records are counted by their phrase as it's written, trimmed" {
 
 test "columns can be named, and separated by semicolons or tabs" {
   text = "\u{feff}made;online\r\nMay 3, 1820;y\r\n".replace(";", each(";", "\t"))
-  catalog = read(text, Columns { date: "made", digitized: "online" }, usual)
+  catalog = read(text, ColumnNames { date: "made", digitized: "online" }, usual)
   expect catalog.has_digitized and catalog.collection.groups()[0].digitized == 1
 }
 
@@ -74,7 +74,7 @@ test "the digitized column is optional" {
 
 test "a mistake is reported with its line" {
   expect mistake_in(each("", "made\n1820")) == `1: no column is called "date"`
-  expect mistake_in("date\n1820", Columns { date: "date", digitized: "online" })
+  expect mistake_in("date\n1820", ColumnNames { date: "date", digitized: "online" })
     == `1: no column is called "online"`
   expect mistake_in("date,digitized\n1820,soon")
     == `2: expected yes or no for digitized, but found "soon"`
@@ -82,7 +82,7 @@ test "a mistake is reported with its line" {
   expect mistake_in("date,title\n1820").starts_with("2: ")
 }
 
-const with_years = Columns { ..usual_columns, years: Ends { begin: "begin", end: "end" } }
+const with_years = ColumnNames { ..usual_columns, years: Ends { begin: "begin", end: "end" } }
 
 test "the year columns are found as the date column is, and used only if they're asked for" {
   text = "END;date; Begin \n1829;Edo;1820\n1900;1815;1700\n;Edo;1820\n"
@@ -99,7 +99,7 @@ test "the year columns are found as the date column is, and used only if they're
 }
 
 test "one column can give both years" {
-  columns = Columns { ..usual_columns, years: Ends { begin: "year", end: "year" } }
+  columns = ColumnNames { ..usual_columns, years: Ends { begin: "year", end: "year" } }
   expect read("date,year\n,1820", columns, usual).collection.groups()[0].dating
     == Dating { first: 1820, last: 1820 }
 }

@@ -64,24 +64,25 @@ pub spec fn total_weight(groups: [Group], scope: Scope, from: Int, until: Int) -
 // A phrase that wasn't understood, and the lines of the records that have it.
 pub data Unread { phrase: Text, problem: Problem, lines: List<Int> }
 
-// Such records are in two lists: those that are left out, and those that the year columns date.
-pub type Listing = left_out | from_columns
+// Such records are in two lists: those that count as not understood, and those that the year
+// columns date.
+pub type Listing = not_understood | from_columns
 
 // One record, as it was added. Only proofs keep these.
 pub data Record {
   line: Int,
   phrase: Text,
   phrase_reading: Reading,
-  columns: Dating?,  // what its year columns say
+  columns_dating: Dating?,  // what its year columns say
   is_digitized: Bool,
 }
 
 pub spec fn Record.is_from_columns(self) -> Bool {
-  @phrase_reading is not :dated(_) and @columns is not none
+  @phrase_reading is not :dated(_) and @columns_dating is not none
 }
 
 pub spec fn Record.source(self) -> Source {
-  if @is_from_columns() and @columns is some(dating) {
+  if @is_from_columns() and @columns_dating is some(dating) {
     :year_columns(dating)
   } else {
     :phrase(@phrase)
@@ -89,7 +90,11 @@ pub spec fn Record.source(self) -> Source {
 }
 
 pub spec fn Record.reading(self) -> Reading {
-  if @is_from_columns() and @columns is some(dating) { :dated(dating) } else { @phrase_reading }
+  if @is_from_columns() and @columns_dating is some(dating) {
+    :dated(dating)
+  } else {
+    @phrase_reading
+  }
 }
 
 // The records that have this dating, and are in the scope.
@@ -173,7 +178,7 @@ pub type Collection {
   }
 
   // A record that wasn't understood is listed under its own phrase.
-  claim is_list_of(@unread_left_out, @added, :left_out)
+  claim is_list_of(@unread_left_out, @added, :not_understood)
   claim is_list_of(@unread_from_columns, @added, :from_columns)
 
 pub fn Collection.new() -> Collection {
@@ -182,42 +187,46 @@ pub fn Collection.new() -> Collection {
   Collection {}
 }
 
-// `columns` is what the record's year columns say, which is used only if its phrase isn't dated.
+// `columns_dating` is what the record's year columns say, which is used only if its phrase isn't
+// dated.
 pub fn Collection.add(
   edit self,
   line: Int,
   phrase: Str,
   phrase_reading: Reading,
   is_digitized: Bool,
-  columns: Dating? = none,
+  columns_dating: Dating? = none,
 ) {
   require if @usages.get(:phrase(phrase)) is some(known) { known.reading == phrase_reading }
   claim @records == old @records + 1
-  claim @added == old @added + [Record { line, phrase, phrase_reading, columns, is_digitized }]
+  claim @added
+    == old @added + [Record { line, phrase, phrase_reading, columns_dating, is_digitized }]
 
   // A dated phrase keeps its dating, whatever the year columns say. Any other gives way to them.
   claim every dating: Dating {
     total_dated(@usages.values(), dating, :whole)
       == total_dated((old @usages).values(), dating, :whole)
-        + Int(if phrase_reading is :dated(own) { own == dating } else { columns == dating })
+        + Int(if phrase_reading is :dated(own) { own == dating } else { columns_dating == dating })
   }
 
   // A phrase that isn't understood is listed, and by itself only a dated one adds to the histogram.
   claim if phrase_reading is :unread(_) {
-    @list(if columns is none { :left_out } else { :from_columns }).get(phrase) is some(unread)
+    @list(if columns_dating is none { :not_understood } else { :from_columns }).get(phrase)
+        is some(unread)
       and unread.lines.last() == line
   }
 
-  claim if phrase_reading is not :dated(_) and columns is none {
+  claim if phrase_reading is not :dated(_) and columns_dating is none {
     every dating: Dating, scope: Scope {
       total_dated(@usages.values(), dating, scope)
         == total_dated((old @usages).values(), dating, scope)
     }
   }
 
-  @added = proof_only(@added + [Record { line, phrase, phrase_reading, columns, is_digitized }])
+  @added =
+    proof_only(@added + [Record { line, phrase, phrase_reading, columns_dating, is_digitized }])
   @records += 1
-  fallback: Dating? = if phrase_reading is :dated(_) { none } else { columns }
+  fallback: Dating? = if phrase_reading is :dated(_) { none } else { columns_dating }
   (source, reading) = if fallback is some(dating) {
     (Source.year_columns(dating), Reading.dated(dating))
   } else {
@@ -242,7 +251,7 @@ pub fn Collection.add(
 
 fn Collection.list(self, listing: Listing) -> read Map<Text, Unread> {
   match listing {
-    :left_out => @unread_left_out
+    :not_understood => @unread_left_out
     :from_columns => @unread_from_columns
   }
 }
@@ -350,7 +359,7 @@ fn add_to_group(edit by_dating: Map<Dating, Group>, dating: Dating, usage: Usage
 }
 
 // The commonest phrase comes first, since it's the one most worth mending.
-pub fn Collection.unread(self, listing: Listing = :left_out) -> List<Unread> {
+pub fn Collection.unread(self, listing: Listing = :not_understood) -> List<Unread> {
   claim is_permutation(result, @list(listing).values())
   claim every entry in result {
     not entry.lines.is_empty() and entry.lines == unread_lines(@added, listing, entry.phrase)

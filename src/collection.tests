@@ -3,9 +3,9 @@ const decade = Dating { first: 1820, last: 1829 }
 
 test "the year columns are used just if the phrase isn't dated" {
   var found = Collection()
-  found.add(2, "1815", :dated(year), false, columns: decade)
-  found.add(3, "Edo period", :unread(:unknown_form), true, columns: decade)
-  found.add(4, "n.d.", :undated, false, columns: decade)
+  found.add(2, "1815", :dated(year), false, columns_dating: decade)
+  found.add(3, "Edo period", :unread(:unknown_form), true, columns_dating: decade)
+  found.add(4, "n.d.", :undated, false, columns_dating: decade)
   found.add(5, "Edo period", :unread(:unknown_form), true)
   found.add(6, "n.d.", :undated, false)
   expect found.records == 5 and found.from_columns == 2 and found.undated == 1
@@ -19,13 +19,14 @@ test "the year columns are used just if the phrase isn't dated" {
 test "a phrase that wasn't understood is still listed, apart, if the year columns date its record" {
   var found = Collection()
   for at, phrase in ["Regency", "Qing", "Edo", "Qing"] {
-    found.add(2 + at, phrase, :unread(:unknown_form), false, columns: decade)
+    found.add(2 + at, phrase, :unread(:unknown_form), false, columns_dating: decade)
   }
 
   found.add(6, "Qing", :unread(:unknown_form), false)
-  found.add(7, "n.d.", :undated, false, columns: decade)
-  found.add(8, "1815", :dated(year), false, columns: decade)
-  expect found.unread(:left_out) == [Unread { phrase: "Qing", problem: :unknown_form, lines: [6] }]
+  found.add(7, "n.d.", :undated, false, columns_dating: decade)
+  found.add(8, "1815", :dated(year), false, columns_dating: decade)
+  expect found.unread(:not_understood)
+    == [Unread { phrase: "Qing", problem: :unknown_form, lines: [6] }]
   expect found.unread(:from_columns) == [
     Unread { phrase: "Qing", problem: :unknown_form, lines: [3, 5] },
     Unread { phrase: "Edo", problem: :unknown_form, lines: [4] },

@@ -206,8 +206,8 @@ fn Options.settings(self) -> study.Settings {
   }
 }
 
-fn Options.columns(self) -> catalog.Columns {
-  catalog.Columns {
+fn Options.columns(self) -> catalog.ColumnNames {
+  catalog.ColumnNames {
     date: @date_column,
     digitized: @digitized_column,
     years: if @begin_column is some(begin) and @end_column is some(end) {

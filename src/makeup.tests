@@ -47,7 +47,7 @@ test "the year columns' records are a part of their own, whatever is spelled lik
     if is_defined {
       records.add(2, spelling, :dated(year), false)
     } else {
-      records.add(2, "Edo period", :unread(:unknown_form), false, columns: year)
+      records.add(2, "Edo period", :unread(:unknown_form), false, columns_dating: year)
     }
   }
 

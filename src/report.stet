@@ -109,8 +109,8 @@ pub fn year_columns_line(catalog: Catalog) -> Text? {
 }
 
 table listing_name(listing: Listing) -> Str {
-  :left_out     => "not understood"
-  :from_columns => "dated from the year columns"
+  :not_understood => "not understood"
+  :from_columns   => "dated from the year columns"
 }
 
 // Counts the records, and lists every phrase that wasn't understood with each line that it's on.

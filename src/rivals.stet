@@ -1,7 +1,7 @@
 // Tries the labeled peaks under rival conventions. It only reads the study, and never changes it.
 import ./axis { Axis }
 import ./catalog { Catalog }
-import ./collection { Collection, Scope, Source, Usage }
+import ./collection { Collection, Scope, Usage }
 import ./conventions { Conventions }
 import ./peaks { Persistence }
 import ./phrases { Reading }
@@ -105,14 +105,6 @@ fn outcome_of(rival: Rival, records: Collection, found: Study, settings: Setting
 
 data Redating { usages: List<Usage>, kept: Int, left_out: Int }
 
-// A rival reads only phrases, so it has no date for the records that the year columns date.
-fn reading_under(rules: Conventions, source: Source) -> Reading {
-  match source {
-    :phrase(phrase) => phrases.read(phrase, rules)
-    :year_columns(_) => :undated
-  }
-}
-
 // The usage has the same records, and a new dating just if both conventions date its phrase.
 spec fn is_redated(after: Usage, before: Usage, rival_reading: Reading) -> Bool {
   after.records == before.records
@@ -143,11 +135,15 @@ fn redate(records: Collection, rules: Conventions) -> Redating {
   var usages = List<Usage>(), kept = 0, left_out = 0
   for source, usage in records.usages {
     var reading: Reading = usage.reading
-    match (usage.reading, reading_under(rules, source)) {
-      (:dated(_), :dated(dating)) => reading = :dated(dating)
-      (:dated(_), _) => kept += usage.records
-      (_, :dated(_)) => left_out += usage.records
-      else => {}
+    match source {
+      // A rival reads only phrases, so these are among the dated records that it can't date.
+      :year_columns(_) => kept += usage.records
+      :phrase(phrase) => match (usage.reading, phrases.read(phrase, rules)) {
+        (:dated(_), :dated(dating)) => reading = :dated(dating)
+        (:dated(_), _) => kept += usage.records
+        (_, :dated(_)) => left_out += usage.records
+        else => {}
+      }
     }
 
     usages.push(Usage { ..usage, reading })

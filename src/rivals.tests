@@ -1,5 +1,5 @@
 import ./axis
-import ./catalog { Columns }
+import ./catalog { ColumnNames }
 import ./conventions_file
 import ./dating { Dating }
 import ./samples { Batch, Batches, View, usual }
@@ -33,7 +33,7 @@ test "a rival changes dates, and never which objects count" {
     "about = 1\nhundreds = unread\n\"Ming\" = 1400\n\"1820\" = undated\n\"n.d.\" = 1900",
     ours,
   )
-  records = catalog.read(text, Columns { date: "date", digitized: none }, ours).collection
+  records = catalog.read(text, ColumnNames { date: "date", digitized: none }, ours).collection
   redated = redate(records, rival)
   expect redated.kept == 4 + 8 and redated.left_out == 2 + 16
   expect collection.grouped(redated.usages)
@@ -44,8 +44,8 @@ test "a rival changes dates, and never which objects count" {
 test "a record that the year columns date is kept as usual, whatever a rival says" {
   years = Dating { first: 1820, last: 1829 }
   var records = Collection()
-  records.add(2, "Ming", :unread(:unknown_form), true, columns: years)
-  records.add(3, "n.d.", :undated, false, columns: years)
+  records.add(2, "Ming", :unread(:unknown_form), true, columns_dating: years)
+  records.add(3, "n.d.", :undated, false, columns_dating: years)
   records.add(4, "Ming", :unread(:unknown_form), false)
   rival = conventions_file.read(
     """

@@ -1,10 +1,10 @@
-import ./catalog { Columns }
+import ./catalog { ColumnNames }
 import ./samples { Batch, View, usual }
 
 // Studies a catalog that has each phrase so many times, in bins of ten years.
 fn studied(batches: [(Str, Int)], from: Year? = none) -> Study {
   text = "date\n" + batches.map(((phrase, count)) => "{phrase}\n".repeat(count)).join("")
-  records = catalog.read(text, Columns { date: "date", digitized: none }, usual)
+  records = catalog.read(text, ColumnNames { date: "date", digitized: none }, usual)
   Study(
     records,
     Settings { from, to: none, width: 10, trials: 400, seed: 1, prominence: 10, persistence: 75 },
