@@ -4,7 +4,7 @@ import unicode
 import ./collection { Collection, Record }
 import ./conventions { Conventions }
 import ./dating { Dating }
-import ./phrases { Reading }
+import ./phrases
 import ./year_columns
 
 // The two year columns, by name or by position.
@@ -66,6 +66,8 @@ spec fn are_all_rows(
   layout: Layout,
   rules: Conventions,
 ) -> Bool {
+  opaque  // `read` only passes this on, and its proof gets lost if it looks inside.
+
   are_first_rows(added, body, separator, layout, rules)
     and csv.skip_to_record(csv.after_records(body, separator, false, added.size), false).is_empty()
 }
@@ -166,24 +168,18 @@ fn read_rows(edit rows: csv.Reader, layout: Layout, rules: Conventions) -> Colle
   spec separator = rows.separator_byte()
 
   var found = Collection()
-  var set_aside = Map<Text, Reading>()  // the phrases that gave way to the year columns
   while rows.next() {
     invariant not rows.is_exact() and rows.separator_byte() == separator
     invariant rows.remaining() == csv.after_records(body, separator, false, found.added.size)
     invariant are_first_rows(found.added, body, separator, layout, rules)
-    invariant every source, usage in found.usages {
-      if source is :phrase(known) { usage.reading == phrases.read(known, rules) }
+    invariant every known: Text {
+      if found.reading_of(known) is some(its_reading) { its_reading == phrases.read(known, rules) }
     }
-
-    invariant every known, its_reading in set_aside { its_reading == phrases.read(known, rules) }
 
     // Catalogs repeat their phrases a great deal, so each is only read once.
     phrase = unicode.trim(rows.row[layout.date])
-    reading = found.usages.get(:phrase(phrase))?.reading
-      else set_aside.get(phrase)
-      else phrases.read(phrase, rules)
+    reading = found.reading_of(phrase) else phrases.read(phrase, rules)
     columns_dating = years_in(rows.row, layout, rules)
-    if reading is not :dated(_) and columns_dating is not none { set_aside[phrase] = reading }
     is_digitized = layout.digitized is some(column) and yes_or_no(rows.row[column], rows.line)
     found.add(rows.line, phrase, reading, is_digitized, columns_dating)
   }

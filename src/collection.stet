@@ -123,16 +123,16 @@ pub spec fn unread_lines(added: [Record], listing: Listing, phrase: Str) -> [Int
     .map(record => record.line)
 }
 
-// Each of the listing's records is under its own phrase.
-spec fn is_list_of(list: Map<Text, Unread>, added: [Record], listing: Listing) -> Bool {
-  (every phrase, unread in list { unread.phrase == phrase and not unread.lines.is_empty() })
-    and every phrase: Text {
-      if list.get(phrase) is some(unread) {
-        unread.lines == unread_lines(added, listing, phrase)
-      } else {
-        unread_lines(added, listing, phrase).is_empty()
-      }
-    }
+// What's known of a phrase that gives no date. If it wasn't understood, it has a problem, and the
+// lines of its records in each listing. If it says that there's no date, it has neither.
+data Dateless { problem: Problem?, not_understood: List<Int> = [], from_columns: List<Int> = [] }
+  where problem is not none or (not_understood.is_empty() and from_columns.is_empty())
+
+fn Dateless.lines(self, listing: Listing) -> [Int] {
+  match listing {
+    :not_understood => @not_understood
+    :from_columns => @from_columns
+  }
 }
 
 pub type Collection {
@@ -141,14 +141,13 @@ pub type Collection {
   pub readonly undated: Size = 0,
   pub readonly from_columns: Size = 0,  // these are among the dated
   pub readonly usages: Map<Source, Usage> = Map(),
-  unread_left_out: Map<Text, Unread> = Map(),
-  unread_from_columns: Map<Text, Unread> = Map(),
+  dateless: Map<Text, Dateless> = Map(),  // by phrase
 }
   // No record goes missing, and none is counted twice.
   claim @records
     == total_all_dated(@usages.values(), :whole)
       + @undated
-      + @unread_left_out.values().sum(unread => unread.lines.size)
+      + @dateless.values().sum(entry => entry.not_understood.size)
 
   claim @records == @added.size
   claim @undated == @added.count(record => record.reading() == :undated)
@@ -178,13 +177,28 @@ pub type Collection {
   }
 
   // A record that wasn't understood is listed under its own phrase.
-  claim is_list_of(@unread_left_out, @added, :not_understood)
-  claim is_list_of(@unread_from_columns, @added, :from_columns)
+  claim every phrase: Text, listing: Listing {
+    if @dateless.get(phrase) is some(entry) {
+      entry.lines(listing) == unread_lines(@added, listing, phrase)
+    } else {
+      unread_lines(@added, listing, phrase).is_empty()
+    }
+  }
 
 pub fn Collection.new() -> Collection {
   claim result.added.is_empty() and result.usages.is_empty()
+  claim every phrase: Text { result.reading_of(phrase) is none }
 
   Collection {}
+}
+
+// Returns how the phrase was read, if some record has had it.
+pub fn Collection.reading_of(self, phrase: Str) -> Reading? {
+  if @usages.get(:phrase(phrase)) is some(usage) { return usage.reading }
+
+  // The year columns may have dated every record that has it.
+  entry = try @dateless.get(phrase)
+  if entry.problem is some(problem) { :unread(problem) } else { :undated }
 }
 
 // `columns_dating` is what the record's year columns say, which is used only if its phrase isn't
@@ -197,10 +211,16 @@ pub fn Collection.add(
   is_digitized: Bool,
   columns_dating: Dating? = none,
 ) {
-  require if @usages.get(:phrase(phrase)) is some(known) { known.reading == phrase_reading }
+  require if @reading_of(phrase) is some(known) { known == phrase_reading }
   claim @records == old @records + 1
   claim @added
     == old @added + [Record { line, phrase, phrase_reading, columns_dating, is_digitized }]
+
+  claim every other: Text {
+    if @reading_of(other) is some(known) {
+      if other == phrase { known == phrase_reading } else { (old self).reading_of(other) == known }
+    }
+  }
 
   // A dated phrase keeps its dating, whatever the year columns say. Any other gives way to them.
   claim every dating: Dating {
@@ -211,9 +231,9 @@ pub fn Collection.add(
 
   // A phrase that isn't understood is listed, and by itself only a dated one adds to the histogram.
   claim if phrase_reading is :unread(_) {
-    @list(if columns_dating is none { :not_understood } else { :from_columns }).get(phrase)
-        is some(unread)
-      and unread.lines.last() == line
+    @dateless.get(phrase) is some(entry)
+      and entry.lines(if columns_dating is none { :not_understood } else { :from_columns }).last()
+        == line
   }
 
   claim if phrase_reading is not :dated(_) and columns_dating is none {
@@ -243,17 +263,12 @@ pub fn Collection.add(
   if fallback is not none { @from_columns += 1 }
 
   if reading == :undated { @undated += 1 }
-  if phrase_reading is :unread(problem) {
-    edit list = if fallback is none { @unread_left_out } else { @unread_from_columns }
-    list.get_or_insert(phrase, Unread { phrase, problem, lines: [] }).lines.push(line)
-  }
-}
+  if phrase_reading is :dated(_) { return }
 
-fn Collection.list(self, listing: Listing) -> read Map<Text, Unread> {
-  match listing {
-    :not_understood => @unread_left_out
-    :from_columns => @unread_from_columns
-  }
+  problem: Problem? = if phrase_reading is :unread(found) { found } else { none }
+  edit entry = @dateless.get_or_insert(phrase, Dateless { problem })
+  if problem is none { return }
+  if fallback is none { entry.not_understood.push(line) } else { entry.from_columns.push(line) }
 }
 
 pub fn Collection.groups(self) -> List<Group> {
@@ -360,7 +375,6 @@ fn add_to_group(edit by_dating: Map<Dating, Group>, dating: Dating, usage: Usage
 
 // The commonest phrase comes first, since it's the one most worth mending.
 pub fn Collection.unread(self, listing: Listing = :not_understood) -> List<Unread> {
-  claim is_permutation(result, @list(listing).values())
   claim every entry in result {
     not entry.lines.is_empty() and entry.lines == unread_lines(@added, listing, entry.phrase)
   }
@@ -369,14 +383,32 @@ pub fn Collection.unread(self, listing: Listing = :not_understood) -> List<Unrea
     if record.is_listed(listing) { result.any(entry => entry.phrase == record.phrase) }
   }
 
-  list = @list(listing)
-  prove every record in @added {
-    if record.is_listed(listing) {
-      not unread_lines(@added, listing, record.phrase).is_empty()
-        and list.has(record.phrase)
-        and list.values().has(list[record.phrase])
+  // No phrase is there twice.
+  claim every phrase: Text { result.count(entry => entry.phrase == phrase) <= 1 }
+
+  var list = List<Unread>()
+  for phrase, entry in @dateless {
+    invariant every unread in list {
+      not unread.lines.is_empty() and unread.lines == unread_lines(@added, listing, unread.phrase)
+    }
+
+    invariant every other: Text {
+      list.count(unread => unread.phrase == other)
+        == Int(not _rest.has(other) and not unread_lines(@added, listing, other).is_empty())
+    }
+
+    if entry.problem is some(problem) and not entry.lines(listing).is_empty() {
+      list.push(Unread { phrase, problem, lines: entry.lines(listing) })
     }
   }
 
-  list.values().sorted_by(unread => (-unread.lines.size, unread.phrase[..]))
+  prove every record in @added {
+    if record.is_listed(listing) {
+      not unread_lines(@added, listing, record.phrase).is_empty()
+        and list.count(unread => unread.phrase == record.phrase) == 1
+    }
+  }
+
+  list.sort_by(unread => (-unread.lines.size, unread.phrase[..]))
+  list
 }

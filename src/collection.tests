@@ -34,5 +34,12 @@ test "a phrase that wasn't understood is still listed, apart, if the year column
   ]
 }
 
+test "a phrase's reading is remembered, even if the year columns date all of its records" {
+  reading = each(Reading.dated(year), Reading.undated, Reading.unread(:year_zero))
+  var found = Collection()
+  found.add(2, "phrase", reading, false, columns_dating: each(some(decade), none))
+  expect found.reading_of("phrase") == reading and found.reading_of("other") is none
+}
+
 expect Source.year_columns(decade).text() == "1820–1829 (year columns)"
 expect Source.year_columns(year).text() == "1815 (year columns)"
