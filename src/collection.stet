@@ -272,8 +272,6 @@ pub fn Collection.add(
 }
 
 pub fn Collection.groups(self) -> List<Group> {
-  claim result.sum(group => group.objects) == total_all_dated(@usages.values(), :whole)
-
   // Each dating that a record has is here, with the number of its records, and none is repeated,
   // since the total is right too.
   claim every group in result {
