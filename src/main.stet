@@ -4,6 +4,7 @@ import io
 import system
 import time
 import unicode
+import ./analysis { Analysis }
 import ./axis
 import ./catalog { Catalog }
 import ./conventions { Conventions }
@@ -12,8 +13,8 @@ import ./peaks
 import ./phrases
 import ./picture
 import ./report
-import ./rivals { Judgment, Rival }
-import ./study { Study }
+import ./rivals { Rival }
+import ./study
 import ./trials
 import ./years
 
@@ -69,6 +70,9 @@ Options is cli.Cli {
   rivals as "--rival FILE"
 }
 
+// What a command makes of a catalog.
+type Output = picture | bin_table | peak_table
+
 type Failure = bad_contents(Text) | bad_option(Text) | read_failed(Text) | write_failed(Text)
 
 fn main() -> u8 {
@@ -122,29 +126,42 @@ fn run(arguments: Arguments) {
 
   claim never uses files except [files.read, io.save_or_print]
 
-  rules = load_conventions(arguments.conventions)
+  rules_file = arguments.conventions
+  rules = load_conventions(rules_file)
   match arguments.command {
-    :draw(file, options) => {
-      refuse_overwriting(options, file, arguments.conventions)
-      (records, found, judgment) = analyze(file, options, rules)
-      save(
-        options.out,
-        picture.draw(options.title, records, found, judgment, options.settings(), rules),
-      )
-    }
-    :table(file, options) => {
-      refuse_overwriting(options, file, arguments.conventions)
-      (_, found, judgment) = analyze(file, options, rules)
-      save(options.out, report.table(found, judgment))
-    }
-    :peaks(file, options) => {
-      refuse_overwriting(options, file, arguments.conventions)
-      (records, found, judgment) = analyze(file, options, rules)
-      save(options.out, report.peak_table(records.collection, found, judgment))
-    }
+    :draw(file, options) => make(:picture, file, options, rules, rules_file)
+    :table(file, options) => make(:bin_table, file, options, rules, rules_file)
+    :peaks(file, options) => make(:peak_table, file, options, rules, rules_file)
     :read(given) => save(none, readings_text(given, rules))
     :conventions => save(none, conventions_file.write(rules))
   }
+}
+
+// Every command that takes a catalog runs through here. The summary goes to standard error in two
+// parts, so that the unread phrases are listed even if the analysis fails.
+fn make(
+  output: Output,
+  file: cli.FileOrDash,
+  options: Options,
+  rules: Conventions,
+  rules_file: cli.File?,
+) {
+  refuse_overwriting(options, file, rules_file)
+  given = options.rivals.map(rival => Rival { name: rival.text(), rules: laid_over(rules, rival) })
+  settings = options.settings()
+  records = load_catalog(file, options, rules)
+  print_summary(report.reading_summary(records))
+
+  done = analyze(records, settings, rules, given)
+  print_summary(report.peak_summary(done))
+
+  text = match output {
+    :picture => picture.draw(options.title, done)
+    :bin_table => report.table(done)
+    :peak_table => report.peak_table(done)
+  }
+
+  save(options.out, text)
 }
 
 fn refuse_overwriting(options: Options, catalog_file: cli.FileOrDash, rules_file: cli.File?) {
@@ -164,17 +181,13 @@ fn refuse_same(input: Path, name: Str, target: cli.File) {
   if is_same { fail Failure.bad_option("--out would overwrite {name}") }
 }
 
-// Studies the catalog, and prints a summary on standard error.
 fn analyze(
-  file: cli.FileOrDash,
-  options: Options,
+  take records: Catalog,
+  settings: study.Settings,
   rules: Conventions,
-) -> (Catalog, Study, Judgment) {
-  given = options.rivals.map(rival => Rival { name: rival.text(), rules: laid_over(rules, rival) })
-  settings = options.settings()
-  records = load_catalog(file, options, rules)
-  for line in report.reading_summary(records) { io.print_error(line) }
-  found = Study(records, settings, rules) catch e {
+  given: [Rival],
+) -> Analysis {
+  Analysis(records, settings, rules, given) catch e {
     fail match e {
       study.NothingDated(_) => Failure.bad_contents("no record has a date that was understood")
       axis.TooManyBins(bins) => Failure.bad_option(
@@ -182,10 +195,6 @@ fn analyze(
       )
     }
   }
-
-  judgment = rivals.judge(given, records.collection, found, settings)
-  for line in report.peak_summary(found, judgment) { io.print_error(line) }
-  (records, found, judgment)
 }
 
 fn Options.settings(self) -> study.Settings {
@@ -250,6 +259,10 @@ fn readings_text(given: [Text], rules: Conventions) -> Text {
   rows: List<List<Text>> = given.map(phrase => [phrase, phrases.read(phrase, rules).describe()])
 
   unicode.format_table(rows, [:left, :left])
+}
+
+fn print_summary(lines: [Text]) {
+  for line in lines { io.print_error(line) }
 }
 
 fn save(out: cli.File?, text: Str) {

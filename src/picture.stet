@@ -2,6 +2,7 @@
 import markup
 import printf
 import unicode
+import ./analysis { Analysis }
 import ./axis { Axis }
 import ./catalog { Catalog }
 import ./collection { Collection, Unread }
@@ -32,16 +33,10 @@ const sample_phrases: List<Text> = ["about 1820", "late seventeenth century", "b
 // The picture grows downward, and `bottom` is how far it has got.
 type Page { parts: List<Html> = [], bottom: F64 = 0.0 }
 
-pub fn draw(
-  title: Str,
-  catalog: Catalog,
-  found: Study,
-  judgment: Judgment,
-  settings: Settings,
-  rules: Conventions,
-) -> Text {
+pub fn draw(title: Str, done: Analysis) -> Text {
+  (catalog, found, judgment) = (done.catalog, done.study, done.judgment)
   var page = Page {}
-  page.add_header(title, catalog, found, settings)
+  page.add_header(title, catalog, found, done.settings)
   page.add_rivals(judgment)
   if found.has_weight_outside() { page.add_line(24.0, "{report.edge_warning}") }
   page.add_whole(found, judgment)
@@ -52,7 +47,7 @@ pub fn draw(
   }
 
   page.add_makeup(catalog.collection, found)
-  page.add_conventions(rules)
+  page.add_conventions(done.rules)
   page.add_unread(catalog.collection.unread())
   height = px(page.bottom + 28.0)
   svg: Html = """

@@ -179,16 +179,10 @@ fn expect_makeup(svg: Str, records: Collection, found: Study) {
 
 // Draws the study, checks each panel against it, and returns the SVG.
 fn checked_picture(batches: Batches, view: View) -> Text {
-  found = samples.study_of(batches, view)
+  done = samples.analysis_of(batches, view)
+  found = done.study
   digitized = found.digitized else panic("the samples say what's digitized")
-  svg = draw(
-    "Title",
-    samples.catalog_of(batches),
-    found,
-    samples.no_rivals,
-    view.settings(),
-    view.rules(),
-  )
+  svg = draw("Title", done)
   section(svg, "Whole collection", found.axis).expect_series(found.whole)
   shown = found.whole.bars[1..found.axis.last_bin() + 1].sum(bar => bar.weight)
   expect_edge_warning(svg, shown < one * found.whole.objects)
@@ -274,10 +268,8 @@ test "the phrases of the earliest 12 peaks are listed, and the other peaks are c
   expect lines[0] == "AD 1" and lines[22] == "AD 23" and lines.last() == last_line
 }
 
-fn picture_with(outcomes: [Outcome], batches: Batches, view: View) -> Text {
-  judgment = Judgment { outcomes, persistence: view.settings().persistence }
-  found = samples.study_of(batches, view)
-  draw("Title", samples.catalog_of(batches), found, judgment, view.settings(), view.rules())
+fn picture_with(outcomes: List<Outcome>, batches: Batches, view: View) -> Text {
+  draw("Title", samples.analysis_of(batches, view, outcomes))
 }
 
 test "each label has its rival percent, and just the dependent peaks are dashed" {

@@ -2,12 +2,13 @@
 // who ran the command.
 import csv
 import printf
+import ./analysis { Analysis }
 import ./axis { Axis }
 import ./catalog { Catalog }
 import ./collection { Collection, Listing, Scope, Unread }
 import ./makeup
 import ./rivals { Judgment, Outcome, Verdict }
-import ./study { Series, Study }
+import ./study { Series }
 import ./years
 
 type Objects = Decimal(9)
@@ -16,7 +17,8 @@ pub const edge_warning: Str =
   "Peaks are judged only within the years shown, so one at an edge may be missed."
 
 // Returns CSV with a row for each bin, and one for any weight that's earlier or later than those.
-pub fn table(found: Study, judgment: Judgment) -> Text {
+pub fn table(done: Analysis) -> Text {
+  (found, judgment) = (done.study, done.judgment)
   var out = csv.Writer.for_programs(',', line_ending: :lf)
   var series_columns: List<Text> = ["weight", "certain", "low", "high", "peak_percent"]
   if judgment.has_rivals() { series_columns.push("rival_percent") }
@@ -70,13 +72,14 @@ fn rival_cell(judgment: Judgment, scope: Scope, at: Int) -> Text {
 }
 
 // Returns CSV with a row for each phrase that puts weight on a labeled peak's summit.
-pub fn peak_table(records: Collection, found: Study, judgment: Judgment) -> Text {
+pub fn peak_table(done: Analysis) -> Text {
+  (found, judgment) = (done.study, done.judgment)
   var out = csv.Writer.for_programs(',', line_ending: :lf)
   out.write_row(["series", "years", "peak_percent", "rival_percent", "phrase", "records", "weight"])
   for scope in Scope.all {
     for at, peak in found.peaks(scope) {
       summit = found.axis.label(peak.hill.first, peak.hill.last)
-      for part in makeup.of(peak.hill, records, scope, found.axis) {
+      for part in makeup.of(peak.hill, done.catalog.collection, scope, found.axis) {
         out.write_row([
           scope.name,
           summit,
@@ -131,7 +134,8 @@ fn unread_line(listing: Listing, entry: Unread) -> Text {
   "{listing_name(listing)}: \"{phrase}\": {entry.problem.message} ({place} {lines})"
 }
 
-pub fn peak_summary(found: Study, judgment: Judgment) -> List<Text> {
+pub fn peak_summary(done: Analysis) -> List<Text> {
+  (found, judgment) = (done.study, done.judgment)
   var lines: List<Text> = ["{series_name(:whole)}: {peaks_line(found.whole, found.axis)}"]
   if found.digitized is some(digitized) {
     lines.push("{series_name(:digitized)}: {peaks_line(digitized, found.axis)}")

@@ -15,9 +15,10 @@ fn expect_cells(cells: [Text], series: Series, slot: Int) {
   expect cells[4] == over.map(peak => "{100 * peak.held / peak.trials}").join(" and ")
 }
 
-fn expect_table(found: Study) {
+fn expect_table(done: Analysis) {
+  found = done.study
   digitized = found.digitized else panic("the samples say what's digitized")
-  rows = csv.rows(table(found, samples.no_rivals), ',')[1..]
+  rows = csv.rows(table(done), ',')[1..]
   first_slot = if rows[0][0] == "earlier" { 0 } else { 1 }
   expect first_slot + rows.size > found.axis.last_bin()
   for at, row in rows {
@@ -38,13 +39,13 @@ fn expect_table(found: Study) {
 }
 
 test "the table has the study's numbers" (batches: Batches, view: View) {
-  expect_table(samples.study_of(batches, view))
+  expect_table(samples.analysis_of(batches, view))
 }
 
 test "each series has its own peaks" {
-  found = samples.study_of(samples.lopsided, samples.decades)
-  expect_table(found)
-  expect peak_summary(found, samples.no_rivals) == [
+  done = samples.analysis_of(samples.lopsided, samples.decades)
+  expect_table(done)
+  expect peak_summary(done) == [
     "whole collection: 2 of 2 peaks persist: 29–20 BC (100% of trials), AD 20–29 (92% of trials)",
     "digitized: 1 of 1 peak persists: AD 20–29 (100% of trials)",
     "Peaks are judged only within the years shown, so one at an edge may be missed.",
@@ -56,9 +57,9 @@ test "the summary has each rival, then each dependent peak, and then the edge wa
     Outcome { rival: "a", kept: 1200, left_out: 0, whole: [60, 59], digitized: [70] },
     Outcome { rival: "b\n", kept: 3, left_out: 5, whole: [90, 59], digitized: [0] },
   ]
-  found = samples.study_of(samples.lopsided, samples.decades)
+  done = samples.analysis_of(samples.lopsided, samples.decades, outcomes)
   shown = printf.replace_control_chars("b\n")
-  expect peak_summary(found, Judgment { outcomes, persistence: 60 })[2..] == [
+  expect peak_summary(done)[2..] == [
     "rival a: 1,200 kept as usual, 0 left out",
     "rival {shown}: 3 kept as usual, 5 left out",
     "whole collection: AD 20–29 depends on the conventions (59% of trials under a)",

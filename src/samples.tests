@@ -1,11 +1,12 @@
 // The conventions that tests start from, and small collections for generated tests. Those lie
 // around the change of era, so that they overlap.
+import ./analysis { Analysis }
 import ./axis { Axis }
 import ./catalog { Catalog }
 import ./collection { Collection, Group }
 import ./conventions { Conventions, Start }
 import ./dating { Dating }
-import ./rivals { Judgment }
+import ./rivals { Judgment, Outcome }
 import ./study { Settings, Study }
 
 pub const usual = Conventions { latest_year: 2027 }
@@ -68,7 +69,11 @@ pub fn study_of(batches: Batches, view: View) -> Study {
   Study(catalog_of(batches), view.settings(), view.rules())
 }
 
-pub const no_rivals = Judgment { outcomes: [], persistence: 60 }
+// The rivals' outcomes are made up, so that a test can choose them.
+pub fn analysis_of(batches: Batches, view: View, outcomes: List<Outcome> = []) -> Analysis {
+  done = Analysis(catalog_of(batches), view.settings(), view.rules(), [])
+  Analysis { ..done, judgment: Judgment { ..done.judgment, outcomes } }
+}
 
 // The digitized objects peak in AD 20-29, and the others in 29-20 BC. Some of each aren't shown.
 pub const lopsided: Batches = [
