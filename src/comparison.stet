@@ -6,7 +6,7 @@ import ./panel
 import ./plot { Plot, px }
 import ./study { Series }
 
-pub data Comparison { whole: Series, digitized: Series }
+pub data Comparison { whole: read Series, digitized: read Series }
 
 // The percentage of all the dated objects that are digitized.
 pub fn Comparison.overall_percent(self) -> F64 {

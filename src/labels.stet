@@ -1,10 +1,9 @@
 // Marks the peaks that persist, and finds room for their labels.
 import markup
 import unicode
-import ./peaks { Peak }
+import ./analysis { LabeledPeak }
 import ./plot { Plot, px }
 import ./report
-import ./rivals { Verdict }
 
 const label_height = 28.0
 const letter_width = 7.2
@@ -19,26 +18,17 @@ fn Room.overlaps(self, other: Room) -> Bool {
   @left < other.right and other.left < @right and (@bottom - other.bottom).abs() < label_height
 }
 
-// `reach` gives the highest amount that's drawn in a bin, and `verdict_on` takes a peak's position.
-// Each peak gets a bracket, and the surest get the first choice of room for a label. One that finds
-// none has its words as a tooltip.
-pub fn draw(
-  found: [Peak],
-  area: Plot,
-  reach: fn(Int) -> F64,
-  verdict_on: fn(Int) -> Verdict?,
-) -> Html {
+// `reach` gives the highest amount that's drawn in a bin. Each peak gets a bracket, and the surest
+// get the first choice of room for a label. One that finds none has its words as a tooltip.
+pub fn draw(found: [LabeledPeak], area: Plot, reach: fn(Int) -> F64) -> Html {
   var brackets = List<Html>(), words = List<Html>(), taken = List<Room>()
-  positions = List.filled_by(found.size, at => at)
-  for at in positions.sorted_by(position => -found[position].held) {
-    (peak, verdict) = (found[at], verdict_on(at))
-    years = area.axis.label(peak.hill.first, peak.hill.last)
+  for peak in found.sorted_by(each_peak => -each_peak.held) {
     start = area.edge(peak.hill.first)
     end = area.edge(peak.hill.last + 1)
     bracket = skyline(area, start, end, reach) - 7.0
     var outline = "M{px(start)} {px(bracket + 4.0)}v-4H{px(end)}v4"
 
-    half_width = max(F64(unicode.display_width(years)) * letter_width, narrowest_label) / 2.0
+    half_width = max(F64(unicode.display_width(peak.years)) * letter_width, narrowest_label) / 2.0
     middle = ((start + end) / 2.0).clamp(plot.left + half_width, plot.right - half_width)
     lowest = Room {
       left: middle - half_width,
@@ -50,12 +40,12 @@ pub fn draw(
       taken.push(room)
       outline.add("M{px((start + end) / 2.0)} {px(bracket)}V{px(room.bottom)}")
       words.push("""
-        <text class="peak-years" x="{px(middle)}" y="{px(room.bottom - 17.0)}">{years}</text>{percents(peak, verdict, middle, room.bottom - 4.0)}
+        <text class="peak-years" x="{px(middle)}" y="{px(room.bottom - 17.0)}">{peak.years}</text>{percents(peak, middle, room.bottom - 4.0)}
 
         """)
     }
 
-    brackets.push(marker(peak, verdict, years, outline))
+    brackets.push(marker(peak, outline))
   }
 
   // The words go on top, so that no line strikes through them.
@@ -63,21 +53,21 @@ pub fn draw(
 }
 
 // A rival percent is in smaller type, so that rivals don't change which labels find room.
-fn percents(peak: Peak, verdict: Verdict?, x: F64, y: F64) -> Html {
-  (class, words): (Str, Text) = if verdict is some(worst) {
-    ("peak-trials with-rival", "{peak.percent()}%, rival {worst.percent}%")
+fn percents(peak: LabeledPeak, x: F64, y: F64) -> Html {
+  (class, words): (Str, Text) = if peak.verdict is some(worst) {
+    ("peak-trials with-rival", "{peak.percent}%, rival {worst.percent}%")
   } else {
-    ("peak-trials", "{peak.percent()}% of trials")
+    ("peak-trials", "{peak.percent}% of trials")
   }
 
   "<text class=\"{class}\" x=\"{px(x)}\" y=\"{px(y)}\">{words}</text>"
 }
 
 // Returns a peak's bracket, with its tooltip.
-fn marker(peak: Peak, verdict: Verdict?, years: Str, outline: Str) -> Html {
-  var tooltip = "Peak at {years}, in {peak.percent()}% of trials"
-  if verdict is some(worst) { tooltip.add(", and {report.under_rival(worst)}") }
-  path: Html = if verdict is some(worst) and worst.is_dependent {
+fn marker(peak: LabeledPeak, outline: Str) -> Html {
+  var tooltip = "Peak at {peak.years}, in {peak.percent}% of trials"
+  if peak.verdict is some(worst) { tooltip.add(", and {report.under_rival(worst)}") }
+  path: Html = if peak.verdict is some(worst) and worst.is_dependent {
     "<path d=\"{outline}\" stroke-dasharray=\"{dashes}\"/>"
   } else {
     "<path d=\"{outline}\"/>"

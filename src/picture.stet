@@ -2,10 +2,10 @@
 import markup
 import printf
 import unicode
-import ./analysis { Analysis }
+import ./analysis { Analysis, LabeledSeries }
 import ./axis { Axis }
 import ./catalog { Catalog }
-import ./collection { Collection, Unread }
+import ./collection { Collection, Scope, Unread }
 import ./comparison { Comparison }
 import ./conventions { Conventions }
 import ./labels
@@ -39,14 +39,18 @@ pub fn draw(title: Str, done: Analysis) -> Text {
   page.add_header(title, catalog, found, done.settings)
   page.add_rivals(judgment)
   if found.has_weight_outside() { page.add_line(24.0, "{report.edge_warning}") }
-  page.add_whole(found, judgment)
-  if found.digitized is some(digitized) {
-    compared = Comparison { whole: found.whole, digitized }
-    page.add_digitized(compared, found.axis, judgment)
-    page.add_percentages(compared, found.axis)
+  all_series = done.labeled_series()
+  for labeled in all_series {
+    compared: Comparison? = match labeled.scope {
+      :whole => none
+      :digitized => Comparison { whole: found.whole, digitized: labeled.series }
+    }
+
+    page.add_series(labeled, compared, found.axis)
+    if compared is some(both) { page.add_percentages(both, found.axis) }
   }
 
-  page.add_makeup(catalog.collection, found)
+  page.add_makeup(all_series[0], catalog.collection, found.axis)
   page.add_conventions(done.rules)
   page.add_unread(catalog.collection.unread())
   height = px(page.bottom + 28.0)
@@ -115,38 +119,30 @@ fn Page.add_rivals(edit self, judgment: Judgment) {
   }
 }
 
-fn Page.add_whole(edit self, found: Study, judgment: Judgment) {
-  @add_heading("Whole collection", series_note(found.whole))
+table heading_and_height(scope: Scope) -> (Str, F64) {
+  :whole     => ("Whole collection", 300.0)
+  :digitized => ("Digitized objects", 220.0)
+}
+
+// A series that's compared with the whole collection has that drawn over it, as a line.
+fn Page.add_series(edit self, labeled: LabeledSeries, compared: Comparison?, axis: Axis) {
+  series = labeled.series
+  (heading, height) = heading_and_height(labeled.scope)
+  @add_heading(heading, series_note(series))
+  if compared is not none { @add_line_key("whole collection, scaled to the same total") }
+
   top = @bottom + 12.0
-  area = panel.fitted(found.axis, top, top + 300.0, bin => panel.reach(found.whole, bin))
-  marks = labels.draw(
-    found.whole.peaks,
-    area,
-    bin => panel.reach(found.whole, bin),
-    at => judgment.verdict(:whole, at),
-  )
-  @parts.push("<g id=\"whole\">{panel.draw(found.whole, area)}{marks}</g>\n")
+  area = panel.fitted(axis, top, top + height, bin => reach(series, compared, bin))
+  line: Html = if compared is some(both) { both.draw_fair_share(area) } else { "" }
+  marks = labels.draw(labeled.peaks, area, bin => reach(series, compared, bin))
+  @parts.push("<g id=\"{labeled.scope.name}\">{panel.draw(series, area)}{line}{marks}</g>\n")
   @bottom = area.bottom + 20.0
 }
 
-fn Page.add_digitized(edit self, compared: Comparison, axis: Axis, judgment: Judgment) {
-  @add_heading("Digitized objects", series_note(compared.digitized))
-  @add_line_key("whole collection, scaled to the same total")
-  top = @bottom + 12.0
-  area = panel.fitted(axis, top, top + 220.0, bin => reach_of_both(compared, bin))
-  bars = panel.draw(compared.digitized, area)
-  marks = labels.draw(
-    compared.digitized.peaks,
-    area,
-    bin => reach_of_both(compared, bin),
-    at => judgment.verdict(:digitized, at),
-  )
-  @parts.push("<g id=\"digitized\">{bars}{compared.draw_fair_share(area)}{marks}</g>\n")
-  @bottom = area.bottom + 20.0
-}
-
-fn reach_of_both(compared: Comparison, bin: Int) -> F64 {
-  max(panel.reach(compared.digitized, bin), compared.fair_share(bin))
+// Returns how high anything in a panel's bin goes.
+fn reach(series: Series, compared: Comparison?, bin: Int) -> F64 {
+  own = panel.reach(series, bin)
+  if compared is some(both) { max(own, both.fair_share(bin)) } else { own }
 }
 
 fn Page.add_percentages(edit self, compared: Comparison, axis: Axis) {
@@ -171,8 +167,8 @@ fn series_note(series: Series) -> Text {
   "{counted}{panel.outside_note(series)} · {report.peak_count(series)}"
 }
 
-fn Page.add_makeup(edit self, records: Collection, found: Study) {
-  labeled = found.whole.peaks
+fn Page.add_makeup(edit self, whole: LabeledSeries, records: Collection, axis: Axis) {
+  labeled = whole.peaks
   if labeled.is_empty() { return }
 
   @add_heading(
@@ -180,9 +176,8 @@ fn Page.add_makeup(edit self, records: Collection, found: Study) {
     "its heaviest phrases in the whole collection, and their shares of its weight",
   )
   for peak in labeled.first_items(most_peaks_explained) {
-    summit = found.axis.label(peak.hill.first, peak.hill.last)
-    @add_line(24.0, "<tspan class=\"summit\">{summit}</tspan>")
-    parts = makeup.of(peak.hill, records, :whole, found.axis)
+    @add_line(24.0, "<tspan class=\"summit\">{peak.years}</tspan>")
+    parts = makeup.of(peak.hill, records, whole.scope, axis)
     total = parts.sum(part => part.weight)
     for part in parts.first_items(most_phrases_for_a_peak) {
       @add_entry(part.source.text(), share_text(part.weight, total))

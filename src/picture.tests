@@ -303,7 +303,8 @@ test "with no rivals, the picture says nothing of them" {
 
 test "a rival doesn't change the bars, or which labels find room" (batches: Batches, view: View) {
   found = samples.study_of(batches, view)
-  (whole, digitized) = (found.peaks(:whole).map(_ => 0), found.peaks(:digitized).map(_ => 100))
+  whole = samples.peaks_of(found, :whole).map(_ => 0)
+  digitized = samples.peaks_of(found, :digitized).map(_ => 100)
   svg = picture_with(
     [Outcome { rival: "a", kept: 0, left_out: 0, whole, digitized }],
     batches,

@@ -2,12 +2,12 @@
 // who ran the command.
 import csv
 import printf
-import ./analysis { Analysis }
+import ./analysis { Analysis, LabeledPeak, LabeledSeries }
 import ./axis { Axis }
 import ./catalog { Catalog }
 import ./collection { Collection, Listing, Scope, Unread }
 import ./makeup
-import ./rivals { Judgment, Outcome, Verdict }
+import ./rivals { Outcome, Verdict }
 import ./study { Series }
 import ./years
 
@@ -18,27 +18,32 @@ pub const edge_warning: Str =
 
 // Returns CSV with a row for each bin, and one for any weight that's earlier or later than those.
 pub fn table(done: Analysis) -> Text {
-  (found, judgment) = (done.study, done.judgment)
+  (axis, all_series) = (done.study.axis, done.labeled_series())
+  has_rivals = done.judgment.has_rivals()
   var out = csv.Writer.for_programs(',', line_ending: :lf)
   var series_columns: List<Text> = ["weight", "certain", "low", "high", "peak_percent"]
-  if judgment.has_rivals() { series_columns.push("rival_percent") }
+  if has_rivals { series_columns.push("rival_percent") }
   var header: List<Text> = ["years", "first", "last"]
-  header.extend(series_columns)
-  if found.digitized is not none { header += series_columns.map(name => "digitized_{name}") }
+  for labeled in all_series {
+    header += series_columns.map(name => "{column_prefix(labeled.scope)}{name}")
+  }
+
   out.write_row(header)
 
-  for slot in 0..found.axis.slot_count() {
-    is_bin = 1 <= slot <= found.axis.last_bin()
-    if not is_bin and found.whole.bars[slot].weight == 0 { continue }
-    var row = year_cells(found.axis, slot) + series_cells(found.whole, :whole, judgment, slot)
-    if found.digitized is some(digitized) {
-      row += series_cells(digitized, :digitized, judgment, slot)
-    }
-
+  for slot in 0..axis.slot_count() {
+    is_bin = 1 <= slot <= axis.last_bin()
+    if not is_bin and done.study.whole.bars[slot].weight == 0 { continue }
+    var row = year_cells(axis, slot)
+    for labeled in all_series { row += series_cells(labeled, slot, has_rivals) }
     out.write_row(row)
   }
 
   out.take_text()
+}
+
+table column_prefix(scope: Scope) -> Str {
+  :whole     => ""
+  :digitized => "digitized_"
 }
 
 fn year_cells(axis: Axis, slot: Int) -> List<Text> {
@@ -49,10 +54,10 @@ fn year_cells(axis: Axis, slot: Int) -> List<Text> {
   [axis.label(slot, slot), first, last]
 }
 
-fn series_cells(series: Series, scope: Scope, judgment: Judgment, slot: Int) -> List<Text> {
-  bar = series.bars[slot]
-  peak = series.peaks.find_where(found => found.hill.first <= slot <= found.hill.last)
-  percent = if peak is some(at) { "{series.peaks[at].percent()}" } else { "" }
+fn series_cells(labeled: LabeledSeries, slot: Int, has_rivals: Bool) -> List<Text> {
+  bar = labeled.series.bars[slot]
+  peak = labeled.peaks.first_where(found => found.hill.first <= slot <= found.hill.last)
+  percent = if peak is some(found) { "{found.percent}" } else { "" }
   var cells: List<Text> = [
     exact(bar.weight),
     "{bar.certain}",
@@ -60,31 +65,29 @@ fn series_cells(series: Series, scope: Scope, judgment: Judgment, slot: Int) -> 
     "{bar.band.high}",
     percent,
   ]
-  if judgment.has_rivals() {
-    cells.push(if peak is some(at) { rival_cell(judgment, scope, at) } else { "" })
+  if has_rivals {
+    cells.push(if peak is some(found) { rival_cell(found) } else { "" })
   }
 
   cells
 }
 
-fn rival_cell(judgment: Judgment, scope: Scope, at: Int) -> Text {
-  if judgment.verdict(scope, at) is some(verdict) { "{verdict.percent}" } else { "" }
+fn rival_cell(peak: LabeledPeak) -> Text {
+  if peak.verdict is some(verdict) { "{verdict.percent}" } else { "" }
 }
 
 // Returns CSV with a row for each phrase that puts weight on a labeled peak's summit.
 pub fn peak_table(done: Analysis) -> Text {
-  (found, judgment) = (done.study, done.judgment)
   var out = csv.Writer.for_programs(',', line_ending: :lf)
   out.write_row(["series", "years", "peak_percent", "rival_percent", "phrase", "records", "weight"])
-  for scope in Scope.all {
-    for at, peak in found.peaks(scope) {
-      summit = found.axis.label(peak.hill.first, peak.hill.last)
-      for part in makeup.of(peak.hill, done.catalog.collection, scope, found.axis) {
+  for labeled in done.labeled_series() {
+    for peak in labeled.peaks {
+      for part in makeup.of(peak.hill, done.catalog.collection, labeled.scope, done.study.axis) {
         out.write_row([
-          scope.name,
-          summit,
-          "{peak.percent()}",
-          rival_cell(judgment, scope, at),
+          labeled.scope.name,
+          peak.years,
+          "{peak.percent}",
+          rival_cell(peak),
           part.source.text(),
           "{part.records}",
           exact(part.weight),
@@ -135,25 +138,19 @@ fn unread_line(listing: Listing, entry: Unread) -> Text {
 }
 
 pub fn peak_summary(done: Analysis) -> List<Text> {
-  (found, judgment) = (done.study, done.judgment)
-  var lines: List<Text> = ["{series_name(:whole)}: {peaks_line(found.whole, found.axis)}"]
-  if found.digitized is some(digitized) {
-    lines.push("{series_name(:digitized)}: {peaks_line(digitized, found.axis)}")
-  }
-
-  lines += judgment.outcomes.map(outcome => rival_line(outcome))
-  for scope in Scope.all {
-    for at, peak in found.peaks(scope) {
-      if judgment.verdict(scope, at) is some(verdict) and verdict.is_dependent {
-        summit = found.axis.label(peak.hill.first, peak.hill.last)
-        lines.push(
-          "{series_name(scope)}: {summit} depends on the conventions ({under_rival(verdict)})"
-        )
+  all_series = done.labeled_series()
+  var lines = all_series.map(labeled => "{series_name(labeled.scope)}: {peaks_line(labeled)}")
+  lines += done.judgment.outcomes.map(outcome => rival_line(outcome))
+  for labeled in all_series {
+    name = series_name(labeled.scope)
+    for peak in labeled.peaks {
+      if peak.verdict is some(verdict) and verdict.is_dependent {
+        lines.push("{name}: {peak.years} depends on the conventions ({under_rival(verdict)})")
       }
     }
   }
 
-  if found.has_weight_outside() { lines.push(edge_warning) }
+  if done.study.has_weight_outside() { lines.push(edge_warning) }
   lines
 }
 
@@ -171,13 +168,10 @@ pub fn under_rival(verdict: Verdict) -> Text {
   "{verdict.percent}% of trials under {printf.replace_control_chars(verdict.rival)}"
 }
 
-fn peaks_line(series: Series, axis: Axis) -> Text {
-  if series.peaks.is_empty() { return peak_count(series) }
-  each_peak = series.peaks.map(peak => {
-    "{axis.label(peak.hill.first, peak.hill.last)} ({peak.percent()}% of trials)"
-  })
-
-  "{peak_count(series)}: {each_peak.join(", ")}"
+fn peaks_line(labeled: LabeledSeries) -> Text {
+  if labeled.peaks.is_empty() { return peak_count(labeled.series) }
+  each_peak = labeled.peaks.map(peak => "{peak.years} ({peak.percent}% of trials)")
+  "{peak_count(labeled.series)}: {each_peak.join(", ")}"
 }
 
 pub fn peak_count(series: Series) -> Text {

@@ -78,7 +78,7 @@ test "a rival that changes no dating makes no peak dependent" (batches: Batches,
   found = samples.study_of(batches, view)
   judgment = judged([moving("same", datings_of(batches)), moving("none", [])], batches, view)
   for scope in Scope.all {
-    for at, peak in found.peaks(scope) {
+    for at, peak in samples.peaks_of(found, scope) {
       expect judgment.verdict(scope, at) is some(verdict)
         and verdict.percent >= peak.percent()
         and not verdict.is_dependent
@@ -95,7 +95,7 @@ test "adding a rival never raises a rival percent" (
   alone = judged([one_rival], batches, view)
   both = judged(each([one_rival, other], [other, one_rival]), batches, view)
   for scope in Scope.all {
-    for at in 0..samples.study_of(batches, view).peaks(scope).size {
+    for at in 0..samples.peaks_of(samples.study_of(batches, view), scope).size {
       expect both.verdict(scope, at) is some(after)
         and alone.verdict(scope, at) is some(before)
         and after.percent <= before.percent

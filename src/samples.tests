@@ -3,9 +3,10 @@
 import ./analysis { Analysis }
 import ./axis { Axis }
 import ./catalog { Catalog }
-import ./collection { Collection, Group }
+import ./collection { Collection, Group, Scope }
 import ./conventions { Conventions, Start }
 import ./dating { Dating }
+import ./peaks { Peak }
 import ./rivals { Judgment, Outcome }
 import ./study { Settings, Study }
 
@@ -67,6 +68,11 @@ pub fn catalog_of(batches: Batches) -> Catalog {
 
 pub fn study_of(batches: Batches, view: View) -> Study {
   Study(catalog_of(batches), view.settings(), view.rules())
+}
+
+pub fn peaks_of(found: Study, scope: Scope) -> [Peak] {
+  series = found.series(scope) else panic("the samples say what's digitized")
+  series.peaks
 }
 
 // The rivals' outcomes are made up, so that a test can choose them.

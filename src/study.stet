@@ -34,10 +34,12 @@ pub fn Study.has_weight_outside(self) -> Bool {
   @whole.bars[0].weight > 0 or @whole.bars[@axis.last_bin() + 1].weight > 0
 }
 
-// The labeled peaks of one series, from the earliest to the latest.
-pub fn Study.peaks(self, scope: Scope) -> [Peak] {
-  if scope == :whole { return @whole.peaks }
-  if @digitized is some(part) { part.peaks } else { [] }
+// There's no digitized series unless the catalog says which objects those are.
+pub fn Study.series(self, scope: Scope) -> read Series? {
+  match scope {
+    :whole => @whole
+    :digitized => @digitized
+  }
 }
 
 pub data NothingDated {}
