@@ -85,21 +85,28 @@ pub spec fn times_standing(
 }
 
 // Leaving objects out of the outer slots can only deepen a valley.
-pub proof fn cutting_keeps_it_standing(
+pub proof fn trimming_keeps_it_standing(
   hill: Hill,
   rise: Int,
-  near: [Trial],
+  trimmed: [Trial],
   full: [Trial],
   scope: Scope,
   axis: Axis,
 ) {
-  require hill.right_valley < axis.slot_count(), near.size == full.size
-  require every at, trial in near { trials.is_cut_from(trial, full[at], axis) }
-  claim times_standing(hill, rise, near, scope, axis)
+  require hill.right_valley < axis.slot_count(), trimmed.size == full.size
+  require every at, trial in trimmed { trials.is_trimmed_from(trial, full[at], axis) }
+  claim times_standing(hill, rise, trimmed, scope, axis)
     >= times_standing(hill, rise, full, scope, axis)
 
-  if not near.is_empty() {
-    cutting_keeps_it_standing(hill, rise, near[..near.size - 1], full[..full.size - 1], scope, axis)
+  if not trimmed.is_empty() {
+    trimming_keeps_it_standing(
+      hill,
+      rise,
+      trimmed[..trimmed.size - 1],
+      full[..full.size - 1],
+      scope,
+      axis,
+    )
   }
 }
 

@@ -82,7 +82,7 @@ fn outcome_of(rival: Rival, records: Collection, found: Study, settings: Setting
   // The trials have the usual number, seed and bins, and the peaks have the usual rise.
   claim if redate(records, rival.rules) returns redated
       and collection.grouped(redated.usages) returns groups
-      and trials.run_near(groups, found.axis, settings.trials, settings.seed) returns drawn {
+      and trials.run_trimmed(groups, found.axis, settings.trials, settings.seed) returns drawn {
     result.kept == redated.kept
       and result.left_out == redated.left_out
       and are_percents_of(result.whole, found.whole, drawn, :whole, found.axis)
@@ -92,7 +92,8 @@ fn outcome_of(rival: Rival, records: Collection, found: Study, settings: Setting
   }
 
   Redating { usages, kept, left_out } = redate(records, rival.rules)
-  results = trials.run_near(collection.grouped(usages), found.axis, settings.trials, settings.seed)
+  results =
+    trials.run_trimmed(collection.grouped(usages), found.axis, settings.trials, settings.seed)
   whole = peaks.standing_percents(found.whole.peaks, found.whole.rise, results, :whole, found.axis)
   digitized: List<Int> = if found.digitized is some(part) {
     peaks.standing_percents(part.peaks, part.rise, results, :digitized, found.axis)
@@ -202,18 +203,22 @@ pub proof fn same_datings_make_no_peak_dependent(
     prove redate(records, rival.rules).usages == records.usages.values()
     groups = records.groups()
     full = trials.run(groups, found.axis, settings.trials, settings.seed)
-    near = trials.run_near(groups, found.axis, settings.trials, settings.seed)
-    cut_trials_are_no_worse(outcome.whole, found.whole, near, full, :whole, found.axis, settings)
+    trimmed = trials.run_trimmed(groups, found.axis, settings.trials, settings.seed)
+    trimmed_trials_are_no_worse(
+      outcome.whole, found.whole, trimmed, full, :whole, found.axis, settings,
+    )
     if found.digitized is some(part) {
-      cut_trials_are_no_worse(outcome.digitized, part, near, full, :digitized, found.axis, settings)
+      trimmed_trials_are_no_worse(
+        outcome.digitized, part, trimmed, full, :digitized, found.axis, settings,
+      )
     }
   }
 }
 
-proof fn cut_trials_are_no_worse(
+proof fn trimmed_trials_are_no_worse(
   percents: [Int],
   series: Series,
-  near: [Trial],
+  trimmed: [Trial],
   full: [Trial],
   scope: Scope,
   axis: Axis,
@@ -221,14 +226,14 @@ proof fn cut_trials_are_no_worse(
 ) {
   require series.bars.size == axis.slot_count(),
     study.has_true_peaks(series, full, scope, axis, settings)
-  require near.size == full.size,
-    every at, trial in near { trials.is_cut_from(trial, full[at], axis) }
-  require are_percents_of(percents, series, near, scope, axis)
+  require trimmed.size == full.size,
+    every at, trial in trimmed { trials.is_trimmed_from(trial, full[at], axis) }
+  require are_percents_of(percents, series, trimmed, scope, axis)
   claim is_no_worse(percents, series, settings.persistence)
 
   prove every at, peak in series.peaks {
     percents[at] >= 100 * peak.held / peak.trials >= settings.persistence
   } by {
-    peaks.cutting_keeps_it_standing(peak.hill, series.rise, near, full, scope, axis)
+    peaks.trimming_keeps_it_standing(peak.hill, series.rise, trimmed, full, scope, axis)
   }
 }

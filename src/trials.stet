@@ -1,4 +1,9 @@
 // Trial datings. In each, every object is given one of its possible years at random.
+//
+// `run` gives the usual trials, and `run_trimmed` gives a rival's. A rival keeps the usual bins,
+// but may spread objects over centuries beyond them, and all of those land in an outer slot. If
+// that slot is a peak's valley, the pile would bury the peak just because the slot is so wide. So
+// in a rival's trials, each outer slot is trimmed to one bin's width.
 import parallel
 import random { Rng }
 import ./axis { Axis }
@@ -47,75 +52,86 @@ pub fn run(groups: [Group], axis: Axis, count: TrialCount, seed: Int) -> List<Tr
   parallel.filled_by(count, index => run_one(groups, axis, seed, index).trial)
 }
 
-// The bins have the same counts in both trials, and neither outer slot has more in `near`.
-pub spec fn is_cut_from(near: Trial, full: Trial, axis: Axis) -> Bool {
-  fits(near, axis) and is_cut(near.whole, full.whole) and is_cut(near.digitized, full.digitized)
+// The bins have the same counts in both trials, and neither outer slot has more in `trimmed`.
+pub spec fn is_trimmed_from(trimmed: Trial, full: Trial, axis: Axis) -> Bool {
+  fits(trimmed, axis)
+    and is_trimmed(trimmed.whole, full.whole)
+    and is_trimmed(trimmed.digitized, full.digitized)
 }
 
-spec fn is_cut(near: [Int], full: [Int]) -> Bool {
-  near.size == full.size and every slot, count in near {
-    if 0 < slot < near.size - 1 { count == full[slot] } else { count <= full[slot] }
+spec fn is_trimmed(trimmed: [Int], full: [Int]) -> Bool {
+  trimmed.size == full.size and every slot, count in trimmed {
+    if 0 < slot < trimmed.size - 1 { count == full[slot] } else { count <= full[slot] }
   }
 }
 
 // Returns the trials that `run` does, except that the two outer slots count only the objects that
-// are within one bin's width of the bins.
-pub fn run_near(groups: [Group], axis: Axis, count: TrialCount, seed: Int) -> List<Trial> {
+// are within one bin's width of the bins. They have to be the same trials, so that a rival that
+// changes no dating can't make a peak depend on the conventions by luck.
+pub fn run_trimmed(groups: [Group], axis: Axis, count: TrialCount, seed: Int) -> List<Trial> {
   claim result.size == count
   claim if run(groups, axis, count, seed) returns full {
-    every at, trial in result { is_cut_from(trial, full[at], axis) }
+    every at, trial in result { is_trimmed_from(trial, full[at], axis) }
   }
 
   outside = groups.filter(group => {
     only_slot(group.dating, axis) is some(slot) and not (1 <= slot <= axis.last_bin())
   })
 
-  parallel.filled_by(count, index => near_trial(run_one(groups, axis, seed, index), outside, axis))
+  parallel.filled_by(count, index => trim(run_one(groups, axis, seed, index), outside, axis))
 }
 
-// The objects that were given a year more than one bin's width before the bins, or after them.
-data Far { earlier: Size = 0, later: Size = 0 }
+// The objects to take out of the two outer slots, since their years are more than one bin's width
+// from the bins.
+data Trimmings { earlier: Size = 0, later: Size = 0 }
 
-fn Far.add(edit self, year: Year, axis: Axis) {
+fn Trimmings.add(edit self, year: Year, axis: Axis) {
   if year < axis.edges[1] - axis.width { @earlier += 1 }
   if year >= axis.edges[axis.last_bin() + 1] + axis.width { @later += 1 }
 }
 
-fn Far.taken_from(self, take counts: List<Int>) -> List<Int> {
+fn Trimmings.taken_from(self, take counts: List<Int>) -> List<Int> {
   counts[0] -= @earlier
   counts[counts.size - 1] -= @later
   counts
 }
 
-// A trial, with what `near_trial` needs to carry it on.
-data Drawn { trial: Trial, far_whole: Far, far_digitized: Far, rng: Rng }
+// A usual trial, with what `trim` needs to make it a rival's.
+data Untrimmed {
+  trial: Trial,
+  whole_trimmings: Trimmings,
+  digitized_trimmings: Trimmings,
+  rng: Rng,
+}
 
-// An object that's certainly outside the bins hasn't needed a year so far. It gets one last of all,
-// so that the other objects have the same years as in `run`.
-fn near_trial(take drawn: Drawn, outside: [Group], axis: Axis) -> Trial {
-  proved require fits(drawn.trial, axis)
-  claim is_cut_from(result, (old drawn).trial, axis)
+// An object that's certainly outside the bins hasn't needed a year so trimmings. It gets one last
+// of all, so that the other objects have the same years as in `run`.
+fn trim(take untrimmed: Untrimmed, outside: [Group], axis: Axis) -> Trial {
+  proved require fits(untrimmed.trial, axis)
+  claim is_trimmed_from(result, (old untrimmed).trial, axis)
 
   for group in outside {
     for object in 0..group.objects {
-      year = draw_year(group.dating, edit drawn.rng)
-      drawn.far_whole.add(year, axis)
-      if object < group.digitized { drawn.far_digitized.add(year, axis) }
+      year = draw_year(group.dating, edit untrimmed.rng)
+      untrimmed.whole_trimmings.add(year, axis)
+      if object < group.digitized { untrimmed.digitized_trimmings.add(year, axis) }
     }
   }
 
   Trial {
-    whole: drawn.far_whole.taken_from(drawn.trial.whole),
-    digitized: drawn.far_digitized.taken_from(drawn.trial.digitized),
+    whole: untrimmed.whole_trimmings.taken_from(untrimmed.trial.whole),
+    digitized: untrimmed.digitized_trimmings.taken_from(untrimmed.trial.digitized),
   }
 }
 
-fn run_one(groups: [Group], axis: Axis, seed: Int, index: Int) -> Drawn {
+// Both kinds of trial are drawn here, which is what keeps them the same. An object's year isn't
+// kept, so the trimmings are counted as it's drawn, even for `run`, which has no use for them.
+fn run_one(groups: [Group], axis: Axis, seed: Int, index: Int) -> Untrimmed {
   claim is_trial_of(result.trial, groups, axis)
 
   // Each trial has its own generator, so the result doesn't depend on the number of cores.
   var rng = random.stream(seed, index)
-  var digitized = List.filled(axis.slot_count(), 0), far_digitized = Far {}
+  var digitized = List.filled(axis.slot_count(), 0), digitized_trimmings = Trimmings {}
   for at, group in groups {
     invariant digitized.size == axis.slot_count()
     invariant digitized.sum() == groups[..at].sum(done => done.count(:digitized))
@@ -125,10 +141,10 @@ fn run_one(groups: [Group], axis: Axis, seed: Int, index: Int) -> Drawn {
         <= possible_in(groups[..at], :digitized, axis, slot)
     }
 
-    place(edit digitized, edit far_digitized, group.dating, group.digitized, axis, edit rng)
+    place(edit digitized, edit digitized_trimmings, group.dating, group.digitized, axis, edit rng)
   }
 
-  var whole = digitized, far_whole = far_digitized
+  var whole = digitized, whole_trimmings = digitized_trimmings
   for at, group in groups {
     invariant whole.sum()
       == digitized.sum()
@@ -144,15 +160,22 @@ fn run_one(groups: [Group], axis: Axis, seed: Int, index: Int) -> Drawn {
 
     invariant every slot in 0..axis.slot_count() { digitized[slot] <= whole[slot] }
 
-    place(edit whole, edit far_whole, group.dating, group.objects - group.digitized, axis, edit rng)
+    place(
+      edit whole,
+      edit whole_trimmings,
+      group.dating,
+      group.objects - group.digitized,
+      axis,
+      edit rng,
+    )
   }
 
-  Drawn { trial: Trial { whole, digitized }, far_whole, far_digitized, rng }
+  Untrimmed { trial: Trial { whole, digitized }, whole_trimmings, digitized_trimmings, rng }
 }
 
 fn place(
   edit counts: List<Int>,
-  edit far: Far,
+  edit trimmings: Trimmings,
   dating: Dating,
   objects: Size,
   axis: Axis,
@@ -181,7 +204,7 @@ fn place(
 
     year = draw_year(dating, edit rng)
     counts[axis.slot_of(year)] += 1
-    far.add(year, axis)
+    trimmings.add(year, axis)
   }
 }
 

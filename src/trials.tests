@@ -51,7 +51,7 @@ test "the band leaves out a twentieth of the trials at each end" {
   expect band(results, :whole, 0) == Band { low, high }
 }
 
-test "near trials have the same bins, and count only what's within a bin's width of them" (
+test "trimmed trials have the same bins, and count only what's within a bin's width of them" (
   batches: List<Batch>,
   view: View,
   seed: Int,
@@ -61,7 +61,7 @@ test "near trials have the same bins, and count only what's within a bin's width
   axis = view.axis()
   end = axis.last_bin() + 1
   usual = run(groups, axis, 3, seed)
-  for at, trial in run_near(groups, axis, 3, seed) {
+  for at, trial in run_trimmed(groups, axis, 3, seed) {
     expect trial.counts(scope)[1..end] == usual[at].counts(scope)[1..end]
     for (slot, first) in [(0, axis.edges[1] - axis.width), (end, axis.edges[end])] {
       last = first + axis.width - 1
@@ -76,14 +76,14 @@ test "near trials have the same bins, and count only what's within a bin's width
   }
 }
 
-test "the objects near the bins follow the weights, whether or not they may be in a bin" {
+test "a trimmed slot's objects follow the weights, whether or not they may be in a bin" {
   // The bin is the 1820s. Of the dating's 100 years, so many are in the 1810s and the 1830s.
   (first, before, after) = each((1775, 10, 10), (1716, 6, 0), (1833, 0, 7), (1840, 0, 0))
   (scope, objects) = each((Scope.whole, 100_000), (Scope.digitized, 40_000))
   groups = [
     Group { dating: Dating { first, last: first + 99 }, objects: 100_000, digitized: 40_000 },
   ]
-  trial = run_near(groups, Axis(1820, 1829, 10, :round), 1, 1)[0]
+  trial = run_trimmed(groups, Axis(1820, 1829, 10, :round), 1, 1)[0]
   for (slot, near_years) in [(0, before), (2, after)] {
     expected = F64(objects * near_years / 100)
     expect (F64(trial.counts(scope)[slot]) - expected).abs() <= 4.0 * expected.sqrt()
