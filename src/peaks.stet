@@ -1,4 +1,8 @@
 // Finds the histogram's peaks, and keeps those that persist in most of the trials.
+//
+// In one trial, a peak *stands* if its top is still well above both of its valleys. It *holds* if
+// it stands and the highest bin between those valleys is on its summit. A peak persists if it holds
+// in enough of the usual trials. A rival's trials only ask whether it stands.
 import ./axis { Axis }
 import ./collection { Scope }
 import ./dating { one }
@@ -249,7 +253,7 @@ fn persistent(
   claim every peak in result { candidates.has(peak.hill) }
   claim none_is_missed(result, candidates, rise, needed, results, scope, axis)
 
-  tallies = trials_held(candidates, rise, results, scope, axis)
+  tallies = trials_passed(:holding, candidates, rise, results, scope, axis)
   var found = List<Peak>()
   for at, hill in candidates {
     held = tallies[at]
@@ -259,8 +263,11 @@ fn persistent(
   found
 }
 
-// Returns how many trials each of the candidates holds in.
-fn trials_held(
+type Criterion = holding | standing
+
+// Returns how many trials each of the candidates holds in, or stands in.
+fn trials_passed(
+  criterion: Criterion,
   candidates: [Hill],
   rise: Int,
   results: [Trial],
@@ -268,23 +275,37 @@ fn trials_held(
   axis: Axis,
 ) -> List<Size> {
   claim result.size == candidates.size
-  claim every at, hill in candidates {
-    result[at] == results.count(trial => is_held(hill, trial_heights(trial, scope, axis), rise))
+  claim if criterion == :holding {
+    every at, hill in candidates {
+      result[at] == results.count(trial => is_held(hill, trial_heights(trial, scope, axis), rise))
+    }
   }
 
+  claim if criterion == :standing {
+    every at, hill in candidates {
+      result[at] == times_standing(hill, rise, results, scope, axis)
+    }
+  }
+
+  // A peak that holds also stands.
   claim every at, hill in candidates {
     result[at] <= times_standing(hill, rise, results, scope, axis)
   }
 
-  var held = List.filled(candidates.size, Size(0))
+  var passed = List.filled(candidates.size, Size(0))
   for trial in results {
     heights = trial_heights(trial, scope, axis)
     for at, hill in candidates {
-      if holds(hill, heights, rise) { held[at] += 1 }
+      passes = match criterion {
+        :holding => holds(hill, heights, rise)
+        :standing => stands(hill, heights, rise)
+      }
+
+      if passes { passed[at] += 1 }
     }
   }
 
-  held
+  passed
 }
 
 // Returns the percentage of a rival's trials in which each peak stands, rounded down.
@@ -301,18 +322,7 @@ pub fn standing_percents(
     result[at] == 100 * times_standing(peak.hill, rise, results, scope, axis) / results.size
   }
 
-  var stood = List.filled(found.size, Size(0))
-  for trial in results {
-    heights = trial_heights(trial, scope, axis)
-    for at, peak in found {
-      if stands(peak.hill, heights, rise) { stood[at] += 1 }
-    }
-  }
-
-  prove every at, peak in found {
-    stood[at] == times_standing(peak.hill, rise, results, scope, axis)
-  }
-
+  stood = trials_passed(:standing, found.map(peak => peak.hill), rise, results, scope, axis)
   stood.map(count => 100 * count / results.size)
 }
 
