@@ -193,7 +193,7 @@ pub fn Collection.new() -> Collection {
 }
 
 // Returns how the phrase was read, if some record has had it.
-pub fn Collection.reading_of(self, phrase: Str) -> Reading? {
+pub inline fn Collection.reading_of(self, phrase: Str) -> Reading? {
   if @usages.get(:phrase(phrase)) is some(usage) { return usage.reading }
 
   // The year columns may have dated every record that has it.
@@ -211,7 +211,7 @@ pub fn Collection.add(
   is_digitized: Bool,
   columns_dating: Dating? = none,
 ) {
-  require if @reading_of(phrase) is some(known) { known == phrase_reading }
+  proved require if @reading_of(phrase) is some(known) { known == phrase_reading }
   claim @records == old @records + 1
   claim @added
     == old @added + [Record { line, phrase, phrase_reading, columns_dating, is_digitized }]
@@ -266,7 +266,7 @@ pub fn Collection.add(
   if phrase_reading is :dated(_) { return }
 
   problem: Problem? = if phrase_reading is :unread(found) { found } else { none }
-  edit entry = @dateless.get_or_insert(phrase, Dateless { problem })
+  edit entry = @dateless.get_or_insert_by(phrase, () => Dateless { problem })
   if problem is none { return }
   if fallback is none { entry.not_understood.push(line) } else { entry.from_columns.push(line) }
 }
