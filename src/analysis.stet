@@ -37,6 +37,12 @@ pub data LabeledPeak {
 // The peaks run from the earliest to the latest.
 pub data LabeledSeries { scope: Scope, series: read Series, peaks: List<LabeledPeak> }
 
+// Returns the peak whose summit has this slot. Summits are in order and don't overlap.
+pub fn LabeledSeries.peak_over(self, slot: Int) -> read LabeledPeak? {
+  next = try @peaks.get(@peaks.partition_point(peak => peak.hill.last < slot))
+  if next.hill.first <= slot { next } else { none }
+}
+
 // Returns the whole collection's series, and then the digitized objects' if the catalog has those.
 pub fn Analysis.labeled_series(self) -> List<LabeledSeries> {
   var found = List<LabeledSeries>()

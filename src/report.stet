@@ -56,7 +56,7 @@ fn year_cells(axis: Axis, slot: Int) -> List<Text> {
 
 fn series_cells(labeled: LabeledSeries, slot: Int, has_rivals: Bool) -> List<Text> {
   bar = labeled.series.bars[slot]
-  peak = labeled.peaks.first_where(found => found.hill.first <= slot <= found.hill.last)
+  peak = labeled.peak_over(slot)
   percent = if peak is some(found) { "{found.percent}" } else { "" }
   var cells: List<Text> = [
     exact(bar.weight),
