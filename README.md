@@ -1,49 +1,63 @@
 # Histogram of Uncertain Dates
 
-`datehist` draws a timeline histogram of objects with dates such as "about 1820", "late seventeenth
-century" or "before 1900". It spreads each object over the years that it might belong to. The SVG
-has a solid core for the objects that are certainly in each bin, a hatched band for the middle 90%
-of 1,000 seeded trial datings, labels on the peaks that persist in those trials, and a comparison of
-the digitized objects with the whole collection.
+`datehist` shows when the objects in a collection were made, even though their records say only
+"about 1820", "late seventeenth century" or "before 1900". It spreads each object over the years
+that it might belong to, and draws the histogram. It then dates every object at random 1,000 times,
+and labels only the peaks that persist in those trials.
 
-## Running it
+## A first picture
+
+From the top of a fresh checkout, build the program and draw the sample collection, which is made
+up:
 
     stet build -o tmp/datehist
     tmp/datehist draw examples/collection.csv --out tmp/collection.svg
+
+It prints this summary on standard error:
+
+    839 records: 811 dated, 11 undated, 17 not understood
+    not understood: "Victorian": not a known way to write a date (lines 51, 87, 429, 487, 623, 754)
+    not understood: "Qing dynasty": not a known way to write a date (lines 184, 229, 393, 473)
+    not understood: "1800s": could be a decade or a century (lines 146, 342, 771)
+    not understood: "1750, restored 1920": not a known way to write a date (line 67)
+    not understood: "1760 or 1820": gives two separate dates (line 242)
+    not understood: "1805-12": could be a month or a range of years (line 407)
+    not understood: "1890-1870": doesn't run from earlier to later (line 177)
+    whole collection: 4 of 4 peaks persist: 1660–1679 (95% of trials), 1760–1769 (86% of trials), 1870–1899 (100% of trials), 1920–1929 (99% of trials)
+    digitized: 3 of 3 peaks persist: 1660–1679 (86% of trials), 1760–1779 (100% of trials), 1880–1899 (100% of trials)
+
+The 811 dated records are in the histogram. A phrase that isn't understood is never guessed at. It's
+*listed*, with its reason and its lines, and its records are left out. The last two lines name the
+peaks.
+
+Open tmp/collection.svg in a browser. Its first panel is the whole collection, in bins of ten years.
+- **The whole bar** is the number of objects to expect in the bin. Each object weighs one in all, so
+  one from "1765-1774" gives half to each of two bins. The bar of the 1760s is 75.4 high.
+- **The dark core** counts the objects that can't be in any other bin. The 1760s have 34.
+- **The hatched band** covers the middle 90% of the trials. For the 1760s it runs from 68 to 84.
+- **A bracket** marks a peak that persists. The one over the 1760s held in 86% of the trials.
+
+The second panel shows the digitized objects in the same way. Its blue line is the whole collection,
+scaled to the same total, so a bar below the line is a period that has been digitized less than
+most. The third panel gives the share of each bin that's digitized. Below that are the phrases that
+make each peak, examples of how dates were read, and the phrases that weren't understood.
+
+## Using your own catalog
+
+A catalog is UTF-8 CSV with a `date` column and, if you want the comparison, a `digitized` column of
+yes or no. Besides `draw`, there is `table` for the picture's numbers as CSV, `peaks` for the
+phrases that make each peak, and `read` to see how a phrase is understood.
+
     tmp/datehist table examples/collection.csv --bin 25 --from 1600 --to 1949
     tmp/datehist peaks examples/collection.csv
     tmp/datehist read "about 1820" "late 5th century BC" "1800s"
 
-`draw` makes the picture, `table` gives its numbers as CSV, `peaks` lists the phrases that make each
-peak, and `read` shows how a phrase is understood. `draw --help` lists the options, which `table`
-and `peaks` share. The sample collection is made up.
+`draw --help` lists the options, which `table` and `peaks` share. `--out` refuses to overwrite the
+catalog or a conventions file, even a catalog that's given as `- < FILE`. It can't protect one that
+comes through a pipe, as in `cat FILE | datehist`.
 
-A catalog is UTF-8 CSV with a `date` column and, if you want the comparison, a `digitized` column of
-yes or no. Every phrase in it that can't be understood is listed on standard error, with its lines
-and the reason, and its records are left out of the histogram unless the year columns date them. That
-isn't a failure. The exit code is 1 for a mistake in a file, 2 for a bad option or a file that can't
-be read, and 3 for lost output.
-
-### Falling back on the begin and end years
-
-If the catalog also gives each object's years in two columns, name both:
-
-    tmp/datehist draw export.csv --begin-column "Object Begin Date" --end-column "Object End Date"
-
-A record whose phrase is undated or isn't understood is then spread evenly over every year from
-begin to end, both included, and counts as dated. A phrase that is dated always wins. Each cell is a
-whole number in digits, with a minus sign for BC. The record stays undated or listed if either cell
-is blank, is 0, holds anything else, is too long ago or is after `latest_year`, or if begin is after
-end.
-
-The summary and the picture count the records that are dated this way. The summary also lists their
-phrases that weren't understood, after the usual list:
-
-    4 dated from the year columns
-    dated from the year columns: "Edo period": not a known way to write a date (lines 3, 9)
-
-Among the phrases that make a peak, such a record appears as `1615–1868 (year columns)`. No rival
-changes its dating, so it's always "kept as usual".
+A listed phrase isn't a failure. The exit code is 1 for a mistake in a file, 2 for a bad option or a
+file that can't be read, and 3 for lost output.
 
 ## Phrases and conventions
 
@@ -65,35 +79,63 @@ changes its dating, so it's always "kept as usual".
 | 1795(96), 48(7) BC | listed, since the round brackets may mark an alternative |
 | 1800s, 1805-12, 1820/30, 480-70 BC | ambiguous, so listed until a convention says what they mean |
 
-A pair of BC years or decades, however they're joined, is ambiguous if the first has three or more
-digits and no era of its own, the second has one or two, and putting those in place of the first's
-last digits gives a smaller number than the first. So "480-70 BC", "332-30 BC", "480/79 BC" and
-"480s-70s BC" are ambiguous, and "323-31 BC", "150-50 BC" and "480 BC-70 BC" are always read in
-full. The convention `short_bc` lists an ambiguous pair (`unread`, the default), reads it as if the
-smaller number had been written (`shortened`), or takes it as it stands (`full`).
-
-The limit is that one setting covers the whole catalog, and no phrase shows which was meant. With
-`shortened`, "332-30 BC" ends in 330 BC, and with `full`, "480-70 BC" ends in 70 BC, with no
-warning. Give each exception a phrase of your own, which wins, as in `"332-30 BC" = 332 BC-30 BC`. A
-definition whose date is ambiguous under its file's `short_bc` stops the run.
-
 To change the conventions, print them and edit the file, which explains each one. You can add
-phrases of your own there too. Save it with LF or CR LF at the ends of its lines, since a bare CR
-stops the run. `latest_year` is the current year unless the file gives it, so give it if a picture
-has to come out the same next year.
+phrases of your own there too, and they win over the usual reading.
 
     tmp/datehist conventions > tmp/ours.txt
     echo '"Victorian" = 1837-1901' >> tmp/ours.txt
     tmp/datehist draw examples/collection.csv --conventions tmp/ours.txt --out tmp/collection.svg
 
+Save the file with LF or CR LF at the ends of its lines. No date goes past `latest_year`, which is
+the current year unless the file gives it, so give it if a picture has to come out the same next
+year.
+
+A pair of BC years or decades, however they're joined, is ambiguous if the first has three or more
+digits and no era of its own, the second has one or two, and putting those in place of the first's
+last digits gives a smaller number than the first. So "480-70 BC", "332-30 BC", "480/79 BC" and
+"480s-70s BC" are ambiguous, and "323-31 BC", "150-50 BC" and "480 BC-70 BC" are always read in
+full. The convention `short_bc` lists an ambiguous pair (`unread`, the default), reads it as if the
+smaller number had been written (`shortened`), or takes it as it stands (`full`). A phrase
+of your own can make an exception, as in `"332-30 BC" = 332 BC-30 BC`. A definition whose date is
+ambiguous under its file's `short_bc` stops the run.
+
+## Falling back on the begin and end years
+
+If your catalog also gives each object's years in two columns, name both:
+
+    tmp/datehist draw export.csv --begin-column "Object Begin Date" --end-column "Object End Date"
+
+A record whose phrase is undated or isn't understood is then spread evenly over every year from
+begin to end, both included, and counts as dated. A phrase that is dated always wins. Each cell is a
+whole number in digits, with a minus sign for BC. The record stays undated or listed if either cell
+is blank, is 0, holds anything else, is too long ago or is after `latest_year`, or if begin is after
+end.
+
+The summary and the picture count the records that are dated this way. The summary also lists their
+phrases that weren't understood, after the usual list:
+
+    4 dated from the year columns
+    dated from the year columns: "Edo period": not a known way to write a date (lines 3, 9)
+
+Among the phrases that make a peak, such a record appears as `1615–1868 (year columns)`. No rival
+changes its dating, so it's always "kept as usual".
+
 ## Peaks
 
-A peak stands above a valley on each side by a tenth of the tallest bin (`--prominence`), and its
-summit is the run of bins that are nearly as high. It holds in a trial if it still stands that far
-above both valleys, and the trial's highest bin between them is on the summit. It's labeled if it
-holds in 75% of the trials (`--persistence`, which can't go below 51). Where no narrow summit
-persists, broader ones are tried, so a vaguer peak gets a wider label. A bin that's a year short, as
-AD 1–9 is, is scaled up to a whole bin for all this, so the missing year zero makes no valley.
+A peak rises above a valley on each side by at least a tenth of the tallest bin (`--prominence`).
+These words describe it:
+
+| Word | Meaning |
+|-|-|
+| top | The top is the peak's one highest bin. |
+| summit | The summit is the top and the bins next to it that are nearly as high. The label gives its years. |
+| stands | A peak stands in a trial if its top still rises that far above both valleys. |
+| holds | A peak holds in a trial if it stands, and the trial's highest bin between the valleys is on the summit. |
+| persists | A peak persists, and is labeled, if it holds in 75% of the trials (`--persistence`, which can't go below 51). |
+
+Where no narrow summit persists, broader ones are tried, so a vaguer peak gets a wider label. A bin
+that's a year short, as AD 1–9 is, is scaled up to a whole bin for all this, so the missing year
+zero makes no valley.
 
 Peaks are judged only within the years shown, so `--from` and `--to` can zoom in on a quiet period,
 but a peak at an edge may be missed. When some weight is earlier or later than the bins, the summary
@@ -106,8 +148,6 @@ the usual conventions. `series` is `whole` or `digitized`, `records` counts that
 with the phrase, and `weight` is what they put on the summit. The rows go by series, earliest peak,
 greatest weight and then the phrase's code points. The picture lists the three heaviest phrases of
 the whole collection's earliest 12 peaks, with their shares of each one's weight.
-
-    series,years,peak_percent,rival_percent,phrase,records,weight
 
 ### Which peaks depend on the conventions
 
@@ -133,9 +173,9 @@ from writing "1750" for "about 1750", or from what was collected, stands under i
 
 A rival changes the objects' dates, never which objects count. A dated record that it can't date is
 "kept as usual", a record that only it dates is "left out", and the summary counts both. Each rival
-gets its own trials, with the same number, seed and bins. In one of those, a labeled peak stands if
-its top bin is above both its valleys by the usual run's rise, wherever the highest bin is. A valley
-outside the bins counts only the objects within one bin's width of the edge.
+gets its own trials, with the same number, seed and bins. They ask only whether each labeled peak
+stands, by the usual run's top, valleys and rise. A valley outside the bins counts only the objects
+within one bin's width of the edge.
 
 A peak's rival percent is the percentage of trials in which it stands under its worst rival, rounded
 down. Below `--persistence`, the peak depends on the conventions: the summary names it, and its
@@ -166,7 +206,8 @@ These can give a wrong date with no warning. A phrase of your own mends any one 
 
 These can make a whole run wrong or incomplete, also with no warning:
 - Two stray quotes, such as ditto marks, make one record of all the lines from one to the other.
-- Year cells that can't be used, such as a 0, get no mention. The record just stays undated or listed.
+- Year cells that can't be used, such as a 0, get no mention. The record just stays undated or
+  listed.
 - If one column is called `Date` and another `date`, only `date` is read.
 - A second `--conventions` replaces the first.
 - If standard error can't be written, the list of phrases that were left out is lost, and the exit
@@ -175,8 +216,8 @@ These can make a whole run wrong or incomplete, also with no warning:
 These can give a misleading peak:
 - The bin that has `latest_year` is judged as if all its years had passed, so a collection that's
   still growing can show a peak just before it.
-- A broad, level peak is judged by one of its bins. So 50 records of "18th century" may get no label,
-  while a single "1820" beside them does.
+- A broad, level peak is judged by one of its bins. So 50 records of "18th century" may get no
+  label, while a single "1820" beside them does.
 - That one bin decides the peak's rival percent too. A peak of "late 18th century" is said to depend
   on the conventions under `late = 75-100`, though every object stays within its years.
 
@@ -184,49 +225,55 @@ These can give a misleading peak:
 
 **What a phrase means is only tested,** apart from one rule for BC pairs. The proofs start from the
 years that a phrase was read as, so a misread phrase gives a wrong bar and a wrong core with every
-proof still true. The known limits above include the phrases that are known to be misread, and `read`
-shows how any phrase is taken.
+proof still true. Use `read` to see how any phrase is taken.
 
-The rules in the table also rely on three things that are only tested:
-- That the options and the conventions files are read rightly, and reach the proved code.
-- That the trials are fair: they follow the weights, date each object independently, and repeat with
+These are proved for every run that finishes, though a crash isn't ruled out:
+- **No record goes missing.** Each CSV row of an accepted catalog is counted once, as dated, undated
+  or listed, and is digitized just if it says so. The year columns date a record just when they're
+  named, its phrase gives no date and its two cells are usable years.
+- **Each dated record weighs exactly one,** counting the years that aren't shown, and no other
+  record weighs anything. None of its weight is in a bin that has none of its years.
+- **There is no year zero,** and no bin crosses the change of era. The bins follow `--bin`,
+  `--from`, `--to` and the `bins` convention.
+- **The core counts exactly the objects whose years all fit the bin.** A trial places as many
+  objects as there are, and no bin gets more than might be there. The band leaves out at most a
+  twentieth of the trials at each end, and never dips into the core.
+- **A labeled peak rises by `--prominence` and holds in `--persistence` of the trials,** which is
+  more than half. Each peak that's found at that prominence and persists is labeled, and its phrases
+  add up to exactly the weight of its bins.
+- **The digitized objects follow the same rules,** and their bar, core and band are never higher
+  than the whole collection's.
+- **A rival never changes which records are dated.** A peak's rival percent is the share of its
+  worst rival's trials in which it stands. A rival that changes no dating makes no peak dependent.
+- **An ambiguous BC pair is listed under `short_bc = unread`,** and is treated as its written-out
+  form under `shortened`. This starts from the two dates, once they're picked out of the phrase.
+- **No file but `--out` is changed,** and it's written only after the system has said that it isn't
+  one of the input files.
+
+Everything else is only tested, including these things that the proved rules rely on:
+- The options and the conventions files are read rightly, and reach the proved code. A good catalog
+  is accepted, with the right separator and line numbers.
+- An object's weight is shared among its years evenly or with a taper, as the conventions say.
+- The trials are fair. They follow the weights, date each object independently, and repeat with
   their seed in any order of the records. The band and every percent of trials rest on this.
-- All that turns the numbers into text and SVG, including the warning about peaks at an edge.
+- The summits and valleys are found, since the proofs would hold if none were.
+- A rival's valleys outside the bins are trimmed as described, its counts of records kept and left
+  out are right, and it changes nothing else in the output.
+- The numbers are turned into text and SVG rightly. The tests read the tables back, and measure the
+  picture's shapes against its own labels.
 
-The proofs cover runs that finish, and don't rule out a crash.
+Each run also checks that the bins cover the timeline in order, that a dating's years run forward
+and that a summit lies between its valleys. It would stop if one of those failed.
 
-| Proved | Only tested |
-|-|-|
-| Each row of an accepted catalog becomes one record, with the phrase, the digitized answer and any begin and end years from the named columns. A row is as CSV has it, so lines between two quotes are one row. | Choosing the separator, the line numbers, and that a good catalog is accepted. |
-| `short_bc = unread` lists every ambiguous BC pair, and no other pair for that reason. With `shortened`, the pair is treated just as its written-out form is. | Picking the two dates out of the phrase, and passing the answer on. Also `full`, and the curator's own phrases. |
-| Two year cells give a dating if, and only if, both are years in digits, in order and no later than `latest_year`. It has exactly those years, and no margins. | |
-| A record whose phrase is dated keeps that dating, whatever its year columns say. Any other record takes the columns' dating, if they give one. Unless the columns are named, they have no effect. | That the two options have to come together. |
-| Each record is counted once: as dated, as undated, or in the list under its own phrase. A dated record counts as digitized exactly when its row says so. The count and the list of records dated from the year columns have the right records. | The reason that's given for a listed phrase. |
-| Each dated record weighs exactly one, counting the years before and after those shown, and no other record weighs anything. A bar is the sum of its objects' shares. No share is negative, or in a bin that has none of the object's years. | How the weight is shared among the object's years, whether evenly or tapering. |
-| The core counts exactly the objects whose years all fit the bin, and is never taller than its bar. | |
-| No year has the number 0, and AD 1 follows 1 BC. No bin crosses the change of era. | |
-| The bins have the width that was asked for, run from the bin of `--from` to the bin of `--to`, and start where the `bins` convention says. With no `--from` or `--to`, they leave no object out on that side. With no `--bin`, some width always fits. | Which width that is, and the exact point at which a `--bin` is too narrow. |
-| A trial places as many objects as there are. Each bin gets at least as many as must be there, and no more than might be. | |
-| At each end, the band leaves out as many trials as it can, up to a twentieth. It never dips into the core. | |
-| A labeled peak stands above both its valleys by `--prominence`, with short bins scaled up. It holds in at least `--persistence` of the trials, which is more than half, and those trials are counted correctly. Each peak that's found at that prominence and persists is labeled. | Finding the summits and valleys (the proofs would hold if none were found), which broader summits are tried, and that labels don't overlap. |
-| The rules for bars, cores, bands and peaks hold for the digitized objects too, from the same trials. Their bar, core and band are never higher than the whole collection's. | |
-| A peak's phrases are exactly those that put weight on its summit, each with its own count of records and its own weight. Records that the year columns date go by their years instead. The weights add up to exactly that of the peak's bins. | The phrases' order, and their shares in the picture. |
-| A rival never changes which records are dated. Each has the rival's dating if there is one, and else its usual one. A record that the year columns date always keeps its own. | Laying a rival's file over the conventions, and the counts of records kept and left out. |
-| Each rival's percent for a peak is the share of its trials in which the peak stands, by the usual run's top, valleys and rise. Those trials have the usual number, seed and bins. | That a valley outside the bins counts only the objects within a bin's width of the edge. |
-| A peak's rival percent is that of its worst rival, so adding a rival never raises it. The peak depends on the conventions exactly when that's below `--persistence`. Under a rival that changes no dating, it's at least `peak_percent`, so no peak is dependent. | That the first of equally bad rivals is the one named, and that rivals change nothing else in the output. |
-| `--out` is written only after the system has said that it isn't the catalog, the conventions file or a rival. No other file is changed. An input that comes through a pipe, as in `cat FILE \| datehist`, isn't protected. | That a catalog given as `- < FILE` is recognized. |
+## Speed
 
-For generated collections, the tests read the table back, and measure each bar, core, band and
-bracket in the picture against its panel's own labels. The weights, the summits, the readings of BC
-pairs and the verdicts of rivals that give exact years are also compared with slow, plain models,
-and the year columns with the same years written as phrases. "Before" and "after" are tested on every
-day and month of a year and on the parts of generated periods. Pairs of days, brackets between digits
-and the line ends of a conventions file are tested in their many forms too. None of those is proved.
+These are for `draw` on four cores, with 1,000 trials except in the last row. Most of the time goes
+on the trials, so vague dates take longer than exact ones.
 
-Checked on each run, which would stop if one failed: that the bins and the years outside them cover
-the whole timeline in order, that a dating's years run forward, that the same phrase isn't counted
-under two readings, and that a summit lies between its valleys.
-
-A million records with 1,000 trials took about 2 seconds and 50 MB on four cores. Each rival adds
-about as much time again, and no more memory. With the year columns, a million records that all have
-different phrases and years took about 10 seconds and 550 MB.
+| Catalog | Time | Memory |
+|-|-|-|
+| The sample's rows, repeated to a million records, with about 400 different phrases | 4 s | 25 MB |
+| The same, with the wide rival above | 6 s | 25 MB |
+| A million different ranges, up to 1,000 years long | 11 s | 330 MB |
+| A million different phrases that aren't understood, dated by such ranges in the year columns | 10 s | 520 MB |
+| 3,000 records of exact years and one range, in the most bins and trials allowed (5,000 and 10,000), with that rival | 3 s | 790 MB |
