@@ -7,8 +7,8 @@ import ./years
 
 pub type Link = hyphen | range | slash | alternative
 
-// A pair as it was written. It may start with "between" or "from", and `Pair.span` refuses both at
-// once.
+// A pair as it was written. One that starts with "between from" is still a pair, though it's never
+// dated, since the curator may have defined its written-out form.
 pub data Pair { has_between: Bool, has_from: Bool, left: Term, link: Link, right: Term }
 
 pub fn read_link(edit words: Tokens, is_after_between: Bool) -> Link? {

@@ -104,8 +104,8 @@ data Untrimmed {
   rng: Rng,
 }
 
-// An object that's certainly outside the bins hasn't needed a year so trimmings. It gets one last
-// of all, so that the other objects have the same years as in `run`.
+// An object that's certainly outside the bins hasn't needed a year so far. It gets one last of all,
+// so that the other objects have the same years as in `run`.
 fn trim(take untrimmed: Untrimmed, outside: [Group], axis: Axis) -> Trial {
   proved require fits(untrimmed.trial, axis)
   claim is_trimmed_from(result, (old untrimmed).trial, axis)
