@@ -27,8 +27,8 @@ It prints this summary on standard error:
     digitized: 3 of 3 peaks persist: 1660–1679 (86% of trials), 1760–1779 (100% of trials), 1880–1899 (100% of trials)
 
 The 811 dated records are in the histogram. A phrase that isn't understood is never guessed at. It's
-*listed*, with its reason and its lines, and its records are left out. The last two lines name the
-peaks.
+*listed*, with its reason and its lines, and by itself it adds nothing to the histogram. The last
+two lines name the peaks.
 
 Open tmp/collection.svg in a browser. Its first panel is the whole collection, in bins of ten years.
 - **The whole bar** is the number of objects to expect in the bin. Each object weighs one in all, so
@@ -39,7 +39,7 @@ Open tmp/collection.svg in a browser. Its first panel is the whole collection, i
 
 The second panel shows the digitized objects in the same way. Its blue line is the whole collection,
 scaled to the same total, so a bar below the line is a period that has been digitized less than
-most. The third panel gives the share of each bin that's digitized. Below that are the phrases that
+average. The third panel gives the share of each bin that's digitized. Below that are the phrases that
 make each peak, examples of how dates were read, and the phrases that weren't understood.
 
 ## Using your own catalog
@@ -53,8 +53,8 @@ phrases that make each peak, and `read` to see how a phrase is understood.
     tmp/datehist read "about 1820" "late 5th century BC" "1800s"
 
 `draw --help` lists the options, which `table` and `peaks` share. `--out` refuses to overwrite the
-catalog or a conventions file, even a catalog that's given as `- < FILE`. It can't protect one that
-comes through a pipe, as in `cat FILE | datehist`.
+catalog, even one that's given as `- < FILE`, or any conventions file. It can't protect an input
+that comes through a pipe, as in `cat FILE | datehist`.
 
 A listed phrase isn't a failure. The exit code is 1 for a mistake in a file, 2 for a bad option or a
 file that can't be read, and 3 for lost output.
@@ -246,11 +246,12 @@ These are proved for every run that finishes, though a crash isn't ruled out:
 - **A rival never changes which records are dated.** A peak's rival percent is the share of its
   worst rival's trials in which it stands. A rival that changes no dating makes no peak dependent.
 - **An ambiguous BC pair is listed under `short_bc = unread`,** and is treated as its written-out
-  form under `shortened`. This starts from the two dates, once they're picked out of the phrase.
+  form under `shortened`. Picking its two dates out of the phrase is only tested, and so is letting
+  a phrase of your own win.
 - **No file but `--out` is changed,** and it's written only after the system has said that it isn't
   one of the input files.
 
-Everything else is only tested, including these things that the proved rules rely on:
+Those rules also rely on these things, which are only tested:
 - The options and the conventions files are read rightly, and reach the proved code. A good catalog
   is accepted, with the right separator and line numbers.
 - An object's weight is shared among its years evenly or with a taper, as the conventions say.
